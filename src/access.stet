@@ -1,0 +1,24 @@
+// Who may do what. A caller's role is the name that their token has in TOKENS, and a handler's
+// first parameter says which roles may call it.
+import error
+import server/http { SignedIn }
+import server/verbs { NoDatabase }
+
+pub type Role = owner | adviser | accountant
+
+fn require_role(caller: SignedIn<Text>, allowed: [Role]) {
+  if not allowed.any(role => role.name == caller.id) {
+    fail error.forbidden("Your token doesn't allow that.")
+  }
+}
+
+pub check Owner { pub caller: SignedIn<Text> }
+
+pub Owner is verbs.Caller<Text> {
+  checks = ["not adviser", "not accountant"]
+
+  fn admit(take by: SignedIn<Text>, _given: (), edit _tx: NoDatabase) -> Owner {
+    require_role(by, [:owner])
+    Owner { caller: by }
+  }
+}

@@ -1,0 +1,59 @@
+// These tests run the real server on a simulated network, disk and clock. Each starts on
+// 2027-03-01, just after 09:00 UTC.
+import json
+import tasks
+import server/scenarios { Reply, TestClient, anonymous, as_user, kill, start, wait }
+
+with scenarios
+
+fn token_of(name: Str) -> Text { "token-that-belongs-to-{name}" }
+
+// "guest" has a token but no role.
+fn with_server(scene: fn()) {
+  names = ["owner", "adviser", "accountant", "guest"]
+  tokens = names.map(name => "{name}:{token_of(name)}").join(",")
+  scenarios.run(main, settings: ["TOKENS={tokens}"], scene)
+}
+
+fn client(name: Str) -> TestClient {
+  as_user(name).with_header("authorization", "Bearer {token_of(name)}")
+}
+
+fn crossing_json(kind: Str, country: Str, date: Str) -> Text {
+  json.object().put("kind", kind).put("country", country).put("date", date).finish()
+}
+
+fn arrive(country: Str, date: Str) -> Reply {
+  client("owner").post("/crossings", crossing_json("arrival", country, date))
+}
+
+test "only the owner posts a crossing" {
+  with_server(() => {
+    body = crossing_json("arrival", "EE", "2027-01-01")
+    reply = client("owner").post("/crossings", body)
+    expect reply.status() == 201 and reply.text_at("country") == "EE"
+
+    for name in ["adviser", "accountant", "guest"] {
+      expect client(name).post("/crossings", body).status() == 403
+    }
+
+    expect client("stranger").post("/crossings", body).status() == 401
+    expect anonymous().post("/crossings", body).status() == 401
+  })
+}
+
+test "a crossing needs a real country and a real date" {
+  with_server(() => {
+    expect arrive("UK", "2027-01-01").text_at("field") == "country"
+    expect arrive("EE", "2027-02-29").text_at("field") == "date"
+    expect arrive("EE", "0027-01-01").text_at("field") == "date"
+  })
+}
+
+test "a date is accepted once it has begun somewhere on Earth" {
+  with_server(() => {
+    expect arrive("KI", "2027-03-02").text_at("error") == "future_date"
+    wait(1h)
+    expect arrive("KI", "2027-03-02").status() == 201
+  })
+}

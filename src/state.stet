@@ -1,0 +1,52 @@
+// The stored data, and the rules that every change to it has to pass. Stays, gaps and totals aren't
+// stored. They're worked out for each request, so they can't go stale.
+import time
+import server/saved_state { Tx }
+import server/store
+import ./access { Role }
+import ./crossing { Crossing }
+
+const max_crossings = 20_000
+const max_crossings_on_a_date = 100
+
+pub type State {
+  pub crossings: store.Table<Text, Crossing, store.InMemory, CrossingIndexes> = store.Table(),
+}
+
+pub State is store.Tables
+
+pub const database = saved_state.Database<State>.new()
+
+pub data CrossingIndexes { date: store.Index<time.Date> }
+
+CrossingIndexes is store.Indexes<Text, Crossing> {
+  fn add_keys(edit self, _id: Text, crossing: Crossing) { @date.add(crossing.date) }
+}
+
+pub State is saved_state.Stored {
+  fn rules(before: State, after: State, edit tx: Tx) {
+    State { crossings } = after
+    role = Role.from_name(tx.user_id)
+
+    by_owner = crossings.all_changes(before.crossings, (_, _, _) => role == Role.owner)
+    tx.guard_rule("only the owner changes crossings", by_owner)
+
+    tx.guard_rule(
+      "the crossings are within their quota",
+      crossings.size() <= max_crossings,
+      message: "There are too many crossings.",
+    )
+
+    dates_have_room = crossings.all_new_values(
+      before.crossings,
+      crossing => crossing.date,
+      date => crossings.count_by(it => it.date, date) <= max_crossings_on_a_date,
+    )
+
+    tx.guard_rule(
+      "each date's crossings are within their quota",
+      dates_have_room,
+      message: "There are too many crossings on that date.",
+    )
+  }
+}
