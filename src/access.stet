@@ -22,3 +22,15 @@ pub Owner is verbs.Caller<Text> {
     Owner { caller: by }
   }
 }
+
+// Someone who may see where the owner was on a given date.
+pub check OwnerOrAdviser {}
+
+pub OwnerOrAdviser is verbs.Caller<Text> {
+  checks = ["not accountant"]
+
+  fn admit(take by: SignedIn<Text>, _given: (), edit _tx: NoDatabase) -> OwnerOrAdviser {
+    require_role(by, [:owner, :adviser])
+    OwnerOrAdviser {}
+  }
+}

@@ -57,3 +57,46 @@ test "a date is accepted once it has begun somewhere on Earth" {
     expect arrive("KI", "2027-03-02").status() == 201
   })
 }
+
+test "crossings are listed by date, a page at a time, and outlast a crash" {
+  with_server(() => {
+    for date in ["2027-01-03", "2027-01-01", "2027-01-02"] { _ = arrive("EE", date) }
+    kill()
+    start([])
+
+    first = client("adviser").get("/crossings?limit=2")
+    expect first.text_at("crossings.0.date") == "2027-01-01"
+    expect first.text_at("crossings.1.date") == "2027-01-02"
+    second = client("owner").get("/crossings?limit=2&from={first.text_at("next")}")
+    expect second.text_at("crossings.0.date") == "2027-01-03" and second.json_at("next") == "null"
+  })
+}
+
+test "when two requests remove the same crossing, only one succeeds" {
+  with_server(() => {
+    path = "/crossings/{arrive("EE", "2027-01-01").text_at("id")}"
+    owner = client("owner")
+    statuses = simulate(only: [], () => tasks.map_index(2, _ => owner.delete(path).status()))
+    expect statuses.has(204) and statuses.has(404)
+    expect owner.get("/crossings").int_at("crossings.size") == 0
+  })
+}
+
+fn arrive_with_key(key: Int) -> Reply {
+  owner = client("owner").with_header("idempotency-key", "key-{key}")
+  owner.post("/crossings", crossing_json("arrival", "EE", "2027-01-01"))
+}
+
+test "whatever fails, an accepted crossing is kept and a retry doesn't save it twice" {
+  with_server(() => {
+    replies = simulate(() => tasks.map_index(3, key => arrive_with_key(key)))
+
+    saved = client("owner").get("/crossings")
+    for reply in replies {
+      if reply.end is :status(201) { expect saved.contains(reply.text_at("id")) }
+    }
+
+    for key in 0..3 { expect arrive_with_key(key).status() == 201 }
+    expect client("owner").get("/crossings").int_at("crossings.size") == 3
+  })
+}
