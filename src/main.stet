@@ -9,10 +9,12 @@ import server/config
 import server/http
 import server/saved_state
 import ./routes/crossings
+import ./routes/stays
 import ./state { database }
 
 fn add_routes(edit router: http.Router<Text>) {
   crossings.add_routes(edit router)
+  stays.add_routes(edit router)
   router.health("/healthz", () => true)
 }
 

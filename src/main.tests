@@ -27,6 +27,10 @@ fn arrive(country: Str, date: Str) -> Reply {
   client("owner").post("/crossings", crossing_json("arrival", country, date))
 }
 
+fn depart(country: Str, date: Str) -> Reply {
+  client("owner").post("/crossings", crossing_json("departure", country, date))
+}
+
 test "only the owner posts a crossing" {
   with_server(() => {
     body = crossing_json("arrival", "EE", "2027-01-01")
@@ -98,5 +102,21 @@ test "whatever fails, an accepted crossing is kept and a retry doesn't save it t
 
     for key in 0..3 { expect arrive_with_key(key).status() == 201 }
     expect client("owner").get("/crossings").int_at("crossings.size") == 3
+  })
+}
+
+test "a missing crossing is reported until it's posted" {
+  with_server(() => {
+    owner = client("owner")
+    _ = arrive("EE", "2027-01-01")
+    _ = arrive("TH", "2027-01-10")
+    expect owner.get("/gaps").json_at("gaps.1")
+      == `{"from":"2027-01-01","to":"2027-01-10","missing":[{"kind":"departure","country":"EE"}]}`
+
+    _ = depart("EE", "2027-01-09")
+    expect owner.get("/gaps").json_at("gaps") == `[{"from":null,"to":"2027-01-01","missing":[]}]`
+    reply = owner.get("/stays")
+    expect reply.json_at("stays.0") == `{"country":"EE","from":"2027-01-01","to":"2027-01-09"}`
+    expect reply.json_at("stays.1") == `{"country":"TH","from":"2027-01-10","to":null}`
   })
 }

@@ -5,6 +5,7 @@ import server/saved_state { Tx }
 import server/store
 import ./access { Role }
 import ./crossing { Crossing }
+import ./timeline { Period }
 
 const max_crossings = 20_000
 const max_crossings_on_a_date = 100
@@ -16,6 +17,8 @@ pub type State {
 pub State is store.Tables
 
 pub const database = saved_state.Database<State>.new()
+
+pub fn State.periods(self) -> List<Period> { timeline.rebuild(@crossings.all().values()) }
 
 pub data CrossingIndexes { date: store.Index<time.Date> }
 

@@ -1,0 +1,12 @@
+// A short way for tests to write crossings. "+EE:1 -EE:5" is an arrival in Estonia on day 1, and a
+// departure from it on day 5.
+import time
+import ./crossing { Crossing }
+
+pub fn crossings_of(text: Str) -> List<Crossing> {
+  text.words().map(word => Crossing {
+    kind: if word.starts_with("+") { :arrival } else { :departure },
+    country: word[1..3],
+    date: time.Date.from_day_number(word[4..].to_int() else panic("a crossing needs a day")),
+  })
+}

@@ -1,0 +1,42 @@
+import ./notation { crossings_of }
+
+// Writes a stay as "EE:1..5", and a gap as "(-EE +??):5..9", with the crossings that it lacks.
+fn describe(period: Period) -> Text {
+  place = match period.place {
+    :stay(country) => "{country}"
+    :gap(missing) => "({missing.map(describe_missing).join(" ")})"
+  }
+
+  first = if period.first == distant_past { "" } else { "{period.first}" }
+  last = if period.last == distant_future { "" } else { "{period.last}" }
+  "{place}:{first}..{last}"
+}
+
+fn describe_missing(missing: Missing) -> Text {
+  "{if missing.kind == :arrival { "+" } else { "-" }}{missing.country else "??"}"
+}
+
+fn rebuilt(crossings: Str) -> Text { rebuild(crossings_of(crossings)).map(describe).join(" ") }
+
+test "nothing is known before the first crossing" {
+  expect rebuilt("") == "():.."
+  expect rebuilt("+EE:1") == "():..1 EE:1.."
+  expect rebuilt("-EE:1 +FI:1") == "(+EE):..1 EE:1..1 FI:1.."
+}
+
+test "crossings pair up into stays, by their dates" {
+  expect rebuilt("+EE:1 -EE:5 +FI:5") == "():..1 EE:1..5 FI:5.."
+  expect rebuilt("+TH:6 -EE:5 +EE:1") == "():..1 EE:1..5 TH:6.."
+}
+
+test "a gap names the crossings that are missing" {
+  expect rebuilt("+EE:1 +FI:5") == "():..1 EE:1..1 (-EE):1..5 FI:5.."
+  expect rebuilt("+EE:1 -EE:2 -FI:5 +SE:5") == "():..1 EE:1..2 (+FI):2..5 FI:5..5 SE:5.."
+  expect rebuilt("+EE:1 -FI:5 +SE:5") == "():..1 EE:1..1 (-EE +FI):1..5 FI:5..5 SE:5.."
+  expect rebuilt("+EE:1 -EE:5") == "():..1 EE:1..5 (+??):5.."
+}
+
+test "a journey that takes two nights, or ends where it began, is a gap" {
+  expect rebuilt("+EE:1 -EE:5 +FI:7") == "():..1 EE:1..5 (+?? -??):5..7 FI:7.."
+  expect rebuilt("+EE:1 -EE:5 +EE:5") == "():..1 EE:1..5 (+?? -??):5..5 EE:5.."
+}
