@@ -1,6 +1,6 @@
 // A border crossing, as the owner posts it.
 import json { Json }
-import ./calendar { LocalDate }
+import ./calendar { Day, LocalDate }
 import ./country { Country }
 
 pub type Kind = arrival | departure
@@ -14,6 +14,17 @@ pub fn Kind.opposite(self) -> Kind {
   }
 }
 
-pub fn Crossing.is_departure_from(self, country: Str) -> Bool {
-  @kind == :departure and @country == country
+// Whether `next` can come straight after this crossing, with none missing between them.
+pub fn Crossing.leads_to(self, next: Crossing) -> Bool {
+  match @kind {
+    :arrival => next.kind == :departure and next.country == @country
+    :departure => next.kind == :arrival
+      and is_one_journey(@country, @date.day_number(), next.country, next.date.day_number())
+  }
+}
+
+// Whether a departure and the next arrival are the two ends of one journey. It may run overnight,
+// but a longer one could hide a visit, and so could one that comes back to where it began.
+pub fn is_one_journey(origin: Str, left: Day, destination: Str, arrived: Day) -> Bool {
+  origin != destination and arrived <= left + 1
 }

@@ -3,6 +3,7 @@ import json { Json }
 import ./calendar { Day, distant_future, distant_past }
 import ./country { Country }
 import ./crossing { Crossing, Kind }
+import ./travel_order { Step }
 
 // A crossing that must have happened, though its country may not be known.
 pub data Missing { kind: Kind, country: Country? }
@@ -17,37 +18,24 @@ pub data Period { place: Place, first: Day, last: Day }
 
 pub fn rebuild(crossings: [Crossing]) -> List<Period> {
   var periods = List<Period>()
-  var previous: Crossing? = none
-  for next in crossings.sorted_by(crossing => crossing.date) {
-    periods.append(periods_between(previous, next))
-    previous = next
+  var previous: Step? = none
+  for step in travel_order.steps_of(crossings) {
+    periods.append(periods_between(previous, step.crossing))
+    previous = step
   }
 
   periods + periods_between(previous, none)
 }
 
-// Whether a departure and the next arrival are the two ends of one journey. It may run overnight,
-// but a longer one could hide a visit, and so could one that comes back to where it began.
-pub fn is_one_journey(origin: Str, left: Day, destination: Str, arrived: Day) -> Bool {
-  origin != destination and arrived <= left + 1
-}
-
 // `before` is none at the start of the record, and `after` is none at its end.
-fn periods_between(before: Crossing?, after: Crossing?) -> List<Period> {
-  from = before else return gap_between(before, after)
-  first = from.date.day_number()
+fn periods_between(before: Step?, after: Crossing?) -> List<Period> {
+  step = before else return gap_between(none, after)
+  is_joined = if after is some(next) { step.leads_to(next) } else { step.location() is not none }
+  if not is_joined { return gap_between(step.crossing, after) }
+
+  country = step.location() else return []  // She was on a journey.
   last = after?.date.day_number() else distant_future
-
-  match from.kind {
-    :arrival => if after is none or after is some(to) and to.is_departure_from(from.country) {
-      return [Period { place: :stay(from.country), first, last }]
-    }
-    :departure => if after is some(to) and to.kind == :arrival {
-      if is_one_journey(from.country, first, to.country, last) { return [] }
-    }
-  }
-
-  gap_between(before, after)
+  [Period { place: :stay(country), first: step.crossing.date.day_number(), last }]
 }
 
 // A crossing that has lost its partner still shows where she was on its own date, so the gap comes

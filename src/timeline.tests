@@ -40,3 +40,21 @@ test "a journey that takes two nights, or ends where it began, is a gap" {
   expect rebuilt("+EE:1 -EE:5 +FI:7") == "():..1 EE:1..5 (+?? -??):5..7 FI:7.."
   expect rebuilt("+EE:1 -EE:5 +EE:5") == "():..1 EE:1..5 (+?? -??):5..5 EE:5.."
 }
+
+test "crossings on one date are put in the order that joins them up" {
+  expect rebuilt("+EE:1 +FI:5 -EE:5") == "():..1 EE:1..5 FI:5.."
+  expect rebuilt("+EE:1 +PT:5 -DE:5 +DE:5 -EE:5") == "():..1 EE:1..5 DE:5..5 PT:5.."
+  expect rebuilt("+EE:1 +EE:5 -FI:5 +FI:5 -EE:5") == "():..1 EE:1..5 FI:5..5 EE:5.."
+  expect rebuilt("+EE:1 -EE:5 -EE:5 +EE:5 +LV:5 +FI:5 -FI:5")
+    == "():..1 EE:1..5 FI:5..5 EE:5..5 LV:5.."
+}
+
+test "passing through home doesn't hide a time away from it" {
+  expect rebuilt("+EE:1 -FI:5 +EE:5 -EE:5 +LV:5 -LV:9 +LT:9")
+    == "():..1 EE:1..1 (-EE +FI):1..5 FI:5..5 EE:5..5 LV:5..9 LT:9.."
+}
+
+test "where a date ended isn't guessed, though the next departure can settle it" {
+  expect rebuilt("+AT:1 +DE:1") == "():..1 AT:1..1 (-AT):1..1 DE:1..1 (-DE):1.."
+  expect rebuilt("+AT:1 +DE:1 -AT:5 +IT:5") == "():..1 DE:1..1 (-DE):1..1 AT:1..5 IT:5.."
+}
