@@ -5,7 +5,19 @@ import ./country { Country }
 
 pub type Kind = arrival | departure
 
-pub data Crossing is Json { kind: Kind, country: Country, date: LocalDate }
+pub data Crossing is Json {
+  kind: Kind,
+  country: Country,
+  date: LocalDate,
+
+  // It came after a crossing that's dated a day later, as on a flight east over the date line.
+  date_went_back: Bool = false,
+}
+
+// The day whose crossings this one is put in order with. It's still counted on its own date.
+pub fn Crossing.travel_day(self) -> Int {
+  @date.day_number() + if @date_went_back { 1 } else { 0 }
+}
 
 pub fn Kind.opposite(self) -> Kind {
   match self {

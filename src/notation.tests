@@ -1,5 +1,5 @@
 // A short way for tests to write crossings. "+EE:1 -EE:5" is an arrival in Estonia on day 1, and a
-// departure from it on day 5.
+// departure from it on day 5. In "+US<4", the date has gone back to day 4.
 import time
 import ./crossing { Crossing }
 
@@ -8,5 +8,6 @@ pub fn crossings_of(text: Str) -> List<Crossing> {
     kind: if word.starts_with("+") { :arrival } else { :departure },
     country: word[1..3],
     date: time.Date.from_day_number(word[4..].to_int() else panic("a crossing needs a day")),
+    date_went_back: word[3] == '<',
   })
 }

@@ -16,6 +16,11 @@ pub type Place = stay(Country) | gap(List<Missing>)
 // usually share a date. A journey between two countries belongs to no period.
 pub data Period { place: Place, first: Day, last: Day }
 
+// The local date can go back between two crossings, so their days may come in either order.
+fn Period.between(take place: Place, one: Day, other: Day) -> Period {
+  Period { place, first: min(one, other), last: max(one, other) }
+}
+
 pub fn rebuild(crossings: [Crossing]) -> List<Period> {
   var periods = List<Period>()
   var previous: Step? = none
@@ -35,7 +40,7 @@ fn periods_between(before: Step?, after: Crossing?) -> List<Period> {
 
   country = step.location() else return []  // She was on a journey.
   last = after?.date.day_number() else distant_future
-  [Period { place: :stay(country), first: step.crossing.date.day_number(), last }]
+  [Period.between(:stay(country), step.crossing.date.day_number(), last)]
 }
 
 // A crossing that has lost its partner still shows where she was on its own date, so the gap comes
@@ -65,7 +70,7 @@ fn gap_between(before: Crossing?, after: Crossing?) -> List<Period> {
     periods.push(Period { place: :stay(country), first, last: first })
   }
 
-  periods.push(Period { place: :gap(missing), first, last })
+  periods.push(Period.between(:gap(missing), first, last))
   if left is some(country) {
     periods.push(Period { place: :stay(country), first: last, last })
   }

@@ -58,3 +58,10 @@ test "where a date ended isn't guessed, though the next departure can settle it"
   expect rebuilt("+AT:1 +DE:1") == "():..1 AT:1..1 (-AT):1..1 DE:1..1 (-DE):1.."
   expect rebuilt("+AT:1 +DE:1 -AT:5 +IT:5") == "():..1 DE:1..1 (-DE):1..1 AT:1..5 IT:5.."
 }
+
+test "a flight over the date line can land on the date before it left" {
+  expect rebuilt("+JP:1 -JP:5 +US<4") == "():..1 JP:1..5 US:4.."
+  expect rebuilt("+TH:1 -TH:4 +JP:5 -JP:5 +US<4") == "():..1 TH:1..4 JP:5..5 US:4.."
+  expect rebuilt("+JP:1 -JP:5 +US<4 -US<4 +MX:5") == "():..1 JP:1..5 US:4..4 MX:5.."
+  expect rebuilt("+JP:1 -JP:5 -US<4 +MX:5") == "():..1 JP:1..5 (+US):4..5 US:4..4 MX:5.."
+}

@@ -15,9 +15,9 @@ pub fn Step.location(self) -> Country? {
 }
 
 pub fn steps_of(crossings: [Crossing]) -> List<Step> {
-  // The key has every field, so that the order of posting can't matter.
-  sorted = crossings.sorted_by(it => (it.date, it.country[..], Int(it.kind)))
-  days = sorted.chunks_by(crossing => crossing.date).map(same_date => TravelDay(same_date))
+  // The key covers every field, so that the order of posting can't matter.
+  sorted = crossings.sorted_by(it => (it.travel_day(), it.country[..], Int(it.kind), it.date))
+  days = sorted.chunks_by(it => it.travel_day()).map(same_day => TravelDay(same_day))
 
   var steps = List<Step>()
   for index, day in days {
