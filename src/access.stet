@@ -34,3 +34,14 @@ pub OwnerOrAdviser is verbs.Caller<Text> {
     OwnerOrAdviser {}
   }
 }
+
+pub check Adviser { pub caller: SignedIn<Text> }
+
+pub Adviser is verbs.Caller<Text> {
+  checks = ["not owner", "not accountant"]
+
+  fn admit(take by: SignedIn<Text>, _given: (), edit _tx: NoDatabase) -> Adviser {
+    require_role(by, [:adviser])
+    Adviser { caller: by }
+  }
+}

@@ -10,11 +10,13 @@ import server/http
 import server/saved_state
 import ./routes/crossings
 import ./routes/stays
+import ./routes/limits
 import ./state { database }
 
 fn add_routes(edit router: http.Router<Text>) {
   crossings.add_routes(edit router)
   stays.add_routes(edit router)
+  limits.add_routes(edit router)
   router.health("/healthz", () => true)
 }
 

@@ -120,3 +120,34 @@ test "a missing crossing is reported until it's posted" {
     expect reply.json_at("stays.1") == `{"country":"TH","from":"2027-01-10","to":null}`
   })
 }
+
+const schengen =
+  `{"countries":["DE","FR"],"max_days":90,"window":{"rolling_days":180},"partial_days":"both"}`
+
+const britain =
+  `{"countries":["GB"],"max_days":15,"window":"calendar_year","partial_days":"arrival"}`
+
+fn put_limit(name: Str, body: Str) -> Reply { client("adviser").put("/limits/{name}", body) }
+
+test "the adviser adds, replaces and removes a limit" {
+  with_server(() => {
+    expect put_limit("schengen", schengen).status() == 201
+    expect put_limit("britain", britain).status() == 201
+    expect put_limit("britain", britain.replace("15", "45")).status() == 200
+    expect client("owner").get("/limits").int_at("limits.0.max_days") == 45
+
+    expect client("adviser").delete("/limits/britain").status() == 204
+    expect client("adviser").delete("/limits/britain").status() == 404
+    expect client("owner").get("/limits").text_at("limits.0.name") == "schengen"
+  })
+}
+
+test "a limit that makes no sense is refused" {
+  with_server(() => {
+    expect put_limit("Schengen", schengen).text_at("error") == "invalid_name"
+    expect put_limit("britain", britain.replace("GB", "UK")).status() == 400
+    expect put_limit("britain", britain.replace(`"GB"`, "")).status() == 400
+    expect put_limit("britain", britain.replace("15", "-1")).status() == 400
+    expect put_limit("schengen", schengen.replace("180", "0")).status() == 400
+  })
+}

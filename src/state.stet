@@ -5,13 +5,16 @@ import server/saved_state { Tx }
 import server/store
 import ./access { Role }
 import ./crossing { Crossing }
+import ./limit { Limit }
 import ./timeline { Period }
 
 const max_crossings = 20_000
 const max_crossings_on_a_date = 100
+const max_limits = 200
 
 pub type State {
   pub crossings: store.Table<Text, Crossing, store.InMemory, CrossingIndexes> = store.Table(),
+  pub limits: store.Table<Text, Limit> = store.Table(),  // by name
 }
 
 pub State is store.Tables
@@ -28,7 +31,7 @@ CrossingIndexes is store.Indexes<Text, Crossing> {
 
 pub State is saved_state.Stored {
   fn rules(before: State, after: State, edit tx: Tx) {
-    State { crossings } = after
+    State { crossings, limits } = after
     role = Role.from_name(tx.user_id)
 
     by_owner = crossings.all_changes(before.crossings, (_, _, _) => role == Role.owner)
@@ -50,6 +53,15 @@ pub State is saved_state.Stored {
       "each date's crossings are within their quota",
       dates_have_room,
       message: "There are too many crossings on that date.",
+    )
+
+    by_adviser = limits.all_changes(before.limits, (_, _, _) => role == Role.adviser)
+    tx.guard_rule("only the adviser changes limits", by_adviser)
+
+    tx.guard_rule(
+      "the limits are within their quota",
+      limits.size() <= max_limits,
+      message: "There are too many limits.",
     )
   }
 }

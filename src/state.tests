@@ -25,3 +25,18 @@ test "there are at most 20,000 crossings, and 100 on a date" {
   expect not is_allowed(:owner, state => state.add_crossings(20_001, per_date: 100))
   expect not is_allowed(:owner, state => state.add_crossings(101, per_date: 101))
 }
+
+fn State.add_limits(edit self, count: Int) {
+  limit = Limit { countries: ["EE"], max_days: 182, window: :calendar_year, partial_days: :both }
+  for number in 0..count { @limits.insert("{number}", limit) }
+}
+
+test "only the adviser changes limits" {
+  role = each(Role.all)
+  expect is_allowed(role, state => state.add_limits(1)) == (role == :adviser)
+}
+
+test "there are at most 200 limits" {
+  expect is_allowed(:adviser, state => state.add_limits(200))
+  expect not is_allowed(:adviser, state => state.add_limits(201))
+}

@@ -1,6 +1,6 @@
 // The routes for the owner's record of crossings.
 import error
-import format
+import format { Flat }
 import json { Json }
 import server/http { Created, Reply, Request, Response }
 import server/verbs { Verbs }
@@ -17,10 +17,10 @@ pub fn add_routes(edit router: http.Router<Text>) {
   router.write("DELETE /crossings/:id", remove)
 }
 
-data CrossingView is Json { id: Text, crossing: format.Flat<Crossing> }
+data CrossingView is Json { id: Text, crossing: Flat<Crossing> }
 
 fn view_of(id: Str, crossing: Crossing) -> CrossingView {
-  CrossingView { id, crossing: format.Flat { value: crossing } }
+  CrossingView { id, crossing: Flat(crossing) }
 }
 
 type PageSize = Int where 1 <= it <= 1000
