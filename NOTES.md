@@ -6,6 +6,9 @@ The spec leaves these open. Each has the answer that the service uses today.
   and not only to those of the countries on either side of it.
 - **Where was she before her first crossing?** That's a gap too. Until the record reaches back over
   a limit's whole window, a trip that would really fit may be reported as uncertain.
+- **What about crossings whose absence leaves no trace?** Crossings that join up are believed. If she
+  forgets a whole round trip, or has posted nothing since she left the country of her last arrival,
+  she's counted as having stayed, in the minimum too.
 - **Where is she between her last crossing and a planned trip?** Still in the country that she last
   arrived in. If she means to go elsewhere first, that has to be part of the plan.
 - **Does a limit that's already exceeded stop a trip to somewhere else?** No. A day of a trip is

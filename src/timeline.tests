@@ -1,3 +1,5 @@
+import random
+import time
 import ./notation { crossings_of }
 
 // Writes a stay as "EE:1..5", and a gap as "(-EE +??):5..9", with the crossings that it lacks.
@@ -64,4 +66,41 @@ test "a flight over the date line can land on the date before it left" {
   expect rebuilt("+TH:1 -TH:4 +JP:5 -JP:5 +US<4") == "():..1 TH:1..4 JP:5..5 US:4.."
   expect rebuilt("+JP:1 -JP:5 +US<4 -US<4 +MX:5") == "():..1 JP:1..5 US:4..4 MX:5.."
   expect rebuilt("+JP:1 -JP:5 -US<4 +MX:5") == "():..1 JP:1..5 (+US):4..5 US:4..4 MX:5.."
+}
+
+test "stops between overnight journeys join up with the days on both sides" {
+  expect rebuilt("+EE:0 -EE:1 +GB:2 -GB:2 +EE:2 -EE:2 +LV:3")
+    == "():..0 EE:0..1 GB:2..2 EE:2..2 LV:3.."
+  expect rebuilt("+LV:2 -LV:3 +GB:3 -GB:3 +EE:3 -EE:3 +GB:4 -GB:4 +US:4")
+    == "():..2 LV:2..3 GB:3..3 EE:3..3 GB:4..4 US:4.."
+}
+
+test "a day trip is doubted if it may have been a day between overnight journeys" {
+  expect rebuilt("+EE:0 +GB:2 -GB:2 +EE:2 -EE:2 +LV:3").starts_with("():..0 EE:0..0 (-EE):0..2")
+  expect rebuilt("+EE:0 +GB:2 -GB:2 +EE:2 -EE:2 +LV:4").starts_with("():..0 EE:0..2 GB:2..2")
+}
+
+test "an overnight journey is doubted if the day after it may have been a day trip" {
+  expect rebuilt("+EE:0 -EE:1 -LV:2 +GB:2 -GB:2 +LV:2").starts_with("():..0 EE:0..1 (+?? -??):1..2")
+}
+
+// With few countries and days, these often share both.
+type Few = Int where 0 <= it <= 3
+
+test "any crossings give the same periods, in whatever order they're posted" (
+  drawn: List<(Kind, Few, Few, Bool)>,
+  seed: u64,
+) {
+  countries: List<Country> = ["EE", "LV", "GB", "US"]
+  var crossings = drawn.map(((kind, place, day, date_went_back)) => Crossing {
+    kind,
+    country: countries[place],
+    date: time.Date.from_day_number(day),
+    date_went_back,
+  })
+
+  periods = rebuild(crossings)
+  var rng = random.new(seed)
+  rng.shuffle(edit crossings)
+  expect rebuild(crossings) == periods
 }

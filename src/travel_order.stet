@@ -17,11 +17,18 @@ pub fn Step.location(self) -> Country? {
 pub fn steps_of(crossings: [Crossing]) -> List<Step> {
   // The key covers every field, so that the order of posting can't matter.
   sorted = crossings.sorted_by(it => (it.travel_day(), it.country[..], Int(it.kind), it.date))
-  days = sorted.chunks_by(it => it.travel_day()).map(same_day => TravelDay(same_day))
+  var days = sorted.chunks_by(it => it.travel_day()).map(same_day => TravelDay(same_day))
+
+  // How a day has to begin limits how the one before it can end.
+  var onward: Country? = none
+  for index in reverse 0..days.size {
+    days[index].onward = days[index].entries.first()?.country else onward
+    onward = days[index].forced_first_arrival()
+  }
 
   var steps = List<Step>()
   for index, day in days {
-    steps.append((copy day).steps(steps.last(), days.get(index + 1)))
+    steps.append((copy day).steps(steps.last(), days[index + 1..]))
   }
 
   steps
@@ -32,10 +39,16 @@ type Stop { arrival: Crossing, departure: Crossing }
 
 // One date's crossings. `exits` and `entries` are the departures and arrivals that are left once
 // the stops are paired off. If nothing is missing, there's at most one of each.
-type TravelDay { exits: List<Crossing> = [], stops: List<Stop> = [], entries: List<Crossing> = [] }
+type TravelDay {
+  number: Int,
+  exits: List<Crossing> = [],
+  stops: List<Stop> = [],
+  entries: List<Crossing> = [],
+  onward: Country? = none,  // the country that has to come after the last stop
+}
 
 fn TravelDay.new(by_country: [Crossing]) -> TravelDay {
-  var day = TravelDay {}
+  var day = TravelDay { number: by_country[0].travel_day() }
   for crossings in by_country.chunks_by(crossing => crossing.country) {
     arrivals = crossings.filter(crossing => crossing.kind == :arrival)
     departures = crossings.filter(crossing => crossing.kind == :departure)
@@ -51,42 +64,83 @@ fn TravelDay.new(by_country: [Crossing]) -> TravelDay {
   day
 }
 
-fn TravelDay.steps(take self, previous: Step?, next: TravelDay?) -> List<Step> {
-  origin = if previous is some(step) { step.location() } else { none }
-  destination = if next?.exits is some([exit]) { some(exit.country) } else { none }
+// A country can't follow itself, so one that has over half of the stops must have the first. The
+// onward country can't have the last stop, so half of them is enough for it.
+fn TravelDay.forced_first_arrival(self) -> Country? {
+  if @stops.is_empty() { return @onward }
 
-  @open_round_trip(origin)
+  for stop in @stops {
+    country = stop.arrival.country
+    places_open_to_it = if @onward == country { @stops.size - 1 } else { @stops.size }
+    if 2 * count_stops_in(@stops, country) > places_open_to_it { return country }
+  }
+
+  none
+}
+
+fn count_stops_in(stops: [Stop], country: Str) -> Int {
+  stops.count(stop => stop.arrival.country == country)
+}
+
+fn TravelDay.steps(take self, previous: Step?, later: [TravelDay]) -> List<Step> {
+  origin = if previous is some(step) { step.location() } else { none }
+  destination = if later.first()?.exits is some([exit]) { some(exit.country) } else { none }
+
+  if origin is some(home) and @is_day_trip(home, later) { @start_and_end_in(home) }
   @exits.sort_by(exit => origin != exit.country)
   @entries.sort_by(entry => destination == entry.country)
-  crossings = @route(next)
+  crossings = @route(previous?.crossing.country)
 
   // If some are missing, she may have ended the date in any country that she entered.
   is_complete = previous is some(step) and step.leads_to(crossings[0]) and joins_up(crossings)
   has_one_ending = @stops.is_empty() and @entries.all(entry => entry.country == @entries[0].country)
   is_confirmed = @entries.any(entry => destination == entry.country)
+  is_ending_known = is_complete or has_one_ending or is_confirmed
+
+  // What looks like a journey into tomorrow may be a missing arrival and then a day trip.
+  may_have_arrived = crossings[crossings.size - 1].kind == :departure
+    and later.first() is some(next)
+    and next.has_only_stops()
+    and not @journey_could_end(later)
 
   var steps = crossings.map(crossing => Step { crossing })
-  steps[steps.size - 1].is_in_doubt = not (is_complete or has_one_ending or is_confirmed)
+  steps[steps.size - 1].is_in_doubt = may_have_arrived or not is_ending_known
   steps
 }
 
-// On a day trip, what looks like a stop in the country that she woke up in is really the first
-// departure and the last arrival.
-fn TravelDay.open_round_trip(edit self, origin: Country?) {
-  if not (@exits.is_empty() and @entries.is_empty()) { return }
-  home = @stops.remove(@stops.find_where(stop => origin == stop.arrival.country) else return)
-  @exits.push(home.departure)
-  @entries.push(home.arrival)
+fn TravelDay.has_only_stops(self) -> Bool { @exits.is_empty() and @entries.is_empty() }
+
+// A day trip has the same crossings as a day of stops between two overnight journeys, so only the
+// later days can tell them apart.
+fn TravelDay.is_day_trip(self, home: Str, later: [TravelDay]) -> Bool {
+  @has_only_stops() and count_stops_in(@stops, home) > 0 and not @journey_could_end(later)
+}
+
+// Whether a journey that's under way tonight would end in an arrival, after any days of stops.
+fn TravelDay.journey_could_end(self, later: [TravelDay]) -> Bool {
+  for index, day in later {
+    if day.number != @number + index + 1 { break }
+    if not day.has_only_stops() { return day.exits.is_empty() }
+  }
+
+  false
+}
+
+// On a day trip, what looks like a stop at home is really the first departure and the last arrival.
+fn TravelDay.start_and_end_in(edit self, home: Str) {
+  index = @stops.find_where(stop => stop.arrival.country == home) else panic("it's a day trip")
+  stop = @stops.remove(index)
+  @exits.push(stop.departure)
+  @entries.push(stop.arrival)
+  @onward = stop.arrival.country
 }
 
 // The exits, then the stops, then the entries.
-fn TravelDay.route(self, next: TravelDay?) -> List<Crossing> {
-  onward = @entries.first()?.country
-    else next?.stops.first()?.arrival.country
-    else next?.entries.first()?.country
+fn TravelDay.route(self, last_country: Country?) -> List<Crossing> {
   var crossings = copy @exits, remaining = copy @stops
   while not remaining.is_empty() {
-    stop = remaining.remove(choose_stop(remaining, crossings.last()?.country, onward))
+    just_left = crossings.last()?.country else last_country
+    stop = remaining.remove(choose_stop(remaining, just_left, @onward))
     crossings.extend([stop.arrival, stop.departure])
   }
 
@@ -99,8 +153,7 @@ fn TravelDay.route(self, next: TravelDay?) -> List<Crossing> {
 fn choose_stop(stops: [Stop], just_left: Country?, onward: Country?) -> Int {
   best = stops.find_max_by(stop => {
     country = stop.arrival.country
-    visits = stops.count(other => other.arrival.country == country)
-    (just_left != country, visits, onward == country)
+    (just_left != country, count_stops_in(stops, country), onward == country)
   })
 
   best else panic("there's a stop to choose")

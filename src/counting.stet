@@ -1,0 +1,101 @@
+// Counts the dates that she spent in a set of countries. Each date is marked as counting or not,
+// and the marks are added up, so no date can count twice.
+import ./country { Country }
+import ./limit { PartialDays }
+import ./timeline { Period, Place }
+
+// The minimum has her spend every gap outside the countries, and the maximum inside them.
+pub type Bound = minimum | maximum
+
+pub data Count { min: Int, max: Int }
+
+// What makes a date count.
+pub data Rule { countries: Set<Country>, partial_days: PartialDays }
+
+pub fn count(periods: [Period], rule: Rule, first: Int, last: Int) -> Count {
+  require first <= last
+
+  Count {
+    min: running_totals(periods, rule, :minimum, first, last)[last - first + 1],
+    max: running_totals(periods, rule, :maximum, first, last)[last - first + 1],
+  }
+}
+
+// Item n is how many of the n days from `first` on count.
+pub fn running_totals(
+  periods: [Period],
+  rule: Rule,
+  bound: Bound,
+  first: Int,
+  last: Int,
+) -> List<Int> {
+  require first <= last
+
+  var totals: List<Int> = [0]
+  for index, presence in presence_by_day(periods, rule, bound, first, last) {
+    totals.push(totals[index] + if presence.counts(rule.partial_days) { 1 } else { 0 })
+  }
+
+  totals
+}
+
+// When she was in a rule's countries on one date, and whether she was anywhere else too.
+type Presence {
+  at_all: Bool = false,
+  at_start: Bool = false,
+  at_end: Bool = false,
+  without_crossing: Bool = false,
+  also_elsewhere: Bool = false,
+}
+
+fn Presence.counts(self, partial_days: PartialDays) -> Bool {
+  match partial_days {
+    :both => @at_all
+    :arrival => @at_end
+    :departure => @at_start
+    :neither => @without_crossing or (@at_start and @at_end and not @also_elsewhere)
+  }
+}
+
+fn presence_by_day(
+  periods: [Period],
+  rule: Rule,
+  bound: Bound,
+  first: Int,
+  last: Int,
+) -> List<Presence> {
+  require first <= last
+
+  var days = List.filled(last - first + 1, Presence {})
+  for period in periods {
+    mark(edit days, first, period, rule.includes(period.place, bound))
+  }
+
+  days
+}
+
+// Adds a period to the days that it touches. `days[0]` is the day `first`.
+fn mark(edit days: List<Presence>, first: Int, period: Period, is_inside: Bool) {
+  for index in max(period.first - first, 0)..min(period.last - first + 1, days.size) {
+    days[index] = days[index].with_period(period, is_inside, first + index)
+  }
+}
+
+fn Presence.with_period(self, period: Period, is_inside: Bool, day: Int) -> Presence {
+  if not is_inside { return Presence { ..self, also_elsewhere: true } }
+
+  Presence {
+    ..self,
+    at_all: true,
+    at_start: @at_start or period.first < day,
+    at_end: @at_end or day < period.last,
+    without_crossing: @without_crossing or period.first < day < period.last,
+  }
+}
+
+fn Rule.includes(self, place: Place, bound: Bound) -> Bool {
+  match place {
+    :stay(country) => @countries.has(country)
+    :gap(_) => bound == :maximum
+  }
+}
