@@ -1,11 +1,15 @@
 // Dates as callers write them, and as the day numbers that are counted.
+import error
 import time
 
 // The range catches a mistyped year, and bounds the work that one request can ask for.
 pub type LocalDate = time.Date where 1900 <= it.year <= 2199, "must be in the years 1900 to 2199"
 
-// The latest date that it is anywhere on Earth, where clocks run up to 14 hours ahead of UTC.
-pub fn latest_date(now: Moment) -> time.Date { time.date(now + 14h) }
+// Refuses a date that hasn't begun anywhere on Earth, where clocks run up to 14 hours ahead of UTC.
+pub fn refuse_if_future(field: Str, date: time.Date, now: Moment) {
+  if date <= time.date(now + 14h) { return }
+  fail error.with_field(error.bad_request("That date hasn't come yet.", code: "future_date"), field)
+}
 
 // A date as a count of days from 1970-01-01.
 pub type Day = time.DayNumber
@@ -18,3 +22,5 @@ pub const distant_future: Day = 2_900_000
 pub fn date_of(day: Day) -> time.Date? {
   if distant_past < day < distant_future { time.Date.from_day_number(day) } else { none }
 }
+
+pub fn new_years_day(day: Day) -> Int { day - time.Date.from_day_number(day).day_of_year() + 1 }

@@ -1,13 +1,19 @@
 // Counts the dates that she spent in a set of countries. Each date is marked as counting or not,
 // and the marks are added up, so no date can count twice.
 import ./country { Country }
-import ./limit { PartialDays }
 import ./timeline { Period, Place }
 
 // The minimum has her spend every gap outside the countries, and the maximum inside them.
 pub type Bound = minimum | maximum
 
 pub data Count { min: Int, max: Int }
+
+// Which days count when only a part of them is spent in the limit's countries.
+pub type PartialDays =
+  | both       // Any part of a day counts.
+  | arrival    // A day counts if she's there when it ends.
+  | departure  // A day counts if she's there when it begins.
+  | neither    // Only whole days count.
 
 // What makes a date count.
 pub data Rule { countries: Set<Country>, partial_days: PartialDays }

@@ -1,5 +1,7 @@
 // A limit on the days spent in a country or a group of them, as the adviser enters it.
 import json { Json }
+import ./calendar { Day }
+import ./counting { Count, PartialDays, Rule }
 import ./country { Country }
 
 pub type DayCount = Int where 0 <= it <= 36_600
@@ -8,16 +10,28 @@ pub type Group = List<Country> where 1 <= it.size <= 300
 
 pub type Window = calendar_year | rolling_days(WindowLength)
 
-// Which days count when only a part of them is spent in the limit's countries.
-pub type PartialDays =
-  | both       // Any part of a day counts.
-  | arrival    // A day counts if she's there when it ends.
-  | departure  // A day counts if she's there when it begins.
-  | neither    // Only whole days count.
-
 pub data Limit is Json {
   countries: Group,
   max_days: DayCount,
   window: Window,
   partial_days: PartialDays,
+}
+
+// The first day of the window that ends on `day`.
+pub fn Window.first_day(self, day: Day) -> Int {
+  match self {
+    :calendar_year => calendar.new_years_day(day)
+    :rolling_days(length) => day - length + 1
+  }
+}
+
+pub fn Limit.rule(self) -> Rule {
+  Rule { countries: Set.of(@countries), partial_days: @partial_days }
+}
+
+// It's uncertain if it depends on where she was during a gap.
+pub type Verdict = fits | uncertain | exceeds
+
+pub fn Limit.verdict(self, days: Count) -> Verdict {
+  if days.max <= @max_days { :fits } else if days.min <= @max_days { :uncertain } else { :exceeds }
 }

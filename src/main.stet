@@ -11,12 +11,14 @@ import server/saved_state
 import ./routes/crossings
 import ./routes/stays
 import ./routes/limits
+import ./routes/totals
 import ./state { database }
 
 fn add_routes(edit router: http.Router<Text>) {
   crossings.add_routes(edit router)
   stays.add_routes(edit router)
   limits.add_routes(edit router)
+  totals.add_routes(edit router)
   router.health("/healthz", () => true)
 }
 

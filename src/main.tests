@@ -2,7 +2,9 @@
 // 2027-03-01, just after 09:00 UTC.
 import json
 import tasks
-import server/scenarios { Reply, TestClient, anonymous, as_user, kill, start, wait }
+import server/scenarios {
+  Reply, TestClient, anonymous, as_user, day, kill, move_clock, start, wait,
+}
 
 with scenarios
 
@@ -149,5 +151,52 @@ test "a limit that makes no sense is refused" {
     expect put_limit("britain", britain.replace(`"GB"`, "")).status() == 400
     expect put_limit("britain", britain.replace("15", "-1")).status() == 400
     expect put_limit("schengen", schengen.replace("180", "0")).status() == 400
+  })
+}
+
+// Germany and France for the 62 days from December 1 to January 31, and Britain on both sides.
+fn post_winter() {
+  _ = put_limit("britain", britain)
+  _ = put_limit("schengen", schengen)
+  _ = arrive("GB", "2025-12-01")
+  borders = [("GB", "DE", "2026-12-01"), ("DE", "FR", "2027-01-10"), ("FR", "GB", "2027-01-31")]
+  for (from, to, date) in borders {
+    expect depart(from, date).status() == 201 and arrive(to, date).status() == 201
+  }
+}
+
+fn totals_on(date: Str) -> Reply { client("owner").get("/totals?on={date}") }
+
+test "a day leaves a rolling window after exactly its length" {
+  with_server(() => {
+    post_winter()
+    expect client("adviser").get("/totals").json_at("limits.1")
+      == `{"name":"schengen","from":"2026-09-03","days":{"min":62,"max":62},"max_days":90,"verdict":"fits"}`
+
+    expect totals_on("2027-05-29").text_at("error") == "future_date"
+    move_clock(100 * day)
+    expect totals_on("2027-05-29").int_at("limits.1.days.max") == 62
+    expect totals_on("2027-05-30").int_at("limits.1.days.max") == 61
+  })
+}
+
+test "a yearly limit starts again on January 1, and may be used to its last day" {
+  with_server(() => {
+    post_winter()
+    expect totals_on("2026-12-31").int_at("limits.0.days.max") == 334
+    expect totals_on("2027-01-01").int_at("limits.0.days.max") == 0
+    expect totals_on("2027-02-14").text_at("limits.0.verdict") == "fits"
+    expect totals_on("2027-02-15").text_at("limits.0.verdict") == "exceeds"
+    expect totals_on("2025-12-10").json_at("limits.0.days") == `{"min":10,"max":344}`
+    expect totals_on("2025-12-10").text_at("limits.0.verdict") == "uncertain"
+  })
+}
+
+test "today is her local date if a crossing shows that it's ahead of UTC" {
+  with_server(() => {
+    wait(2h)
+    expect client("owner").get("/totals").text_at("on") == "2027-03-01"
+    _ = arrive("NZ", "2027-03-02")
+    expect client("owner").get("/totals").text_at("on") == "2027-03-02"
   })
 }

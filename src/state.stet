@@ -23,6 +23,12 @@ pub const database = saved_state.Database<State>.new()
 
 pub fn State.periods(self) -> List<Period> { timeline.rebuild(@crossings.all().values()) }
 
+// The date in UTC, unless a crossing shows that it's already later where she is.
+pub fn State.today(self, now: Moment) -> time.Date {
+  latest = @crossings.all_by(it => it.date).after(time.date(now)).reversed().limit(1).values()
+  latest.first()?.date else time.date(now)
+}
+
 pub data CrossingIndexes { date: store.Index<time.Date> }
 
 CrossingIndexes is store.Indexes<Text, Crossing> {

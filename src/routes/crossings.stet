@@ -39,13 +39,7 @@ fn list(_: OwnerOrAdviser, request: Request, wanted: Wanted) -> Page {
 
 fn add(owner: Owner, request: Request, crossing: Crossing) -> Response {
   database.write(request, owner.caller, (state, tx) => {
-    if crossing.date > calendar.latest_date(tx.now) {
-      fail error.with_field(
-        error.bad_request("That date hasn't come yet.", code: "future_date"),
-        "date",
-      )
-    }
-
+    calendar.refuse_if_future("date", crossing.date, tx.now)
     id = tx.new_id()
     state.crossings.insert(id, crossing)
     Created(view_of(id, crossing)).respond()
