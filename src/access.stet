@@ -6,7 +6,7 @@ import server/verbs { NoDatabase }
 
 pub type Role = owner | adviser | accountant
 
-fn require_role(caller: SignedIn<Text>, allowed: [Role]) {
+pub fn require_role(caller: SignedIn<Text>, allowed: [Role]) {
   if not allowed.any(role => role.name == caller.id) {
     fail error.forbidden("Your token doesn't allow that.")
   }

@@ -3,6 +3,7 @@ import error
 import time
 
 // The range catches a mistyped year, and bounds the work that one request can ask for.
+pub type Year = Int where 1900 <= it <= 2199
 pub type LocalDate = time.Date where 1900 <= it.year <= 2199, "must be in the years 1900 to 2199"
 
 // Refuses a date that hasn't begun anywhere on Earth, where clocks run up to 14 hours ahead of UTC.
@@ -24,3 +25,10 @@ pub fn date_of(day: Day) -> time.Date? {
 }
 
 pub fn new_years_day(day: Day) -> Int { day - time.Date.from_day_number(day).day_of_year() + 1 }
+
+// The first and last days of a year.
+pub fn days_of_year(year: Year) -> (Day, Day) {
+  first = time.Date { year, month: 1, day: 1 }
+  last = time.Date { year, month: 12, day: 31 }
+  (first.day_number(), last.day_number())
+}

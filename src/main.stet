@@ -12,6 +12,7 @@ import ./routes/crossings
 import ./routes/stays
 import ./routes/limits
 import ./routes/totals
+import ./routes/years
 import ./state { database }
 
 fn add_routes(edit router: http.Router<Text>) {
@@ -19,6 +20,7 @@ fn add_routes(edit router: http.Router<Text>) {
   stays.add_routes(edit router)
   limits.add_routes(edit router)
   totals.add_routes(edit router)
+  years.add_routes(edit router)
   router.health("/healthz", () => true)
 }
 

@@ -200,3 +200,20 @@ test "today is her local date if a crossing shows that it's ahead of UTC" {
     expect client("owner").get("/totals").text_at("on") == "2027-03-02"
   })
 }
+
+test "a year is totaled by country and by limit, up to today" {
+  with_server(() => {
+    post_winter()
+    reply = client("accountant").get("/years/2027")
+    expect reply.json_at("countries.0") == `{"country":"DE","days":{"min":10,"max":10}}`
+    expect reply.json_at("countries.1") == `{"country":"FR","days":{"min":22,"max":22}}`
+    expect reply.json_at("countries.2") == `{"country":"GB","days":{"min":30,"max":30}}`
+    expect reply.json_at("limits.1") == `{"name":"schengen","days":{"min":31,"max":31}}`
+    expect not reply.body.contains("2027-")
+
+    earlier = client("accountant").get("/years/2025")
+    expect earlier.json_at("countries") == `[{"country":"GB","days":{"min":31,"max":365}}]`
+    expect client("accountant").get("/years/2024").json_at("limits.1.days") == `{"min":0,"max":366}`
+    expect client("accountant").get("/years/2028").status() == 404
+  })
+}
