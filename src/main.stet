@@ -13,6 +13,7 @@ import ./routes/stays
 import ./routes/limits
 import ./routes/totals
 import ./routes/years
+import ./routes/trips
 import ./state { database }
 
 fn add_routes(edit router: http.Router<Text>) {
@@ -21,6 +22,7 @@ fn add_routes(edit router: http.Router<Text>) {
   limits.add_routes(edit router)
   totals.add_routes(edit router)
   years.add_routes(edit router)
+  trips.add_routes(edit router)
   router.health("/healthz", () => true)
 }
 

@@ -217,3 +217,54 @@ test "a year is totaled by country and by limit, up to today" {
     expect client("accountant").get("/years/2028").status() == 404
   })
 }
+
+fn trip_json(country: Str, arrival: Str, departure: Str) -> Text {
+  stay = json.object().put("country", country).put("arrival", arrival).put("departure", departure)
+  "\{\"stays\":[{stay.finish()}]}"
+}
+
+fn check_trip(country: Str, arrival: Str, departure: Str) -> Reply {
+  client("owner").post("/trips/check", trip_json(country, arrival, departure))
+}
+
+test "a planned trip is tested against every limit" {
+  with_server(() => {
+    post_winter()
+    expect check_trip("FR", "2027-03-10", "2027-04-06").json_at("fits") == "true"
+
+    reply = check_trip("FR", "2027-03-10", "2027-04-07")
+    expect reply.json_at("fits") == "false" and reply.text_at("limits.0.verdict") == "fits"
+    expect reply.json_at("limits.1")
+      == `{"name":"schengen","peak":{"min":91,"max":91},"max_days":90,"verdict":"exceeds","first_day_over":"2027-04-07"}`
+
+    expect check_trip("FR", "2027-03-10", "2027-03-09").status() == 400
+    expect check_trip("FR", "2027-01-30", "2027-03-09").text_at("error") == "starts_too_early"
+  })
+}
+
+test "each route admits just its roles" {
+  with_server(() => {
+    id = arrive("EE", "2027-01-01").text_at("id")
+    routes: List<(Text, Text, Text, Text)> = [
+      ("POST", "/crossings", crossing_json("arrival", "FI", "2027-01-02"), "owner"),
+      ("DELETE", "/crossings/{id}", "", "owner"),
+      ("PUT", "/limits/britain", britain, "adviser"),
+      ("DELETE", "/limits/britain", "", "adviser"),
+      ("GET", "/crossings", "", "owner adviser"),
+      ("GET", "/stays", "", "owner adviser"),
+      ("GET", "/gaps", "", "owner adviser"),
+      ("GET", "/limits", "", "owner adviser"),
+      ("GET", "/totals", "", "owner adviser"),
+      ("POST", "/trips/check", trip_json("FR", "2027-04-01", "2027-04-02"), "owner adviser"),
+      ("GET", "/years/2027", "", "owner adviser accountant"),
+    ]
+
+    for (method, path, body, roles) in routes {
+      expect anonymous().call(method, path, body).status() == 401
+      for name in ["guest", "accountant", "adviser", "owner"] {
+        status = client(name).call(method, path, body).status()
+        expect if roles.contains(name) { 200 <= status <= 204 } else { status == 403 }
+      }
+    }
+  })
+}

@@ -1,0 +1,103 @@
+// Tests a planned trip against the limits.
+import json
+import time
+import ./calendar { Day, LocalDate }
+import ./counting { Bound, Count }
+import ./country { Country }
+import ./crossing
+import ./limit { Limit, Verdict }
+import ./timeline { Period }
+
+pub data PlannedStay { country: Country, arrival: LocalDate, departure: LocalDate }
+  where arrival <= departure, "can't end before it begins"
+
+pub type Refusal = empty | starts_before_last_crossing | out_of_order
+
+// `periods` is her record followed by the trip, which runs from `first` to `last`.
+pub type Trip { periods: List<Period>, first: Day, last: Day } where first <= last
+
+// `recorded` ends with an open period, which is taken to last until the trip begins.
+pub fn Trip.new(take recorded: List<Period>, stays: [PlannedStay]) -> Trip {
+  start = (stays.first() else fail Refusal.empty).arrival.day_number()
+  var periods = recorded
+  edit current = periods[periods.size - 1]
+  if start < current.first { fail Refusal.starts_before_last_crossing }
+  current.last = start
+
+  var first = start, last = start
+  for index, stay in stays {
+    if index > 0 and gap_between(stays[index - 1], stay) is some(gap) { periods.push(gap) }
+    period = stay.period()
+    first = min(first, period.first)
+    last = max(last, period.last)
+    periods.push(period)
+  }
+
+  Trip { periods, first, last }
+}
+
+fn PlannedStay.period(self) -> Period {
+  Period { place: :stay(@country), first: @arrival.day_number(), last: @departure.day_number() }
+}
+
+// Days that a plan doesn't account for are a gap, as they are in the record.
+fn gap_between(before: PlannedStay, after: PlannedStay) -> Period? {
+  left = before.departure.day_number()
+  arrived = after.arrival.day_number()
+  if arrived < left - 1 { fail Refusal.out_of_order }  // The date line can put her back by a day.
+  if arrived <= left or crossing.is_one_journey(before.country, left, after.country, arrived) {
+    return none
+  }
+
+  Period { place: :gap([]), first: left, last: arrived }
+}
+
+// How the trip does under one limit. `peak` is the fullest window that ends on a day of the trip
+// that counts, and `first_day_over` is the first such day that may be over the limit.
+pub data Outcome {
+  name: Text,
+  peak: Count,
+  max_days: Int,
+  verdict: Verdict,
+  first_day_over: time.Date?,
+}
+
+pub data Report is json.Json { fits: Bool, limits: List<Outcome> }
+
+pub fn Trip.report(self, limits: [(Text, Limit)]) -> Report {
+  outcomes = limits.map(((name, limit)) => @outcome(name, limit))
+  Report { fits: outcomes.all(outcome => outcome.verdict == :fits), limits: outcomes }
+}
+
+fn Trip.outcome(self, name: Str, limit: Limit) -> Outcome {
+  lowest = @loads(limit, :minimum)
+  highest = @loads(limit, :maximum)
+  peak = Count { min: peak_of(lowest), max: peak_of(highest) }
+  first_over = highest.find_where(load => load > limit.max_days)
+  Outcome {
+    name,
+    peak,
+    max_days: limit.max_days,
+    verdict: limit.verdict(peak),
+    first_day_over: first_over.map(index => time.Date.from_day_number(@first + index)),
+  }
+}
+
+fn peak_of(loads: [Int]) -> Int { loads.max() else panic("a trip has at least one day") }
+
+// For each day of the trip, the count in the window that ends on it. It's 0 for a day that doesn't
+// count toward the limit, since such a day can't break it.
+fn Trip.loads(self, limit: Limit, bound: Bound) -> List<Int> {
+  start = limit.window.first_day(@first)
+  totals = counting.running_totals(@periods, limit.rule(), bound, start, @last)
+
+  var loads = List<Int>()
+  for day in @first..@last + 1 {
+    through_day = totals[day + 1 - start]
+    is_counted = through_day > totals[day - start]
+    before_window = totals[limit.window.first_day(day) - start]
+    loads.push(if is_counted { through_day - before_window } else { 0 })
+  }
+
+  loads
+}
