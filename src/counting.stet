@@ -1,5 +1,6 @@
 // Counts the dates that she spent in a set of countries. Each date is marked as counting or not,
 // and the marks are added up, so no date can count twice.
+import ./counting_spec { days_counted, spans, was_elsewhere }
 import ./country { Country }
 import ./timeline { Period, Place }
 
@@ -20,6 +21,8 @@ pub data Rule { countries: Set<Country>, partial_days: PartialDays }
 
 pub fn count(periods: [Period], rule: Rule, first: Int, last: Int) -> Count {
   require first <= last
+  claim result.min == days_counted(periods, rule, :minimum, first, last)
+  claim result.max == days_counted(periods, rule, :maximum, first, last)
 
   Count {
     min: running_totals(periods, rule, :minimum, first, last)[last - first + 1],
@@ -36,9 +39,18 @@ pub fn running_totals(
   last: Int,
 ) -> List<Int> {
   require first <= last
+  claim result.size == last - first + 2
+  claim every n, total in result {
+    total == days_counted(periods, rule, bound, first, first + n - 1)
+  }
 
   var totals: List<Int> = [0]
   for index, presence in presence_by_day(periods, rule, bound, first, last) {
+    invariant totals.size == index + 1
+    invariant every n, total in totals {
+      total == days_counted(periods, rule, bound, first, first + n - 1)
+    }
+
     totals.push(totals[index] + if presence.counts(rule.partial_days) { 1 } else { 0 })
   }
 
@@ -63,6 +75,20 @@ fn Presence.counts(self, partial_days: PartialDays) -> Bool {
   }
 }
 
+spec fn describes(
+  presence: Presence,
+  periods: [Period],
+  rule: Rule,
+  bound: Bound,
+  day: Int,
+) -> Bool {
+  presence.at_all == spans(periods, rule, bound, day, day)
+    and presence.at_start == spans(periods, rule, bound, day - 1, day)
+    and presence.at_end == spans(periods, rule, bound, day, day + 1)
+    and presence.without_crossing == spans(periods, rule, bound, day - 1, day + 1)
+    and presence.also_elsewhere == was_elsewhere(periods, rule, bound, day)
+}
+
 fn presence_by_day(
   periods: [Period],
   rule: Rule,
@@ -71,9 +97,16 @@ fn presence_by_day(
   last: Int,
 ) -> List<Presence> {
   require first <= last
+  claim result.size == last - first + 1
+  claim every i, presence in result { describes(presence, periods, rule, bound, first + i) }
 
   var days = List.filled(last - first + 1, Presence {})
-  for period in periods {
+  for done, period in periods {
+    invariant days.size == last - first + 1
+    invariant every i, presence in days {
+      describes(presence, periods[..done], rule, bound, first + i)
+    }
+
     mark(edit days, first, period, rule.includes(period.place, bound))
   }
 
@@ -82,6 +115,16 @@ fn presence_by_day(
 
 // Adds a period to the days that it touches. `days[0]` is the day `first`.
 fn mark(edit days: List<Presence>, first: Int, period: Period, is_inside: Bool) {
+  claim days.size == (old days).size
+  claim every i, before in old days {
+    days[i]
+      == if period.first <= first + i <= period.last {
+        before.with_period(period, is_inside, first + i)
+      } else {
+        before
+      }
+  }
+
   for index in max(period.first - first, 0)..min(period.last - first + 1, days.size) {
     days[index] = days[index].with_period(period, is_inside, first + index)
   }
