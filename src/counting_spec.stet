@@ -48,6 +48,23 @@ pub spec fn days_counted(
   if is_counted(periods, rule, bound, last) { earlier + 1 } else { earlier }
 }
 
+pub proof fn counts_add_up(
+  periods: [Period],
+  rule: Rule,
+  bound: Bound,
+  first: Int,
+  middle: Int,
+  last: Int,
+) {
+  require first <= middle <= last + 1
+  decreases last - middle + 1
+  claim days_counted(periods, rule, bound, first, last)
+    == days_counted(periods, rule, bound, first, middle - 1)
+      + days_counted(periods, rule, bound, middle, last)
+
+  if middle <= last { counts_add_up(periods, rule, bound, first, middle, last - 1) }
+}
+
 // Whether `real` has all the recorded stays, and anything else that it has lies within a gap.
 spec fn fills_gaps(recorded: [Period], real: [Period]) -> Bool {
   keeps_stays = every period in recorded { period.place is :gap(_) or real.has(period) }

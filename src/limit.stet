@@ -19,6 +19,8 @@ pub data Limit is Json {
 
 // The first day of the window that ends on `day`.
 pub fn Window.first_day(self, day: Day) -> Int {
+  claim result <= day
+
   match self {
     :calendar_year => calendar.new_years_day(day)
     :rolling_days(length) => day - length + 1
@@ -26,6 +28,9 @@ pub fn Window.first_day(self, day: Day) -> Int {
 }
 
 pub fn Limit.rule(self) -> Rule {
+  claim every country: Country { result.countries.has(country) == @countries.has(country) }
+  claim result.partial_days == @partial_days
+
   Rule { countries: Set.of(@countries), partial_days: @partial_days }
 }
 

@@ -3,6 +3,7 @@ import json
 import time
 import ./calendar { Day, LocalDate }
 import ./counting { Bound, Count }
+import ./counting_spec { counts_add_up, days_counted, is_counted }
 import ./country { Country }
 import ./crossing
 import ./limit { Limit, Verdict }
@@ -18,6 +19,13 @@ pub type Trip { periods: List<Period>, first: Day, last: Day } where first <= la
 
 // `recorded` ends with an open period, which is taken to last until the trip begins.
 pub fn Trip.new(take recorded: List<Period>, stays: [PlannedStay]) -> Trip {
+  // No planned stay is left out, and all of its days are days of the trip.
+  claim if succeeds {
+    every stay in stays {
+      covers(result.periods, result.first, result.last, stay.period())
+    }
+  }
+
   start = (stays.first() else fail Refusal.empty).arrival.day_number()
   var periods = recorded
   edit current = periods[periods.size - 1]
@@ -26,6 +34,8 @@ pub fn Trip.new(take recorded: List<Period>, stays: [PlannedStay]) -> Trip {
 
   var first = start, last = start
   for index, stay in stays {
+    invariant every done in stays[..index] { covers(periods, first, last, done.period()) }
+
     if index > 0 and gap_between(stays[index - 1], stay) is some(gap) { periods.push(gap) }
     period = stay.period()
     first = min(first, period.first)
@@ -34,6 +44,10 @@ pub fn Trip.new(take recorded: List<Period>, stays: [PlannedStay]) -> Trip {
   }
 
   Trip { periods, first, last }
+}
+
+spec fn covers(periods: [Period], first: Int, last: Int, period: Period) -> Bool {
+  periods.has(period) and first <= period.first and period.last <= last
 }
 
 fn PlannedStay.period(self) -> Period {
@@ -64,12 +78,27 @@ pub data Outcome {
 
 pub data Report is json.Json { fits: Bool, limits: List<Outcome> }
 
+// The count in the window that ends on `day`. It's 0 if that day doesn't count toward the limit,
+// since such a day can't break it.
+spec fn Trip.load(self, limit: Limit, bound: Bound, day: Day) -> Int {
+  if not is_counted(@periods, limit.rule(), bound, day) { return 0 }
+  days_counted(@periods, limit.rule(), bound, limit.window.first_day(day), day)
+}
+
+spec fn Trip.every_day_fits(self, limit: Limit) -> Bool {
+  every day in @first..@last + 1 { @load(limit, :maximum, day) <= limit.max_days }
+}
+
 pub fn Trip.report(self, limits: [(Text, Limit)]) -> Report {
+  claim result.fits == every entry in limits { @every_day_fits(entry.1) }
+
   outcomes = limits.map(((name, limit)) => @outcome(name, limit))
   Report { fits: outcomes.all(outcome => outcome.verdict == :fits), limits: outcomes }
 }
 
 fn Trip.outcome(self, name: Str, limit: Limit) -> Outcome {
+  claim (result.verdict == :fits) == @every_day_fits(limit)
+
   lowest = @loads(limit, :minimum)
   highest = @loads(limit, :maximum)
   peak = Count { min: peak_of(lowest), max: peak_of(highest) }
@@ -85,17 +114,22 @@ fn Trip.outcome(self, name: Str, limit: Limit) -> Outcome {
 
 fn peak_of(loads: [Int]) -> Int { loads.max() else panic("a trip has at least one day") }
 
-// For each day of the trip, the count in the window that ends on it. It's 0 for a day that doesn't
-// count toward the limit, since such a day can't break it.
 fn Trip.loads(self, limit: Limit, bound: Bound) -> List<Int> {
+  claim result.size == @last - @first + 1
+  claim every i, load in result { load == @load(limit, bound, @first + i) }
+
   start = limit.window.first_day(@first)
   totals = counting.running_totals(@periods, limit.rule(), bound, start, @last)
 
   var loads = List<Int>()
   for day in @first..@last + 1 {
+    invariant loads.size == day - @first
+    invariant every i, load in loads { load == @load(limit, bound, @first + i) }
+
     through_day = totals[day + 1 - start]
     is_counted = through_day > totals[day - start]
     before_window = totals[limit.window.first_day(day) - start]
+    proof counts_add_up(@periods, limit.rule(), bound, start, limit.window.first_day(day), day)
     loads.push(if is_counted { through_day - before_window } else { 0 })
   }
 
