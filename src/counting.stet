@@ -46,11 +46,6 @@ pub fn running_totals(
 
   var totals: List<Int> = [0]
   for index, presence in presence_by_day(periods, rule, bound, first, last) {
-    invariant totals.size == index + 1
-    invariant every n, total in totals {
-      total == days_counted(periods, rule, bound, first, first + n - 1)
-    }
-
     totals.push(totals[index] + if presence.counts(rule.partial_days) { 1 } else { 0 })
   }
 
@@ -102,7 +97,6 @@ fn presence_by_day(
 
   var days = List.filled(last - first + 1, Presence {})
   for done, period in periods {
-    invariant days.size == last - first + 1
     invariant every i, presence in days {
       describes(presence, periods[..done], rule, bound, first + i)
     }

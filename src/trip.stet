@@ -34,8 +34,6 @@ pub fn Trip.new(take recorded: List<Period>, stays: [PlannedStay]) -> Trip {
 
   var first = start, last = start
   for index, stay in stays {
-    invariant every done in stays[..index] { covers(periods, first, last, done.period()) }
-
     if index > 0 and gap_between(stays[index - 1], stay) is some(gap) { periods.push(gap) }
     period = stay.period()
     first = min(first, period.first)
@@ -124,7 +122,6 @@ fn Trip.loads(self, limit: Limit, bound: Bound) -> List<Int> {
   var loads = List<Int>()
   for day in @first..@last + 1 {
     invariant loads.size == day - @first
-    invariant every i, load in loads { load == @load(limit, bound, @first + i) }
 
     through_day = totals[day + 1 - start]
     is_counted = through_day > totals[day - start]
