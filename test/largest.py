@@ -1,0 +1,116 @@
+#!/usr/bin/env python3
+"""Fills the built server to its quotas, kills it, and makes the largest request of each route."""
+import http.client
+import json
+import os
+import subprocess
+import time
+from concurrent.futures import ThreadPoolExecutor
+from contextlib import closing, contextmanager
+from datetime import date, timedelta
+
+TOKENS = {role: f"token-that-belongs-to-{role}" for role in ("owner", "adviser", "accountant")}
+START = date(1900, 1, 1)
+ABROAD = ["FI", "LV", "LT", "SE", "DE", "PL", "DK"]
+
+
+def connect():
+    return closing(http.client.HTTPConnection("127.0.0.1", int(os.environ["PORT"]), timeout=60))
+
+
+def call(connection, role, method, path, body=None):
+    headers = {"authorization": f"Bearer {TOKENS[role]}", "content-type": "application/json"}
+    connection.request(method, path, body and json.dumps(body).encode(), headers)
+    reply = connection.getresponse()
+    text = reply.read()
+    assert reply.status in (200, 201), (path, reply.status, text)
+    return json.loads(text)
+
+
+def timed(role, method, path, body=None):
+    began = time.monotonic()
+    with connect() as connection:
+        reply = call(connection, role, method, path, body)
+    print(f"{method} {path}: {time.monotonic() - began:.2f} s")
+    return reply
+
+
+def send_all(requests, clients=32):
+    def send_share(client):
+        with connect() as connection:
+            for request in requests[client::clients]:
+                call(connection, *request)
+
+    with ThreadPoolExecutor(clients) as pool:
+        list(pool.map(send_share, range(clients)))
+
+
+@contextmanager
+def server(folder):
+    tokens = ",".join(f"{role}:{token}" for role, token in TOKENS.items())
+    settings = {**os.environ, "TOKENS": tokens, "DATA": folder}
+    with open(f"{folder}.log", "a") as log:
+        process = subprocess.Popen([os.environ["PROGRAM"]], env=settings, stdout=log, stderr=log)
+    try:
+        deadline = time.monotonic() + 30
+        while True:
+            try:
+                with connect() as connection:
+                    connection.connect()
+                break
+            except ConnectionRefusedError:
+                assert time.monotonic() < deadline, "the server didn't start"
+                time.sleep(0.05)
+        yield
+    finally:
+        process.kill()
+        process.wait()
+
+
+def crossing(kind, country, day):
+    body = {"kind": kind, "country": country, "date": str(START + timedelta(day))}
+    return ("owner", "POST", "/crossings", body)
+
+
+def check_day_trips(stops):
+    """She lives in Estonia, and every day makes a trip with this many stops abroad."""
+    trips = 19_999 // (2 * stops + 2)
+    requests = [crossing("arrival", "EE", 0)]
+    for day in range(1, trips + 1):
+        for country in ["EE"] + [ABROAD[i % len(ABROAD)] for i in range(stops)]:
+            requests += [crossing("arrival", country, day), crossing("departure", country, day)]
+
+    limit = {
+        "countries": (["EE"] + ABROAD * 50)[:300],
+        "max_days": 36_600,
+        "window": {"rolling_days": 36_600},
+        "partial_days": "both",
+    }
+    requests += [("adviser", "PUT", f"/limits/limit-{i}", limit) for i in range(200)]
+
+    folder = f"data-{stops}"
+    with server(folder):
+        send_all(requests)
+
+    with server(folder):
+        assert len(timed("owner", "GET", "/crossings?limit=1000")["crossings"]) == 1000
+        assert len(timed("owner", "GET", "/limits")["limits"]) == 200
+        assert len(timed("owner", "GET", "/stays")["stays"]) == 1 + trips * (stops + 1)
+        assert len(timed("owner", "GET", "/gaps")["gaps"]) == 1
+
+        full_window = {"min": 36_600, "max": 36_600}
+        totals = timed("owner", "GET", f"/totals?on={START + timedelta(36_599)}")
+        assert [total["days"] for total in totals["limits"]] == [full_window] * 200
+
+        year = timed("accountant", "GET", "/years/1900")
+        assert year["limits"][0]["days"] == {"min": 365, "max": 365}
+
+        last_crossing = str(START + timedelta(trips))
+        stay = {"country": "FI", "arrival": last_crossing, "departure": "2199-12-31"}
+        plan = [stay] + [{**stay, "arrival": "2199-12-31"}] * 900
+        report = timed("owner", "POST", "/trips/check", {"stays": plan})
+        assert report["fits"] and report["limits"][0]["peak"] == full_window
+
+
+check_day_trips(stops=1)  # the most dates
+check_day_trips(stops=49)  # the most crossings on each date
