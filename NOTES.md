@@ -14,6 +14,8 @@ The spec leaves these open. Each has the answer that the service uses today.
 - **Does a limit that's already exceeded stop a trip to somewhere else?** No. A day of a trip is
   tested against each limit that it might count toward, and no others.
 - **What may the adviser see?** All that the owner sees.
+- **May the accountant see the current year?** Yes, so one who asks every day can tell which
+  country's total is growing.
 
 ## Rules that must always hold
 1. A date counts at most once toward a limit, however many of its countries I was in that day.
@@ -23,3 +25,21 @@ The spec leaves these open. Each has the answer that the service uses today.
 5. My accountant sees yearly totals and nothing else.
 6. Only I change my crossings, and only my adviser changes the limits.
 7. A crossing that the service has accepted is never lost.
+
+## Other rules
+- A departure and an arrival elsewhere on the same or the next date are one journey, whose night is
+  spent in no country. A longer one, or one that ends in the country it left, is a gap.
+- A gap runs from the date of the crossing before it to the date of the one after it. A record that
+  ends in a departure ends in a gap. An open end of a stay or a gap is shown as null.
+- The order of one date's crossings is worked out from how they join up. If one is missing and that
+  leaves the order in doubt, the neighboring dates may be gaps too, until it's posted.
+- The same crossing may be posted twice, since she can cross a border twice in a day.
+- A crossing, or the date of a total, is refused until that date has begun somewhere on Earth.
+- Today is the date in UTC, or her latest crossing's if that's later. It counts as if she stays on.
+- A year's total for a country counts any part of a day, and only countries with a known stay that
+  year are listed. Its total for a limit follows that limit's partial days, whatever its window.
+- A trip may begin on or after the date of her last crossing, even if that's past. Each stay begins
+  no more than a day before the previous one ends, and days between stays are a gap, as above.
+- Dates are in the years 1900 to 2199, and a window has at most 36,600 days. There are at most
+  20,000 crossings, 100 on a date, and 200 limits. A request's body has at most 64 KiB.
+- A limit's name has 1 to 64 small letters, digits and hyphens.
