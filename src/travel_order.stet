@@ -3,8 +3,8 @@
 import ./country { Country }
 import ./crossing { Crossing }
 
-// A step is in doubt if it was put last on its date by a guess, so it doesn't show where she was
-// afterward.
+// A date's last step is in doubt if a missing crossing allows another order, in which she spent that
+// night somewhere else. A gap then follows it.
 pub data Step { crossing: Crossing, is_in_doubt: Bool = false }
 
 pub fn Step.leads_to(self, next: Crossing) -> Bool { not @is_in_doubt and @crossing.leads_to(next) }
