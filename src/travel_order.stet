@@ -3,8 +3,8 @@
 import ./country { Country }
 import ./crossing { Crossing }
 
-// A date's last step is in doubt if a missing crossing allows another order, in which she spent that
-// night somewhere else. A gap then follows it.
+// A date's last step is in doubt if a missing crossing allows another order, in which she spent
+// that night somewhere else. A gap then follows it.
 pub data Step { crossing: Crossing, is_in_doubt: Bool = false }
 
 pub fn Step.leads_to(self, next: Crossing) -> Bool { not @is_in_doubt and @crossing.leads_to(next) }
