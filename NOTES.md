@@ -6,9 +6,11 @@ The spec leaves these open. Each has the answer that the service uses today.
   and not only to those of the countries on either side of it.
 - **Where was she before her first crossing?** That's a gap too. Until the record reaches back over
   a limit's whole window, a trip that would really fit may be reported as uncertain.
-- **What about crossings whose absence leaves no trace?** Crossings that join up are believed. If she
-  forgets a whole round trip, or has posted nothing since she left the country of her last arrival,
-  she's counted as having stayed, in the minimum too.
+- **What about crossings whose absence leaves no trace?** She's taken to have forgotten no more
+  crossings than the record needs, so those that join up are believed. If she forgets a whole round
+  trip, or has posted nothing since she left the country of her last arrival, she's counted as having
+  stayed, in the minimum too. So is she if she forgets a move and then posts a day trip back, since
+  that reads as a day trip the other way, until a later crossing shows that she moved.
 - **Where is she between her last crossing and a planned trip?** Still in the country that she last
   arrived in. If she means to go elsewhere first, that has to be part of the plan.
 - **Does a limit that's already exceeded stop a trip to somewhere else?** No. A day of a trip is
@@ -31,8 +33,9 @@ The spec leaves these open. Each has the answer that the service uses today.
   spent in no country. A longer one, or one that ends in the country it left, is a gap.
 - A gap runs from the date of the crossing before it to the date of the one after it. A record that
   ends in a departure ends in a gap. An open end of a stay or a gap is shown as null.
-- The order of one date's crossings is worked out from how they join up. If one is missing and that
-  leaves the order in doubt, the neighboring dates may be gaps too, until it's posted.
+- The order of one date's crossings is worked out from how they join up. If the missing crossings
+  could equally well be in several places, each of those is a gap until they're posted. So one
+  forgotten move can make several gaps, and some of the crossings that they list never happened.
 - The same crossing may be posted twice, since she can cross a border twice in a day.
 - A crossing, or the date of a total, is refused until that date has begun somewhere on Earth.
 - Today is the date in UTC, or her latest crossing's if that's later. It counts as if she stays on.

@@ -40,3 +40,16 @@ pub fn Crossing.leads_to(self, next: Crossing) -> Bool {
 pub fn is_one_journey(origin: Str, left: Day, destination: Str, arrived: Day) -> Bool {
   origin != destination and arrived <= left + 1
 }
+
+// The fewest crossings that can be missing between two that were posted. `before` is none at the
+// start of the record and `after` is none at its end, and a whole record has an arrival at each.
+pub fn fewest_missing(before: read Crossing?, after: read Crossing?) -> Int {
+  from = before else return if after?.kind == Kind.departure { 1 } else { 0 }
+  to = after else return if from.kind == :departure { 1 } else { 0 }
+  if from.kind != to.kind {
+    return if from.leads_to(to) { 0 } else { 2 }
+  }
+
+  // A country can't follow itself, so a whole visit to another is missing too.
+  if from.country == to.country { 3 } else { 1 }
+}

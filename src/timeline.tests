@@ -84,6 +84,17 @@ test "an overnight journey is doubted if the day after it may have been a day tr
   expect rebuilt("+EE:0 -EE:1 -LV:2 +GB:2 -GB:2 +LV:2").starts_with("():..0 EE:0..1 (+?? -??):1..2")
 }
 
+test "a move that's missing beside a day trip may be on either side of it" {
+  expect rebuilt("+GB:0 -FR:5 +GB:5 -GB:5 +FR:5 -FR:9 +US:9")
+    == "():..0 GB:0..0 (-GB):0..5 FR:5..5 GB:5..5 (+FR):5..9 FR:9..9 US:9.."
+}
+
+test "that doubt reaches back only as far as another order is as good" {
+  to_ireland = "-GB:2 +IE:2 -IE:2 +GB:2 -GB:5 +IE:5 -IE:5 +GB:5"
+  expect rebuilt("+GB:0 {to_ireland} -FR:9 +US:9")
+    .starts_with("():..0 GB:0..2 IE:2..2 GB:2..2 (-GB):2..5")
+}
+
 // With few countries and days, these often share both.
 type Few = Int where 0 <= it <= 3
 

@@ -1,10 +1,14 @@
 // Puts crossings in the order that they happened. They have no time of day, and a forgotten one may
 // be posted months late, so the order within a date is worked out from how they join up.
+//
+// The best orders are those that need the fewest missing crossings, over the whole record. Any of
+// them may be the real one, so where she was between two days is believed only if they all agree.
 import ./country { Country }
-import ./crossing { Crossing }
+import ./crossing { Crossing, fewest_missing }
+import ./travel_day { TravelDay }
 
-// A date's last step is in doubt if a missing crossing allows another order, in which she spent
-// that night somewhere else. A gap then follows it.
+// A step is in doubt if an order that's just as good has her somewhere else after it, or has a
+// crossing missing there. A gap then follows it.
 pub data Step { crossing: Crossing, is_in_doubt: Bool = false }
 
 pub fn Step.leads_to(self, next: Crossing) -> Bool { not @is_in_doubt and @crossing.leads_to(next) }
@@ -15,150 +19,102 @@ pub fn Step.location(self) -> Country? {
 }
 
 pub fn steps_of(crossings: [Crossing]) -> List<Step> {
-  // The key covers every field, so that the order of posting can't matter.
-  sorted = crossings.sorted_by(it => (it.travel_day(), it.country[..], Int(it.kind), it.date))
-  var days = sorted.chunks_by(it => it.travel_day()).map(same_day => TravelDay(same_day))
-
-  // How a day has to begin limits how the one before it can end.
-  var onward: Country? = none
-  for index in reverse 0..days.size {
-    days[index].onward = days[index].entries.first()?.country else onward
-    onward = days[index].forced_first_arrival()
-  }
-
   var steps = List<Step>()
-  for index, day in days {
-    steps.append((copy day).steps(steps.last(), days[index + 1..]))
-  }
-
-  steps
-}
-
-// An arrival in a country and a departure from it, on the same date.
-type Stop { arrival: Crossing, departure: Crossing }
-
-// One date's crossings. `exits` and `entries` are the departures and arrivals that are left once
-// the stops are paired off. If nothing is missing, there's at most one of each.
-type TravelDay {
-  number: Int,
-  exits: List<Crossing> = [],
-  stops: List<Stop> = [],
-  entries: List<Crossing> = [],
-  onward: Country? = none,  // the country that has to come after the last stop
-}
-
-fn TravelDay.new(by_country: [Crossing]) -> TravelDay {
-  var day = TravelDay { number: by_country[0].travel_day() }
-  for crossings in by_country.chunks_by(crossing => crossing.country) {
-    arrivals = crossings.filter(crossing => crossing.kind == :arrival)
-    departures = crossings.filter(crossing => crossing.kind == :departure)
-    pairs = min(arrivals.size, departures.size)
-    for i in 0..pairs {
-      day.stops.push(Stop { arrival: arrivals[i], departure: departures[i] })
+  var endings = List<Crossing>()  // each way that a best order ends the day before
+  for outlook in take outlooks_of(crossings) {
+    day = outlook.day
+    var firsts = Set<Int>()
+    if steps.is_empty() { firsts.extend(outlook.best_firsts(none)) }
+    for ending in endings {
+      edit step = steps[steps.size - 1]
+      for first in outlook.best_firsts(ending) {
+        firsts.add(first)
+        step.doubt_unless_same(ending, day.crossings[first])
+      }
     }
 
-    day.exits.extend(departures[pairs..])
-    day.entries.extend(arrivals[pairs..])
+    var lasts = Set<Int>()
+    for first in firsts { lasts.extend(outlook.best_lasts(first)) }
+    endings = lasts.map(last => day.crossings[last])
+    steps.append(outlook.route_after(steps.last()?.crossing).map(crossing => Step { crossing }))
   }
 
-  day
-}
-
-// A country can't follow itself, so one that has over half of the stops must have the first. The
-// onward country can't have the last stop, so half of them is enough for it.
-fn TravelDay.forced_first_arrival(self) -> Country? {
-  if @stops.is_empty() { return @onward }
-
-  for stop in @stops {
-    country = stop.arrival.country
-    places_open_to_it = if @onward == country { @stops.size - 1 } else { @stops.size }
-    if 2 * count_stops_in(@stops, country) > places_open_to_it { return country }
-  }
-
-  none
-}
-
-fn count_stops_in(stops: [Stop], country: Str) -> Int {
-  stops.count(stop => stop.arrival.country == country)
-}
-
-fn TravelDay.steps(take self, previous: Step?, later: [TravelDay]) -> List<Step> {
-  origin = if previous is some(step) { step.location() } else { none }
-  destination = if later.first()?.exits is some([exit]) { some(exit.country) } else { none }
-
-  if origin is some(home) and @is_day_trip(home, later) { @start_and_end_in(home) }
-  @exits.sort_by(exit => origin != exit.country)
-  @entries.sort_by(entry => destination == entry.country)
-  crossings = @route(previous?.crossing.country)
-
-  // If some are missing, she may have ended the date in any country that she entered.
-  is_complete = previous is some(step) and step.leads_to(crossings[0]) and joins_up(crossings)
-  has_one_ending = @stops.is_empty() and @entries.all(entry => entry.country == @entries[0].country)
-  is_confirmed = @entries.any(entry => destination == entry.country)
-  is_ending_known = is_complete or has_one_ending or is_confirmed
-
-  // What looks like a journey into tomorrow may be a missing arrival and then a day trip.
-  may_have_arrived = crossings[crossings.size - 1].kind == :departure
-    and later.first() is some(next)
-    and next.has_only_stops()
-    and not @journey_could_end(later)
-
-  var steps = crossings.map(crossing => Step { crossing })
-  steps[steps.size - 1].is_in_doubt = may_have_arrived or not is_ending_known
+  for ending in endings { steps[steps.size - 1].doubt_unless_same(ending, none) }
   steps
 }
 
-fn TravelDay.has_only_stops(self) -> Bool { @exits.is_empty() and @entries.is_empty() }
-
-// A day trip has the same crossings as a day of stops between two overnight journeys, so only the
-// later days can tell them apart.
-fn TravelDay.is_day_trip(self, home: Str, later: [TravelDay]) -> Bool {
-  @has_only_stops() and count_stops_in(@stops, home) > 0 and not @journey_could_end(later)
+// In another best order, `ending` takes this step's place and is followed by `next`.
+fn Step.doubt_unless_same(edit self, ending: Crossing, next: read Crossing?) {
+  is_same_place = ending.kind == @crossing.kind
+    and (ending.kind == :departure or ending.country == @crossing.country)
+  if not is_same_place or fewest_missing(ending, next) > 0 { @is_in_doubt = true }
 }
 
-// Whether a journey that's under way tonight would end in an arrival, after any days of stops.
-fn TravelDay.journey_could_end(self, later: [TravelDay]) -> Bool {
-  for index, day in later {
-    if day.number != @number + index + 1 { break }
-    if not day.has_only_stops() { return day.exits.is_empty() }
+// For each of a day's crossings, the fewest that are missing from there to the end of the record,
+// if it's the day's first and if it's the last.
+type Outlook { day: TravelDay, if_first: List<Int>, if_last: List<Int> }
+
+fn outlooks_of(crossings: [Crossing]) -> List<Outlook> {
+  // The key covers every field, so that the order of posting can't matter.
+  sorted = crossings.sorted_by(it => (it.travel_day(), it.country[..], Int(it.kind), it.date))
+
+  var outlooks = List<Outlook>()
+  for same_day in reverse sorted.chunks_by(it => it.travel_day()) {
+    if_last = same_day.map(last => match outlooks.last() {
+      some(next) => least(next.missing_by_first(last))
+      none => fewest_missing(last, none)
+    })
+
+    var outlook = Outlook { day: TravelDay(same_day), if_first: [], if_last }
+    outlook.if_first = List.filled_by(same_day.size, first => least(outlook.missing_by_last(first)))
+    outlooks.push(outlook)
   }
 
-  false
+  outlooks.reverse()
+  outlooks
 }
 
-// On a day trip, what looks like a stop at home is really the first departure and the last arrival.
-fn TravelDay.start_and_end_in(edit self, home: Str) {
-  index = @stops.find_where(stop => stop.arrival.country == home) else panic("it's a day trip")
-  stop = @stops.remove(index)
-  @exits.push(stop.departure)
-  @entries.push(stop.arrival)
-  @onward = stop.arrival.country
+fn Outlook.missing_by_first(self, before: read Crossing?) -> List<Int> {
+  List.filled_by(
+    @if_first.size,
+    first => fewest_missing(before, @day.crossings[first]) + @if_first[first],
+  )
 }
 
-// The exits, then the stops, then the entries.
-fn TravelDay.route(self, last_country: Country?) -> List<Crossing> {
-  var crossings = copy @exits, remaining = copy @stops
-  while not remaining.is_empty() {
-    just_left = crossings.last()?.country else last_country
-    stop = remaining.remove(choose_stop(remaining, just_left, @onward))
-    crossings.extend([stop.arrival, stop.departure])
-  }
-
-  crossings + @entries
+fn Outlook.missing_by_last(self, first: Int) -> List<Int> {
+  List.filled_by(@if_last.size, last => {
+    within = @day.fewest_missing(first, last) else return Int.max_value()
+    within + @if_last[last]
+  })
 }
 
-// Leaving a country and arriving straight back looks like a gap, so this keeps repeated countries
-// apart. It takes the one with the most visits left, and the `onward` country wins a tie, since it
-// can't be the last stop.
-fn choose_stop(stops: [Stop], just_left: Country?, onward: Country?) -> Int {
-  best = stops.find_max_by(stop => {
-    country = stop.arrival.country
-    (just_left != country, count_stops_in(stops, country), onward == country)
+fn Outlook.best_firsts(self, before: read Crossing?) -> List<Int> {
+  positions_of_least(@missing_by_first(before))
+}
+
+fn Outlook.best_lasts(self, first: Int) -> List<Int> { positions_of_least(@missing_by_last(first)) }
+
+// Follows one best order through the day, with as little missing within it as can be. It begins
+// with an arrival if it can, so that a missing departure is reported in the gap before the day.
+fn Outlook.route_after(take self, before: read Crossing?) -> List<Crossing> {
+  ends = @best_firsts(before).flat_map(first => @best_lasts(first).map(last => (first, last)))
+  best = ends.min_by(((first, last)) => {
+    missing_within = @if_first[first] - @if_last[last]
+    (missing_within, @day.crossings[first].kind == :departure, -last)
   })
 
-  best else panic("there's a stop to choose")
+  (first, last) = best else panic("a day has a crossing")
+  @day.route(first, last)
 }
 
-fn joins_up(crossings: [Crossing]) -> Bool {
-  every i in 1..crossings.size { crossings[i - 1].leads_to(crossings[i]) }
+fn least(numbers: [Int]) -> Int { numbers.min() else panic("a day has a crossing") }
+
+fn positions_of_least(numbers: [Int]) -> List<Int> {
+  smallest = least(numbers)
+  var positions = List<Int>()
+  for position, number in numbers {
+    if number == smallest { positions.push(position) }
+  }
+
+  positions
 }

@@ -72,3 +72,11 @@ test "a plan has to follow the record, in order" {
   expect plan("+GB:0", [stay("FR", 50, 55), stay("DE", 53, 58)]) fails Refusal.out_of_order
   expect plan("+GB:0", [stay("FR", 50, 55), stay("DE", 54, 58)]).summary() == "fits 9..9"
 }
+
+// She moved to France on day 10 and posted neither crossing, so days 10 to 69 were spent there.
+test "a move that was forgotten before a day trip still stops a trip" {
+  record = "+GB:-200 -FR:60 +GB:60 -GB:60 +FR:60 -FR:69 +US:69"
+  limit = Limit { countries: ["FR"], max_days: 60, window: :calendar_year, partial_days: :both }
+  report = plan(record, [stay("FR", 91, 120)]).report([("france", limit)])
+  expect not report.fits and report.limits[0].peak == Count { min: 32, max: 100 }
+}

@@ -11,7 +11,10 @@ from datetime import date, timedelta
 
 TOKENS = {role: f"token-that-belongs-to-{role}" for role in ("owner", "adviser", "accountant")}
 START = date(1900, 1, 1)
-ABROAD = ["FI", "LV", "LT", "SE", "DE", "PL", "DK"]
+ABROAD = """
+    FI LV LT SE DE PL DK AD AL AM AT AZ BA BE BG BY CH CY CZ ES FR GB GE GR HR
+    HU IE IS IT LI LU MC MD ME MK MT NL NO PT RO RS RU SI SK SM TR UA VA XK
+""".split()
 
 
 def connect():
@@ -72,23 +75,23 @@ def crossing(kind, country, day):
     return ("owner", "POST", "/crossings", body)
 
 
-def check_day_trips(stops):
-    """She lives in Estonia, and every day makes a trip with this many stops abroad."""
+def check_day_trips(stops, countries):
+    """She lives in Estonia, and every day makes a trip with this many stops in these countries."""
     trips = 19_999 // (2 * stops + 2)
     requests = [crossing("arrival", "EE", 0)]
     for day in range(1, trips + 1):
-        for country in ["EE"] + [ABROAD[i % len(ABROAD)] for i in range(stops)]:
+        for country in ["EE"] + [countries[i % len(countries)] for i in range(stops)]:
             requests += [crossing("arrival", country, day), crossing("departure", country, day)]
 
     limit = {
-        "countries": (["EE"] + ABROAD * 50)[:300],
+        "countries": (["EE"] + countries * 50)[:300],
         "max_days": 36_600,
         "window": {"rolling_days": 36_600},
         "partial_days": "both",
     }
     requests += [("adviser", "PUT", f"/limits/limit-{i}", limit) for i in range(200)]
 
-    folder = f"data-{stops}"
+    folder = f"data-{stops}-{len(countries)}"
     with server(folder):
         send_all(requests)
 
@@ -112,5 +115,6 @@ def check_day_trips(stops):
         assert report["fits"] and report["limits"][0]["peak"] == full_window
 
 
-check_day_trips(stops=1)  # the most dates
-check_day_trips(stops=49)  # the most crossings on each date
+check_day_trips(stops=1, countries=ABROAD[:7])  # the most dates
+check_day_trips(stops=49, countries=ABROAD[:7])  # the most crossings on each date
+check_day_trips(stops=49, countries=ABROAD)  # the most countries on each date

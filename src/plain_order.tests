@@ -1,0 +1,54 @@
+// A slow, plain model of putting crossings in order, which tries every way. It shares no rule with
+// the code that it checks.
+import ./crossing { Crossing }
+
+// `before` is none at the start of the record, and `after` is none at its end.
+pub fn missing_between(before: read Crossing?, after: read Crossing?) -> Int {
+  is_same_country = before?.country == after?.country
+  match (before?.kind, after?.kind) {
+    (none, some(:departure)) | (some(:departure), none) => 1
+    (none, _) | (_, none) => 0
+    (some(:arrival), some(:departure)) => if is_same_country { 0 } else { 2 }
+    (some(:departure), some(:arrival)) => {
+      nights = (after?.date.day_number() else 0) - (before?.date.day_number() else 0)
+      if is_same_country or nights > 1 { 2 } else { 0 }
+    }
+    else => if is_same_country { 3 } else { 1 }
+  }
+}
+
+pub fn missing_in(order: [Crossing]) -> Int {
+  var missing = missing_between(order.last(), none)
+  for index, crossing in order { missing += missing_between(order.get(index - 1), crossing) }
+  missing
+}
+
+// Every order of the crossings that has the fewest missing.
+pub fn best_orders(crossings: [Crossing]) -> List<List<Crossing>> {
+  for allowed in 0..=3 * crossings.size + 1 {
+    var found = List<List<Crossing>>(), order = List<Crossing>()
+    search(edit order, crossings.sorted_by(it => it.travel_day()), allowed, edit found)
+    if not found.is_empty() { return found }
+  }
+
+  panic("no step has more than three missing")
+}
+
+// Finds each way to finish `order` with no more than `allowed` missing.
+fn search(
+  edit order: List<Crossing>,
+  left: [Crossing],
+  allowed: Int,
+  edit found: List<List<Crossing>>,
+) {
+  if left.is_empty() and missing_between(order.last(), none) <= allowed { found.push(order) }
+
+  for index, next in left {
+    if next.travel_day() != left[0].travel_day() { break }
+    missing = missing_between(order.last(), next)
+    if missing > allowed or left[..index].has(next) { continue }
+    order.push(next)
+    search(edit order, left[..index] + left[index + 1..], allowed - missing, edit found)
+    _ = order.pop()
+  }
+}

@@ -1,0 +1,67 @@
+import time
+import ./crossing { Kind }
+import ./notation { crossings_of }
+import ./plain_order { best_orders, missing_in }
+
+// Where she is after an order's last crossing on each day, or "?" if one is missing there.
+fn nights_of(order: [Crossing]) -> List<Text> {
+  var nights = List<Text>()
+  for index, last in order {
+    next = order.get(index + 1)
+    if next?.travel_day() == last.travel_day() { continue }
+    place = if last.kind == :arrival { last.country[..] } else { "journey" }
+    nights.push(if plain_order.missing_between(last, next) > 0 { "?" } else { place })
+  }
+
+  nights
+}
+
+fn believed_nights(steps: [Step]) -> List<Text> {
+  days = steps.chunks_by(step => step.crossing.travel_day())
+  var nights = nights_of(steps.map(step => step.crossing))
+  for index, day in days {
+    if day[day.size - 1].is_in_doubt { nights[index] = "?" }
+  }
+
+  nights
+}
+
+fn expect_same_as_trying_every_order(crossings: [Crossing]) {
+  steps = steps_of(crossings)
+  best = best_orders(crossings)
+  expect best.has(steps.map(step => step.crossing))
+
+  rivals = best.map(order => nights_of(order))
+  for index, believed in believed_nights(steps) {
+    is_agreed = rivals.all(nights => nights[index] == rivals[0][index])
+    expect believed == if is_agreed { rivals[0][index][..] } else { "?" }
+  }
+}
+
+type Few = Int where 0 <= it <= 2
+type Drawn = List<(Kind, Few, Few)> where it.size <= 7
+
+test "a night is believed just if every best order agrees on it" (drawn: Drawn) {
+  countries: List<Country> = ["EE", "LV", "GB"]
+  days = [0, 1, 3]
+  expect_same_as_trying_every_order(drawn.map(((kind, place, day)) => Crossing {
+    kind,
+    country: countries[place],
+    date: time.Date.from_day_number(days[day]),
+  }))
+}
+
+test "that holds for any day of up to five crossings, whatever is on each side of it" {
+  set_time_limit(120s)
+  before = each("", "+EE:0", "-EE:1")
+  after = each("", "+EE:3", "+LV:3", "-EE:3", "-LV:3")
+  choices = ["+EE:2", "-EE:2", "+LV:2", "-LV:2", "+GB:2", "-GB:2"]
+  for size in 0..=5 {
+    for number in 0..choices.size.pow(size) {
+      picks = List.filled_by(size, i => number / choices.size.pow(i) % choices.size)
+      if not picks.is_sorted() { continue }
+      day = picks.map(pick => choices[pick]).join(" ")
+      expect_same_as_trying_every_order(crossings_of("{before} {day} {after}"))
+    }
+  }
+}
