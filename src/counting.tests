@@ -1,4 +1,7 @@
 import ./crossing { Crossing, Kind }
+import ./diary { Hop, Move, Travels, every_way }
+import ./plain_order { missing_between, missing_in }
+import ./travel_order
 import ./notation { crossings_of }
 
 fn baltic(partial_days: PartialDays) -> Rule {
@@ -43,76 +46,33 @@ test "a gap parts the minimum from the maximum, wherever it is" {
   expect counts_of("") == "0..30 0..30 0..30 0..30"
 }
 
-// The tests below invent her real travels, and keep a diary of them beside the crossings.
-const world = ["EE", "LV", "GB", "US"]
-
-type Hop = Int where 1 <= it <= 3
-type Move = sleep | cross(Hop) | cross_overnight(Hop)
-
-// The diary has each day's places in order, with "" for a journey.
-type Travels { here: Int = 0, diary: List<List<Text>> = [["EE"], ["EE"]], log: Text = "+EE:0" }
-
-fn Travels.new(moves: [Move]) -> Travels {
-  var travels = Travels {}
-  for move in moves {
-    match move {
-      :sleep => travels.diary.push([world[travels.here]])
-      :cross(hop) => travels.cross(hop, is_overnight: false)
-      :cross_overnight(hop) => travels.cross(hop, is_overnight: true)
-    }
-  }
-
-  travels
-}
-
-fn Travels.today(self) -> Int { @diary.size - 1 }
-
-fn Travels.cross(edit self, hop: Hop, is_overnight: Bool) {
-  @log.add(" -{world[@here]}:{@today()}")
-  if is_overnight {
-    @diary[@today()].push("")
-    @diary.push([""])
-  }
-
-  @here = (@here + hop) % world.size
-  @diary[@today()].push(world[@here])
-  @log.add(" +{world[@here]}:{@today()}")
-}
-
-fn is_baltic(place: Str) -> Bool { place == "EE" or place == "LV" }
-
-fn Travels.real_count(self, partial_days: PartialDays) -> Int {
-  @diary[1..].count(places => match partial_days {
-    :both => places.any(place => is_baltic(place))
-    :arrival => is_baltic(places[places.size - 1])
-    :departure => is_baltic(places[0])
-    :neither => places.all(place => is_baltic(place))
-  })
-}
-
 fn Travels.expect_exact_counts(self) {
-  periods = timeline.rebuild(crossings_of(@log))
+  periods = timeline.rebuild(@crossings())
   for partial_days in PartialDays.all {
     real = @real_count(partial_days)
     expect count(periods, baltic(partial_days), 1, @today()) == Count { min: real, max: real }
   }
 }
 
-// Posts the crossings at the positions that aren't forgotten.
-fn Travels.expect_within_bounds(self, is_forgotten: fn(Int) -> Bool) {
+// The crossings at the positions that aren't forgotten.
+fn Travels.posted(self, is_forgotten: fn(Int) -> Bool) -> List<Crossing> {
   var posted = List<Crossing>()
-  for index, crossing in crossings_of(@log) {
+  for index, crossing in @crossings() {
     if not is_forgotten(index) { posted.push(crossing) }
   }
 
-  periods = timeline.rebuild(posted)
+  posted
+}
+
+fn Travels.expect_within_bounds(self, is_forgotten: fn(Int) -> Bool) {
+  periods = timeline.rebuild(@posted(is_forgotten))
   for partial_days in PartialDays.all {
     bounds = count(periods, baltic(partial_days), 1, @today())
     expect bounds.min <= @real_count(partial_days) <= bounds.max
   }
 }
 
-fn Travels.crossing_count(self) -> Int { @log.words().count() }
+fn Travels.crossing_count(self) -> Int { @crossings().size }
 
 test "a full record gives the real count" (moves: List<Move>) {
   Travels(moves).expect_exact_counts()
@@ -137,8 +97,8 @@ test "both hold for every way to make five moves" {
     :cross_overnight(2),
     :cross_overnight(3),
   ]
-  for number in 0..choices.size.pow(5) {
-    travels = Travels(List.filled_by(5, i => choices[number / choices.size.pow(i) % choices.size]))
+  for moves in every_way(choices, 5) {
+    travels = Travels(moves)
     travels.expect_exact_counts()
     for forgotten in 0..travels.crossing_count() {
       travels.expect_within_bounds(index => index == forgotten)
@@ -162,4 +122,74 @@ test "with many crossings forgotten, the real count is within the bounds" (visit
   // The last visit needs a departure too. With neither crossing posted, it would leave no trace.
   moves.push(:cross(1))
   Travels(moves).expect_within_bounds(index => forgotten.has(index))
+}
+
+// Forgotten crossings leave no trace if those on each side of them join up, or if the rest have an
+// order with fewer missing than the real one. No service could tell that from forgetting less.
+fn Travels.leaves_a_trace(self, forgotten: [Int]) -> Bool {
+  posted = @posted(index => forgotten.has(index))
+  for index in forgotten {
+    next = index - Set.of(forgotten).count(other => other < index)
+    if next > 0 and missing_between(posted[next - 1], posted.get(next)) == 0 { return false }
+  }
+
+  // The code only proposes this order. The model counts what's missing in it.
+  proposed = travel_order.steps_of(posted).map(step => step.crossing)
+  expect proposed.map(it => it.travel_day()) == posted.map(it => it.travel_day())
+  expect posted.all(
+    it => proposed.count(other => other == it) == posted.count(other => other == it)
+  )
+  missing_in(proposed) >= missing_in(posted)
+}
+
+// She forgets one crossing, or that one and the next, such as both ends of a move.
+data Lapse { position: Size, is_of_two: Bool }
+
+test "with day trips and several crossings forgotten, the real count is within the bounds" (
+  moves: List<Move>,
+  lapses: List<Lapse>,
+) {
+  travels = Travels(moves)
+
+  // Each lapse is tried on top of the earlier ones that left a trace.
+  var forgotten = List<Int>()
+  for lapse in lapses {
+    first = lapse.position % travels.crossing_count()
+    var more = forgotten + [first]
+    if lapse.is_of_two and first + 1 < travels.crossing_count() { more.push(first + 1) }
+    if not travels.leaves_a_trace(more) { continue }
+    forgotten = more
+    travels.expect_within_bounds(index => forgotten.has(index))
+  }
+}
+
+test "that holds for every way to make three moves and forget up to three crossings" {
+  set_time_limit(120s)
+  choices: List<Move> = [
+    :sleep,
+    :cross(1),
+    :cross(2),
+    :cross(3),
+    :cross_overnight(2),
+    :day_trip(1),
+    :day_trip(2),
+  ]
+
+  var tried = 0, traced = 0
+  for moves in every_way(choices, 3) {
+    travels = Travels(moves)
+    for a in 0..travels.crossing_count() {
+      for b in 0..a {
+        for c in 0..=b {
+          forgotten = [a, b, c]
+          tried += 1
+          if not travels.leaves_a_trace(forgotten) { continue }
+          traced += 1
+          travels.expect_within_bounds(index => forgotten.has(index))
+        }
+      }
+    }
+  }
+
+  expect 2 * traced > tried  // Excusing most of them would hide a slip.
 }
