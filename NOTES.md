@@ -34,8 +34,9 @@ The spec leaves these open. Each has the answer that the service uses today.
 - A gap runs from the date of the crossing before it to the date of the one after it. A record that
   ends in a departure ends in a gap. An open end of a stay or a gap is shown as null.
 - The order of one date's crossings is worked out from how they join up. If the missing crossings
-  could equally well be in several places, each of those is a gap until they're posted. So one
-  forgotten move can make several gaps, and some of the crossings that they list never happened.
+  could equally well be in several places, each of those is a gap until they're posted. So is a night
+  next to a gap, if a stop or a day trip leaves it open where she spent it. One forgotten move can
+  thus make several gaps, and some of the crossings that they list never happened.
 - The same crossing may be posted twice, since she can cross a border twice in a day.
 - A crossing, or the date of a total, is refused until that date has begun somewhere on Earth.
 - Today is the date in UTC, or her latest crossing's if that's later. It counts as if she stays on.

@@ -95,6 +95,23 @@ test "that doubt reaches back only as far as another order is as good" {
     .starts_with("():..0 GB:0..2 IE:2..2 GB:2..2 (-GB):2..5")
 }
 
+test "a gap may hide more than the fewest crossings, so a day trip after it doesn't show her home" {
+  expect rebuilt("+EE:0 -EE:2 -GB:5 +EE:5 -EE:5 +GB:5").ends_with("(-GB):5..")
+}
+
+test "in a day that doesn't join up, a departure may be from a stop and not from home" {
+  expect rebuilt("+GB:0 +GB:5 -GB:5 +EE:5").starts_with("():..0 GB:0..0 (-GB +GB):0..5")
+}
+
+test "nor is a journey into such a day believed, or one out of a stop beside a gap" {
+  expect rebuilt("+EE:0 -EE:2 +US:3 +LV:3").starts_with("():..0 EE:0..2 (+?? -??):2..3")
+  expect rebuilt("+EE:0 +GB:2 -GB:2 +LV:3").ends_with("GB:2..2 (+?? -??):2..3 LV:3..")
+}
+
+test "a day trip is doubted if a gap follows it that may hide a night's journey" {
+  expect rebuilt("+EE:0 -US:2 +EE:2 -EE:2 +US:2 +EE:3 -EE:3 +LV:3").starts_with("():..0 EE:0..0 (")
+}
+
 // With few countries and days, these often share both.
 type Few = Int where 0 <= it <= 3
 

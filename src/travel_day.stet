@@ -105,6 +105,7 @@ fn TravelDay.best_after(self, previous: Crossing, last: Int) -> Int {
   var best = last, fewest = Int.max_value()
   for next, crossing in @crossings {
     missing = fewest_missing(previous, crossing) + (@fewest_missing(next, last) else continue)
+    if missing == 0 { return next }
     if missing < fewest { (best, fewest) = (next, missing) }
   }
 

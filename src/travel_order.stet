@@ -3,12 +3,13 @@
 //
 // The best orders are those that need the fewest missing crossings, over the whole record. Any of
 // them may be the real one, so where she was between two days is believed only if they all agree.
+// A gap may hide more than the fewest, so next to one it also has to be plain from the day itself.
 import ./country { Country }
-import ./crossing { Crossing, fewest_missing }
+import ./crossing { Crossing, Kind, fewest_missing }
 import ./travel_day { TravelDay }
 
-// A step is in doubt if an order that's just as good has her somewhere else after it, or has a
-// crossing missing there. A gap then follows it.
+// A day's last step is in doubt if a crossing is missing after it, or if another order may be the
+// real one, in which she spent that night somewhere else. A gap then follows it.
 pub data Step { crossing: Crossing, is_in_doubt: Bool = false }
 
 pub fn Step.leads_to(self, next: Crossing) -> Bool { not @is_in_doubt and @crossing.leads_to(next) }
@@ -19,35 +20,112 @@ pub fn Step.location(self) -> Country? {
 }
 
 pub fn steps_of(crossings: [Crossing]) -> List<Step> {
-  var steps = List<Step>()
-  var endings = List<Crossing>()  // each way that a best order ends the day before
-  for outlook in take outlooks_of(crossings) {
-    day = outlook.day
-    var firsts = Set<Int>()
-    if steps.is_empty() { firsts.extend(outlook.best_firsts(none)) }
-    for ending in endings {
-      edit step = steps[steps.size - 1]
-      for first in outlook.best_firsts(ending) {
-        firsts.add(first)
-        step.doubt_unless_same(ending, day.crossings[first])
-      }
-    }
+  var routes = best_routes(outlooks_of(crossings))
+  doubt_nights_near_gaps(edit routes)
 
-    var lasts = Set<Int>()
-    for first in firsts { lasts.extend(outlook.best_lasts(first)) }
-    endings = lasts.map(last => day.crossings[last])
-    steps.append(outlook.route_after(steps.last()?.crossing).map(crossing => Step { crossing }))
+  var steps = List<Step>()
+  for route in routes {
+    steps.append(route.crossings.map(crossing => Step { crossing }))
+    steps[steps.size - 1].is_in_doubt = route.is_ending_in_doubt
   }
 
-  for ending in endings { steps[steps.size - 1].doubt_unless_same(ending, none) }
   steps
 }
 
-// In another best order, `ending` takes this step's place and is followed by `next`.
-fn Step.doubt_unless_same(edit self, ending: Crossing, next: read Crossing?) {
-  is_same_place = ending.kind == @crossing.kind
-    and (ending.kind == :departure or ending.country == @crossing.country)
-  if not is_same_place or fewest_missing(ending, next) > 0 { @is_in_doubt = true }
+// One day's crossings, in order.
+type Route { crossings: List<Crossing>, is_ending_in_doubt: Bool = false }
+
+fn Route.joins_up(self) -> Bool {
+  every i in 1..@crossings.size { @crossings[i - 1].leads_to(@crossings[i]) }
+}
+
+// Whether she'd spend the night in the same country, or on a journey, if the day ended this way.
+fn Route.ends_like(self, ending: Crossing) -> Bool {
+  last = @crossings[@crossings.size - 1]
+  ending.kind == last.kind and (ending.kind == :departure or ending.country == last.country)
+}
+
+// In one of the best orders, the day ends with `ending`, and `next` follows it.
+fn Route.compare_ending(edit self, ending: Crossing, next: read Crossing?) {
+  if not @ends_like(ending) or fewest_missing(ending, next) > 0 { @is_ending_in_doubt = true }
+}
+
+// Follows one best order, and compares each day's ending with those of all the others.
+fn best_routes(outlooks: [Outlook]) -> List<Route> {
+  var routes = List<Route>()
+  var endings = List<Crossing>()  // each way that a best order ends the day before
+  for index, outlook in outlooks {
+    var firsts = Set<Int>(), lasts = Set<Int>()
+    if index == 0 { firsts.extend(outlook.best_firsts(none)) }
+    for ending in endings {
+      for first in outlook.best_firsts(ending) {
+        firsts.add(first)
+        routes[index - 1].compare_ending(ending, outlook.day.crossings[first])
+      }
+    }
+
+    for first in firsts { lasts.extend(outlook.best_lasts(first)) }
+    endings = lasts.map(last => outlook.day.crossings[last])
+    routes.push(Route { crossings: outlook.route_after(routes.last()?.crossings.last()) })
+  }
+
+  for ending in endings { routes[routes.size - 1].compare_ending(ending, none) }
+  routes
+}
+
+// If a day joins up from a known beginning, its crossings settle where it ended. If it doesn't,
+// either of its ends may really be a part of a stop in the middle of the day.
+fn doubt_nights_near_gaps(edit routes: List<Route>) {
+  for index in 0..routes.size {
+    is_settled = index > 0 and not routes[index - 1].is_ending_in_doubt and routes[index].joins_up()
+    if not is_settled and not routes[index].has_plain_ending(routes.get(index + 1)) {
+      routes[index].is_ending_in_doubt = true
+    }
+  }
+
+  for index in reverse 1..routes.size {
+    if not routes[index].has_plain_beginning(routes.get(index + 1)) {
+      routes[index - 1].is_ending_in_doubt = true
+    }
+  }
+}
+
+// The countries that have more crossings of this kind than of the other, which can't all be stops.
+fn Route.countries_with_spare(self, kind: Kind) -> List<Country> {
+  var balance = Map<Country, Int>()
+  for crossing in @crossings {
+    balance.get_or_insert(crossing.country, 0) += if crossing.kind == kind { 1 } else { -1 }
+  }
+
+  balance.filter_map((country, spare) => if spare > 0 { some(country) } else { none })
+}
+
+// Whether the day has only one way to end, or the next day's departure confirms where it did.
+fn Route.has_plain_ending(self, next: read Route?) -> Bool {
+  last = @crossings[@crossings.size - 1]
+  if last.kind == :departure {
+    return @crossings.all(crossing => crossing.kind == :departure)
+  }
+
+  // She arrived nowhere else and didn't leave there, or left only to come straight back.
+  has_one_ending = @crossings.all(it => (it.kind == :arrival) == (it.country == last.country))
+    or (@crossings.size == 2 and @crossings[0].kind == :departure)
+  is_confirmed = @countries_with_spare(:arrival).has(last.country)
+    and next is some(route)
+    and route.countries_with_spare(:departure) == [last.country]
+  has_one_ending or is_confirmed
+}
+
+fn Route.has_plain_beginning(self, next: read Route?) -> Bool {
+  first = @crossings[0]
+  left = @countries_with_spare(:departure)
+  has_only_stops = left.is_empty() and @countries_with_spare(:arrival).is_empty()
+
+  // A day trip has the same crossings as a day of stops between two overnight journeys.
+  may_be_either = has_only_stops and @is_ending_in_doubt
+  if first.kind == :arrival { return @joins_up() and not may_be_either }
+  if may_be_either and next?.crossings[0].travel_day() == first.travel_day() + 1 { return false }
+  has_only_stops or left.has(first.country)
 }
 
 // For each of a day's crossings, the fewest that are missing from there to the end of the record,
@@ -96,7 +174,7 @@ fn Outlook.best_lasts(self, first: Int) -> List<Int> { positions_of_least(@missi
 
 // Follows one best order through the day, with as little missing within it as can be. It begins
 // with an arrival if it can, so that a missing departure is reported in the gap before the day.
-fn Outlook.route_after(take self, before: read Crossing?) -> List<Crossing> {
+fn Outlook.route_after(self, before: read Crossing?) -> List<Crossing> {
   ends = @best_firsts(before).flat_map(first => @best_lasts(first).map(last => (first, last)))
   best = ends.min_by(((first, last)) => {
     missing_within = @if_first[first] - @if_last[last]
@@ -104,7 +182,7 @@ fn Outlook.route_after(take self, before: read Crossing?) -> List<Crossing> {
   })
 
   (first, last) = best else panic("a day has a crossing")
-  @day.route(first, last)
+  (copy @day).route(first, last)
 }
 
 fn least(numbers: [Int]) -> Int { numbers.min() else panic("a day has a crossing") }

@@ -26,22 +26,37 @@ fn believed_nights(steps: [Step]) -> List<Text> {
   nights
 }
 
+fn joins_up(day: [Step]) -> Bool {
+  every i in 1..day.size {
+    plain_order.missing_between(day[i - 1].crossing, day[i].crossing) == 0
+  }
+}
+
 fn expect_same_as_trying_every_order(crossings: [Crossing]) {
   steps = steps_of(crossings)
   best = best_orders(crossings)
   expect best.has(steps.map(step => step.crossing))
 
+  days = steps.chunks_by(step => step.crossing.travel_day())
+  believed = believed_nights(steps)
   rivals = best.map(order => nights_of(order))
-  for index, believed in believed_nights(steps) {
+  for index, day in days {
     is_agreed = rivals.all(nights => nights[index] == rivals[0][index])
-    expect believed == if is_agreed { rivals[0][index][..] } else { "?" }
+    agreed = if is_agreed { rivals[0][index][..] } else { "?" }
+
+    // Only a gap on one of its two days gives another reason to doubt a night.
+    is_settled = day.size == 1 or (index > 0 and believed[index - 1] != "?" and joins_up(day))
+    goes_on = index + 1 == days.size or (joins_up(days[index + 1]) and believed[index + 1] != "?")
+    expect believed[index] == agreed or (believed[index] == "?" and not (is_settled and goes_on))
   }
 }
 
 type Few = Int where 0 <= it <= 2
 type Drawn = List<(Kind, Few, Few)> where it.size <= 7
 
-test "a night is believed just if every best order agrees on it" (drawn: Drawn) {
+test "a night is believed only if every best order agrees on it, and always then away from gaps" (
+  drawn: Drawn,
+) {
   countries: List<Country> = ["EE", "LV", "GB"]
   days = [0, 1, 3]
   expect_same_as_trying_every_order(drawn.map(((kind, place, day)) => Crossing {
