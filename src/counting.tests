@@ -1,5 +1,5 @@
 import ./crossing { Crossing, Kind }
-import ./diary { Hop, Move, Travels, every_way }
+import ./diary { Hop, Move, Travels, Zones, every_way }
 import ./plain_order { missing_between, missing_in }
 import ./travel_order
 import ./notation { crossings_of }
@@ -47,7 +47,7 @@ test "a gap parts the minimum from the maximum, wherever it is" {
 }
 
 fn Travels.expect_exact_counts(self) {
-  periods = timeline.rebuild(@crossings())
+  periods = timeline.rebuild(@crossings)
   for partial_days in PartialDays.all {
     real = @real_count(partial_days)
     expect count(periods, baltic(partial_days), 1, @today()) == Count { min: real, max: real }
@@ -57,7 +57,7 @@ fn Travels.expect_exact_counts(self) {
 // The crossings at the positions that aren't forgotten.
 fn Travels.posted(self, is_forgotten: fn(Int) -> Bool) -> List<Crossing> {
   var posted = List<Crossing>()
-  for index, crossing in @crossings() {
+  for index, crossing in @crossings {
     if not is_forgotten(index) { posted.push(crossing) }
   }
 
@@ -72,7 +72,7 @@ fn Travels.expect_within_bounds(self, is_forgotten: fn(Int) -> Bool) {
   }
 }
 
-fn Travels.crossing_count(self) -> Int { @crossings().size }
+fn Travels.crossing_count(self) -> Int { @crossings.size }
 
 test "a full record gives the real count" (moves: List<Move>) {
   Travels(moves).expect_exact_counts()
@@ -192,4 +192,23 @@ test "that holds for every way to make three moves and forget up to three crossi
   }
 
   expect 2 * traced > tried  // Excusing most of them would hide a slip.
+}
+
+test "where dates go back, a full record gives the real count" (moves: List<Move>, zones: Zones) {
+  Travels(moves, zones).expect_exact_counts()
+}
+
+test "that holds for every way to make four moves over the date line" {
+  set_time_limit(120s)
+  choices: List<Move> = [
+    :sleep,
+    :linger,
+    :cross(1),
+    :cross(2),
+    :cross(3),
+    :cross_overnight(1),
+    :cross_overnight(3),
+  ]
+  zones = each<Zones>([0, 2, 0, 2], [2, 0, 0, 2], [0, 0, 2, 1], [1, 2, 0, 0])
+  for moves in every_way(choices, 4) { Travels(moves, zones).expect_exact_counts() }
 }

@@ -1,57 +1,118 @@
 // Invents her real travels, and keeps a diary of them beside the crossings.
+import time
 import ./counting { PartialDays }
-import ./crossing { Crossing }
-import ./notation { crossings_of }
+import ./crossing { Crossing, Kind }
 
 const world = ["EE", "LV", "GB", "US"]
 
 pub type Hop = Int where 1 <= it <= 3
-pub type Move = sleep | cross(Hop) | cross_overnight(Hop) | day_trip(Hop)
+pub type Move = sleep | linger | cross(Hop) | cross_overnight(Hop) | day_trip(Hop)
 
-// The diary has each day's places in order, with "" for a journey.
-pub type Travels { here: Int = 0, diary: List<List<Text>> = [["EE"], ["EE"]], log: Text = "+EE:0" }
+// Time passes in half days. Each country's clock is up to a whole day behind, so a crossing can
+// take her back to the date before, or on to the next without a midnight.
+pub type Lag = Int where 0 <= it <= 2
+pub type Zones = [Lag; 4]
 
-pub fn Travels.new(moves: [Move]) -> Travels {
-  var travels = Travels {}
+// What happened on one local date, which she may have lived through twice.
+type Page {
+  places: List<Text> = [],
+  began_in: List<Text> = [],
+  ended_in: List<Text> = [],
+  spent_in: List<Text> = [],  // from its beginning to its end, without a crossing
+}
+
+pub type Travels {
+  zones: Zones,
+  now: Int,
+  here: Int = 0,
+  arrived_on: Int = 0,
+  diary: List<Page> = [],
+  pub readonly crossings: List<Crossing> = [],
+}
+
+// She arrives in Estonia on day 0, and her moves begin on day 1.
+pub fn Travels.new(moves: [Move], zones: Zones = [0; 4]) -> Travels {
+  var travels = Travels { zones, now: zones[0] }
+  travels.note(:arrival, world[0], 0)
+  travels.make(:sleep)
   for move in moves { travels.make(move) }
+  travels.stay_on()
   travels
+}
+
+// The counts take her to stay where she is, so the diary has to finish the dates that have begun.
+fn Travels.stay_on(edit self) {
+  latest = @diary.size - 1
+  while @date() <= latest { @linger() }
+  @diary.truncate(latest + 1)
 }
 
 fn Travels.make(edit self, move: Move) {
   match move {
-    :sleep => @diary.push([world[@here]])
-    :cross(hop) => @cross(hop, is_overnight: false)
-    :cross_overnight(hop) => @cross(hop, is_overnight: true)
+    :linger => @linger()
+    :sleep => for _ in 0..2 { @linger() }
+    :cross(hop) => @cross(hop, half_days: 0)
+    :cross_overnight(hop) => @cross(hop, half_days: 2)
     :day_trip(hop) => {
       for part in [Move.sleep, :cross(hop), :cross(world.size - hop), :sleep] { @make(part) }
     }
   }
 }
 
-pub fn Travels.today(self) -> Int { @diary.size - 1 }
+fn Travels.date(self) -> Int { (@now - @zones[@here]) / 2 }
 
-pub fn Travels.crossings(self) -> List<Crossing> { crossings_of(@log) }
+fn Travels.linger(edit self) {
+  date = @date()
+  @now += 1
+  if @date() == date { return }
 
-fn Travels.cross(edit self, hop: Hop, is_overnight: Bool) {
-  @log.add(" -{world[@here]}:{@today()}")
-  if is_overnight {
-    @diary[@today()].push("")
-    @diary.push([""])
-  }
-
-  @here = (@here + hop) % world.size
-  @diary[@today()].push(world[@here])
-  @log.add(" +{world[@here]}:{@today()}")
+  country = world[@here]
+  @diary.grow_to(date + 2, Page {})
+  @diary[date].ended_in.push(country)
+  if @arrived_on < date { @diary[date].spent_in.push(country) }
+  @diary[date + 1].began_in.push(country)
+  @diary[date + 1].places.push(country)
 }
 
-fn is_baltic(place: Str) -> Bool { place == "EE" or place == "LV" }
+fn Travels.cross(edit self, hop: Hop, half_days: Int) {
+  left_on = @date()
+  @note(:departure, world[@here], left_on)
+  @now += half_days
+  @here = (@here + hop) % world.size
+  @arrived_on = @date()
+  if @arrived_on > left_on + 1 {  // README.md asks for a longer journey to be posted like this.
+    @note(:arrival, "XZ", left_on)
+    @note(:departure, "XZ", @arrived_on)
+    for edit page in @diary[left_on + 1..@arrived_on] { page.places.push("XZ") }
+  }
 
+  @note(:arrival, world[@here], @arrived_on)
+}
+
+fn Travels.note(edit self, kind: Kind, country: Str, day: Int) {
+  date = time.Date.from_day_number(day)
+  date_went_back = @crossings.any(earlier => earlier.date > date)
+  @crossings.push(Crossing { kind, country, date, date_went_back })
+  @diary.grow_to(day + 1, Page {})
+  @diary[day].places.push(country)
+}
+
+// The latest date that she has seen.
+pub fn Travels.today(self) -> Int { @diary.size - 1 }
+
+fn is_baltic(place: Str) -> Bool { place == "EE" or place == "LV" }
+fn has_baltic(places: [Text]) -> Bool { places.any(place => is_baltic(place)) }
+
+// Her days in Estonia or Latvia, from day 1 to today.
 pub fn Travels.real_count(self, partial_days: PartialDays) -> Int {
-  @diary[1..].count(places => match partial_days {
-    :both => places.any(place => is_baltic(place))
-    :arrival => is_baltic(places[places.size - 1])
-    :departure => is_baltic(places[0])
-    :neither => places.all(place => is_baltic(place))
+  @diary[1..].count(page => match partial_days {
+    :both => has_baltic(page.places)
+    :arrival => has_baltic(page.ended_in)
+    :departure => has_baltic(page.began_in)
+    :neither => has_baltic(page.spent_in)
+      or (has_baltic(page.began_in)
+        and has_baltic(page.ended_in)
+        and page.places.all(it => is_baltic(it)))
   })
 }
 
