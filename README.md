@@ -33,8 +33,8 @@ it. The server listens on `HOST` and `PORT` (127.0.0.1:8080), and keeps its data
 
 She never posted her departure from Germany, so the trip isn't reported as fitting:
 
-    {"fits":false,"limits":[{"name":"schengen","peak":{"min":31,"max":101},"max_days":90,
-      "verdict":"uncertain","first_day_over":"2026-06-20"}]}
+    {"fits":false,"limits":[{"name":"schengen","peak":{"min":31,"max":102},"max_days":90,
+      "verdict":"uncertain","first_day_over":"2026-06-19"}]}
 
 ## Routes
 

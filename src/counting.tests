@@ -41,9 +41,19 @@ test "a date that she lived through twice counts once" {
 }
 
 test "a gap parts the minimum from the maximum, wherever it is" {
-  expect counts_of("+GB:0 -GB:10 +EE:10 +GB:14") == "1..5 0..4 0..4 0..3"
-  expect counts_of("+GB:0 -GB:10 +US:14") == "0..5 0..4 0..4 0..3"
+  expect counts_of("+GB:0 -GB:10 +EE:10 +GB:14") == "1..6 0..5 0..5 0..4"
+  expect counts_of("+GB:0 -GB:10 +US:14") == "0..6 0..5 0..5 0..4"
   expect counts_of("") == "0..30 0..30 0..30 0..30"
+}
+
+test "a gap allows for a forgotten crossing that took her back a date" {
+  // She really flew back into day 9, as "+EE<9".
+  expect counts_of("+US:0 -US:10 -EE:14 +GB:14") == "1..6 0..5 0..5 0..4"
+}
+
+test "a gap before a date that went back reaches the later date" {
+  // She really left Estonia on day 10.
+  expect counts_of("+GB:0 -GB:5 +EE:5 +US<9") == "1..7 0..6 0..6 0..5"
 }
 
 fn Travels.expect_exact_counts(self) {
@@ -145,21 +155,26 @@ fn Travels.leaves_a_trace(self, forgotten: [Int]) -> Bool {
 // She forgets one crossing, or that one and the next, such as both ends of a move.
 data Lapse { position: Size, is_of_two: Bool }
 
-test "with day trips and several crossings forgotten, the real count is within the bounds" (
-  moves: List<Move>,
-  lapses: List<Lapse>,
-) {
-  travels = Travels(moves)
+type Lapses = List<Lapse> where it.size <= 12
+type Moves = List<Move> where it.size <= 24
 
+test "with day trips and several crossings forgotten, the real count is within the bounds" (
+  moves: Moves,
+  lapses: Lapses,
+) {
+  Travels(moves).expect_within_bounds_despite(lapses)
+}
+
+fn Travels.expect_within_bounds_despite(self, lapses: [Lapse]) {
   // Each lapse is tried on top of the earlier ones that left a trace.
   var forgotten = List<Int>()
   for lapse in lapses {
-    first = lapse.position % travels.crossing_count()
+    first = lapse.position % @crossing_count()
     var more = forgotten + [first]
-    if lapse.is_of_two and first + 1 < travels.crossing_count() { more.push(first + 1) }
-    if not travels.leaves_a_trace(more) { continue }
+    if lapse.is_of_two and first + 1 < @crossing_count() { more.push(first + 1) }
+    if not @leaves_a_trace(more) { continue }
     forgotten = more
-    travels.expect_within_bounds(index => forgotten.has(index))
+    @expect_within_bounds(index => forgotten.has(index))
   }
 }
 
@@ -198,7 +213,15 @@ test "where dates go back, a full record gives the real count" (moves: List<Move
   Travels(moves, zones).expect_exact_counts()
 }
 
-test "that holds for every way to make four moves over the date line" {
+test "where dates go back and crossings are forgotten, the real count is within the bounds" (
+  moves: Moves,
+  zones: Zones,
+  lapses: Lapses,
+) {
+  Travels(moves, zones).expect_within_bounds_despite(lapses)
+}
+
+test "both hold for every way to make four moves over the date line, and forget one crossing" {
   set_time_limit(120s)
   choices: List<Move> = [
     :sleep,
@@ -210,5 +233,11 @@ test "that holds for every way to make four moves over the date line" {
     :cross_overnight(3),
   ]
   zones = each<Zones>([0, 2, 0, 2], [2, 0, 0, 2], [0, 0, 2, 1], [1, 2, 0, 0])
-  for moves in every_way(choices, 4) { Travels(moves, zones).expect_exact_counts() }
+  for moves in every_way(choices, 4) {
+    travels = Travels(moves, zones)
+    travels.expect_exact_counts()
+    for forgotten in 0..travels.crossing_count() {
+      travels.expect_within_bounds(index => index == forgotten)
+    }
+  }
 }

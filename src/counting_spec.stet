@@ -6,16 +6,21 @@ pub spec fn is_inside(period: Period, rule: Rule, bound: Bound) -> Bool {
   if period.place is :stay(country) { rule.countries.has(country) } else { bound == :maximum }
 }
 
+// In a gap, a crossing may have taken her back to the date before.
+spec fn begins(period: Period) -> Int {
+  if period.place is :stay(_) { period.first } else { period.first - 1 }
+}
+
 // Whether one period in the rule's countries reaches from `first` to `last`.
 pub spec fn spans(periods: [Period], rule: Rule, bound: Bound, first: Int, last: Int) -> Bool {
   any period in periods {
-    is_inside(period, rule, bound) and period.first <= first and last <= period.last
+    is_inside(period, rule, bound) and begins(period) <= first and last <= period.last
   }
 }
 
 pub spec fn was_elsewhere(periods: [Period], rule: Rule, bound: Bound, day: Int) -> Bool {
   any period in periods {
-    not is_inside(period, rule, bound) and period.first <= day <= period.last
+    not is_inside(period, rule, bound) and begins(period) <= day <= period.last
   }
 }
 
@@ -70,7 +75,7 @@ spec fn fills_gaps(recorded: [Period], real: [Period]) -> Bool {
   keeps_stays = every period in recorded { period.place is :gap(_) or real.has(period) }
   keeps_stays and every period in real {
     recorded.has(period) or any gap in recorded {
-      gap.place is :gap(_) and gap.first <= period.first and period.last <= gap.last
+      gap.place is :gap(_) and begins(gap) <= begins(period) and period.last <= gap.last
     }
   }
 }

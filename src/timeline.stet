@@ -16,6 +16,11 @@ pub type Place = stay(Country) | gap(List<Missing>)
 // usually share a date. A journey between two countries belongs to no period.
 pub data Period { place: Place, first: Day, last: Day }
 
+// A forgotten crossing may have taken her back a date, so a gap can reach the day before its first.
+pub fn Period.earliest_day(self) -> Int {
+  if @place is :gap(_) { @first - 1 } else { @first }
+}
+
 // The local date can go back between two crossings, so their days may come in either order.
 fn Period.between(take place: Place, one: Day, other: Day) -> Period {
   Period { place, first: min(one, other), last: max(one, other) }
@@ -70,7 +75,9 @@ fn gap_between(before: Crossing?, after: Crossing?) -> List<Period> {
     periods.push(Period { place: :stay(country), first, last: first })
   }
 
-  periods.push(Period.between(:gap(missing), first, last))
+  // If the date went back, she had already seen the next one.
+  end = if after?.date_went_back == true { last + 1 } else { last }
+  periods.push(Period { place: :gap(missing), first: min(first, last), last: max(first, end) })
   if left is some(country) {
     periods.push(Period { place: :stay(country), first: last, last })
   }

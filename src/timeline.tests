@@ -112,6 +112,11 @@ test "a day trip is doubted if a gap follows it that may hide a night's journey"
   expect rebuilt("+EE:0 -US:2 +EE:2 -EE:2 +US:2 +EE:3 -EE:3 +LV:3").starts_with("():..0 EE:0..0 (")
 }
 
+test "beside a gap, a night within one day's crossings isn't believed" {
+  expect rebuilt("+EE:0 -EE:4 +JP:5 -JP:5 +US<4 -US:5 +MX:5").contains("US:4..5")
+  expect not rebuilt("+EE:0 +JP:5 -JP:5 +US<4 -US:5 +MX:5").contains("US:4..5")
+}
+
 // With few countries and days, these often share both.
 type Few = Int where 0 <= it <= 3
 

@@ -8,8 +8,8 @@ import ./country { Country }
 import ./crossing { Crossing, Kind, fewest_missing }
 import ./travel_day { TravelDay }
 
-// A day's last step is in doubt if a crossing is missing after it, or if another order may be the
-// real one, in which she spent that night somewhere else. A gap then follows it.
+// A step that a night follows is in doubt if a crossing is missing there, or if another order may
+// be the real one, in which she spent that night somewhere else. A gap then follows it.
 pub data Step { crossing: Crossing, is_in_doubt: Bool = false }
 
 pub fn Step.leads_to(self, next: Crossing) -> Bool { not @is_in_doubt and @crossing.leads_to(next) }
@@ -24,10 +24,7 @@ pub fn steps_of(crossings: [Crossing]) -> List<Step> {
   doubt_nights_near_gaps(edit routes)
 
   var steps = List<Step>()
-  for route in routes {
-    steps.append(route.crossings.map(crossing => Step { crossing }))
-    steps[steps.size - 1].is_in_doubt = route.is_ending_in_doubt
-  }
+  for index, route in routes { steps.append(route.steps(is_settled(routes, index))) }
 
   steps
 }
@@ -37,6 +34,25 @@ type Route { crossings: List<Crossing>, is_ending_in_doubt: Bool = false }
 
 fn Route.joins_up(self) -> Bool {
   every i in 1..@crossings.size { @crossings[i - 1].leads_to(@crossings[i]) }
+}
+
+// Whether a day joins up from a known beginning, so that its crossings settle where it ended.
+fn is_settled(routes: [Route], index: Int) -> Bool {
+  index > 0 and not routes[index - 1].is_ending_in_doubt and routes[index].joins_up()
+}
+
+// If the date went back, there can be a night within the day too. Beside a gap, the crossings on
+// each side of it may really be from two visits.
+fn Route.steps(self, is_day_settled: Bool) -> List<Step> {
+  touches_gap = not is_day_settled or @is_ending_in_doubt
+  List.filled_by(@crossings.size, index => {
+    crossing = @crossings[index]
+    next = @crossings.get(index + 1) else return Step { crossing, is_in_doubt: @is_ending_in_doubt }
+    Step {
+      crossing,
+      is_in_doubt: touches_gap and crossing.kind == :arrival and crossing.date != next.date,
+    }
+  })
 }
 
 // Whether she'd spend the night in the same country, or on a journey, if the day ended this way.
@@ -73,12 +89,10 @@ fn best_routes(outlooks: [Outlook]) -> List<Route> {
   routes
 }
 
-// If a day joins up from a known beginning, its crossings settle where it ended. If it doesn't,
-// either of its ends may really be a part of a stop in the middle of the day.
+// Either end of a day that isn't settled may really be a part of a stop in the middle of it.
 fn doubt_nights_near_gaps(edit routes: List<Route>) {
   for index in 0..routes.size {
-    is_settled = index > 0 and not routes[index - 1].is_ending_in_doubt and routes[index].joins_up()
-    if not is_settled and not routes[index].has_plain_ending(routes.get(index + 1)) {
+    if not is_settled(routes, index) and not routes[index].has_plain_ending(routes.get(index + 1)) {
       routes[index].is_ending_in_doubt = true
     }
   }

@@ -50,7 +50,7 @@ test "a trip over New Year is tested in each year" {
 
 test "a trip that fits only under the minimum doesn't fit" {
   expect plan("+GB:0 -GB:101 +DE:101 +GB:108", [stay("FR", 110, 114)]).summary()
-    == "uncertain 6..13 from 112"
+    == "uncertain 6..14 from 111"
   expect plan("+GB:0", [stay("FR", 110, 111), stay("GB", 125, 126)]).summary()
     == "uncertain 2..16 from 120"
   expect plan("", [stay("FR", 110, 111)]).summary() == "uncertain 2..30 from 110"
