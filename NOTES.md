@@ -41,6 +41,7 @@ The spec leaves these open. Each has the answer that the service uses today.
   could equally well be in several places, each of those is a gap until they're posted. So is a night
   next to a gap, if a stop or a day trip leaves it open where she spent it. One forgotten move can
   thus make several gaps, and some of the crossings that they list never happened.
+- A crossing whose date went back has to follow one on the next date, or there's a gap before it.
 - The same crossing may be posted twice, since she can cross a border twice in a day.
 - A crossing, or the date of a total, is refused until that date has begun somewhere on Earth.
 - Today is the date in UTC, or her latest crossing's if that's later. It counts as if she stays on.

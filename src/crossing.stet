@@ -28,6 +28,9 @@ pub fn Kind.opposite(self) -> Kind {
 
 // Whether `next` can come straight after this crossing, with none missing between them.
 pub fn Crossing.leads_to(self, next: Crossing) -> Bool {
+  // A date can only go back from the next one, so a crossing on that date has to come first.
+  if next.date_went_back and @travel_day() < next.travel_day() { return false }
+
   match @kind {
     :arrival => next.kind == :departure and next.country == @country
     :departure => next.kind == :arrival

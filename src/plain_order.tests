@@ -5,13 +5,21 @@ import ./crossing { Crossing }
 // `before` is none at the start of the record, and `after` is none at its end.
 pub fn missing_between(before: read Crossing?, after: read Crossing?) -> Int {
   is_same_country = before?.country == after?.country
+  lacks_later_date = before is some(from)
+    and after is some(to)
+    and to.date_went_back
+    and from.date.day_number() + (if from.date_went_back { 1 } else { 0 }) <= to.date.day_number()
   match (before?.kind, after?.kind) {
     (none, some(:departure)) | (some(:departure), none) => 1
     (none, _) | (_, none) => 0
-    (some(:arrival), some(:departure)) => if is_same_country { 0 } else { 2 }
+    (some(:arrival), some(:departure)) => if is_same_country and not lacks_later_date {
+      0
+    } else {
+      2
+    }
     (some(:departure), some(:arrival)) => {
       nights = (after?.date.day_number() else 0) - (before?.date.day_number() else 0)
-      if is_same_country or nights > 1 { 2 } else { 0 }
+      if is_same_country or nights > 1 or lacks_later_date { 2 } else { 0 }
     }
     else => if is_same_country { 3 } else { 1 }
   }
@@ -47,6 +55,9 @@ fn search(
     if next.travel_day() != left[0].travel_day() { break }
     missing = missing_between(order.last(), next)
     if missing > allowed or left[..index].has(next) { continue }
+    skips_an_arrival = next.kind == :arrival
+      and left.any(it => it.kind == :arrival and it.country == next.country and it.date < next.date)
+    if skips_an_arrival { continue }
     order.push(next)
     search(edit order, left[..index] + left[index + 1..], allowed - missing, edit found)
     _ = order.pop()

@@ -68,6 +68,17 @@ test "a flight over the date line can land on the date before it left" {
   expect rebuilt("+JP:1 -JP:5 -US<4 +MX:5") == "():..1 JP:1..5 (+US):4..5 US:4..4 MX:5.."
 }
 
+test "a date that went back shows that a crossing on the next is missing" {
+  expect rebuilt("+EE:1 -EE:3 +US<4") == "():..1 EE:1..3 (+?? -??):3..5 US:4.."
+}
+
+test "a country that's visited on both of a day's dates has no night between the visits" {
+  expect rebuilt("+GB:0 -GB:1 +US:2 -US:2 +EE<1 -EE<1 +GB:2 -GB:2 +EE:2 -EE:2 +LV:2")
+    .contains("EE:1..1")
+  expect rebuilt("+GB:0 -GB:1 +US:1 -US:1 +GB:1 -GB:1 +US:2 -US:2 +EE<1 -EE<1 +LV<1 -LV<1 +EE:2")
+    .ends_with("EE:2..")
+}
+
 test "stops between overnight journeys join up with the days on both sides" {
   expect rebuilt("+EE:0 -EE:1 +GB:2 -GB:2 +EE:2 -EE:2 +LV:3")
     == "():..0 EE:0..1 GB:2..2 EE:2..2 LV:3.."

@@ -146,6 +146,17 @@ fn Route.has_plain_beginning(self, next: read Route?) -> Bool {
 // if it's the day's first and if it's the last.
 type Outlook { day: TravelDay, if_first: List<Int>, if_last: List<Int> }
 
+const ruled_out = 1 << 60  // more than any record can lack
+
+// Her arrivals in one country come in the order of their dates.
+fn can_be_first(first: Crossing, same_day: [Crossing]) -> Bool {
+  first.kind == :departure
+    or first.date_went_back
+    or not same_day.any(
+      it => it.date_went_back and it.kind == :arrival and it.country == first.country
+    )
+}
+
 fn outlooks_of(crossings: [Crossing]) -> List<Outlook> {
   // The key covers every field, so that the order of posting can't matter.
   sorted = crossings.sorted_by(it => (it.travel_day(), it.country[..], Int(it.kind), it.date))
@@ -158,7 +169,14 @@ fn outlooks_of(crossings: [Crossing]) -> List<Outlook> {
     })
 
     var outlook = Outlook { day: TravelDay(same_day), if_first: [], if_last }
-    outlook.if_first = List.filled_by(same_day.size, first => least(outlook.missing_by_last(first)))
+    outlook.if_first = List.filled_by(same_day.size, first => {
+      if can_be_first(same_day[first], same_day) {
+        least(outlook.missing_by_last(first))
+      } else {
+        ruled_out
+      }
+    })
+
     outlooks.push(outlook)
   }
 
@@ -175,7 +193,7 @@ fn Outlook.missing_by_first(self, before: read Crossing?) -> List<Int> {
 
 fn Outlook.missing_by_last(self, first: Int) -> List<Int> {
   List.filled_by(@if_last.size, last => {
-    within = @day.fewest_missing(first, last) else return Int.max_value()
+    within = @day.fewest_missing(first, last) else return ruled_out
     within + @if_last[last]
   })
 }

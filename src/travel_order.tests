@@ -52,17 +52,18 @@ fn expect_same_as_trying_every_order(crossings: [Crossing]) {
 }
 
 type Few = Int where 0 <= it <= 2
-type Drawn = List<(Kind, Few, Few)> where it.size <= 7
+type Drawn = List<(Kind, Few, Few, Bool)> where it.size <= 7
 
 test "a night is believed only if every best order agrees on it, and always then away from gaps" (
   drawn: Drawn,
 ) {
   countries: List<Country> = ["EE", "LV", "GB"]
   days = [0, 1, 3]
-  expect_same_as_trying_every_order(drawn.map(((kind, place, day)) => Crossing {
+  expect_same_as_trying_every_order(drawn.map(((kind, place, day, date_went_back)) => Crossing {
     kind,
     country: countries[place],
-    date: time.Date.from_day_number(days[day]),
+    date: time.Date.from_day_number(days[day] - if date_went_back { 1 } else { 0 }),
+    date_went_back,
   }))
 }
 
