@@ -1,5 +1,6 @@
 // A limit on the days spent in a country or a group of them, as the adviser enters it.
 import json { Json }
+import time
 import ./calendar { Day }
 import ./counting { Count, PartialDays, Rule }
 import ./country { Country }
@@ -20,6 +21,10 @@ pub data Limit is Json {
 // The first day of the window that ends on `day`.
 pub fn Window.first_day(self, day: Day) -> Int {
   claim result <= day
+  claim if self is :rolling_days(length) { range_list(result, day + 1).size == length }
+  claim if self == :calendar_year {
+    result == time.Date { year: time.Date.from_day_number(day).year, month: 1, day: 1 }.day_number()
+  }
 
   match self {
     :calendar_year => calendar.new_years_day(day)
@@ -38,5 +43,8 @@ pub fn Limit.rule(self) -> Rule {
 pub type Verdict = fits | uncertain | exceeds
 
 pub fn Limit.verdict(self, days: Count) -> Verdict {
+  claim (result == :fits) == (days.max <= @max_days)
+  claim if days.min <= days.max { (result == :exceeds) == (days.min > @max_days) }
+
   if days.max <= @max_days { :fits } else if days.min <= @max_days { :uncertain } else { :exceeds }
 }

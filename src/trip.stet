@@ -87,15 +87,44 @@ spec fn Trip.every_day_fits(self, limit: Limit) -> Bool {
   every day in @first..@last + 1 { @load(limit, :maximum, day) <= limit.max_days }
 }
 
+spec fn Trip.is_peak(self, peak: Int, limit: Limit, bound: Bound) -> Bool {
+  (every day in @first..@last + 1 { @load(limit, bound, day) <= peak })
+    and any day in @first..@last + 1 { @load(limit, bound, day) == peak }
+}
+
+// Whether some day is over the limit wherever she went during the gaps.
+spec fn Trip.must_exceed(self, limit: Limit) -> Bool {
+  any day in @first..@last + 1 { @load(limit, :minimum, day) > limit.max_days }
+}
+
+spec fn Trip.is_first_day_over(self, date: time.Date?, limit: Limit) -> Bool {
+  over = date?.day_number() else return @every_day_fits(limit)
+  @first <= over <= @last
+    and @load(limit, :maximum, over) > limit.max_days
+    and every day in @first..over { @load(limit, :maximum, day) <= limit.max_days }
+}
+
+spec fn Trip.is_outcome(self, outcome: Outcome, name: Str, limit: Limit) -> Bool {
+  outcome.name == name
+    and outcome.max_days == limit.max_days
+    and (outcome.verdict == :fits) == @every_day_fits(limit)
+    and (outcome.verdict == :exceeds) == @must_exceed(limit)
+    and @is_peak(outcome.peak.min, limit, :minimum)
+    and @is_peak(outcome.peak.max, limit, :maximum)
+    and @is_first_day_over(outcome.first_day_over, limit)
+}
+
 pub fn Trip.report(self, limits: [(Text, Limit)]) -> Report {
   claim result.fits == every entry in limits { @every_day_fits(entry.1) }
+  claim result.limits.size == limits.size
+  claim every i, outcome in result.limits { @is_outcome(outcome, limits[i].0, limits[i].1) }
 
   outcomes = limits.map(((name, limit)) => @outcome(name, limit))
   Report { fits: outcomes.all(outcome => outcome.verdict == :fits), limits: outcomes }
 }
 
 fn Trip.outcome(self, name: Str, limit: Limit) -> Outcome {
-  claim (result.verdict == :fits) == @every_day_fits(limit)
+  claim @is_outcome(result, name, limit)
 
   lowest = @loads(limit, :minimum)
   highest = @loads(limit, :maximum)

@@ -6,6 +6,7 @@ import server/verbs { Verbs }
 import /src/access { OwnerOrAdviser }
 import /src/calendar { Day, LocalDate }
 import /src/counting { Count }
+import /src/counting_spec { days_counted }
 import /src/limit { Limit, Verdict }
 import /src/state { database }
 import /src/timeline { Period }
@@ -33,6 +34,13 @@ fn show(_: OwnerOrAdviser, request: Request, wanted: Wanted) -> Totals {
 }
 
 fn total(periods: [Period], name: Str, limit: Limit, last: Day) -> Total {
+  spec window_start = limit.window.first_day(last)
+  claim result.from.day_number() == window_start
+  claim result.days.min == days_counted(periods, limit.rule(), :minimum, window_start, last)
+  claim result.days.max == days_counted(periods, limit.rule(), :maximum, window_start, last)
+  claim (result.verdict == :fits) == (result.days.max <= limit.max_days)
+  claim (result.verdict == :exceeds) == (result.days.min > limit.max_days)
+
   first = limit.window.first_day(last)
   days = counting.count(periods, limit.rule(), first, last)
   Total {
