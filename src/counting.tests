@@ -1,5 +1,5 @@
 import ./crossing { Crossing, Kind }
-import ./diary { Hop, Move, Travels, Zones, every_way }
+import ./diary { Hop, Move, Moves, Travels, Zones, every_way }
 import ./plain_order { missing_between, missing_in }
 import ./travel_order
 import ./notation { crossings_of }
@@ -59,7 +59,7 @@ test "a gap before a date that went back reaches the later date" {
 fn Travels.expect_exact_counts(self) {
   periods = timeline.rebuild(@crossings)
   for partial_days in PartialDays.all {
-    real = @real_count(partial_days)
+    real = @real_count(partial_days, 1, @today())
     expect count(periods, baltic(partial_days), 1, @today()) == Count { min: real, max: real }
   }
 }
@@ -78,7 +78,7 @@ fn Travels.expect_within_bounds(self, is_forgotten: fn(Int) -> Bool) {
   periods = timeline.rebuild(@posted(is_forgotten))
   for partial_days in PartialDays.all {
     bounds = count(periods, baltic(partial_days), 1, @today())
-    expect bounds.min <= @real_count(partial_days) <= bounds.max
+    expect bounds.min <= @real_count(partial_days, 1, @today()) <= bounds.max
   }
 }
 
@@ -156,7 +156,6 @@ fn Travels.leaves_a_trace(self, forgotten: [Int]) -> Bool {
 data Lapse { position: Size, is_of_two: Bool }
 
 type Lapses = List<Lapse> where it.size <= 12
-type Moves = List<Move> where it.size <= 24
 
 test "with day trips and several crossings forgotten, the real count is within the bounds" (
   moves: Moves,

@@ -7,6 +7,7 @@ const world = ["EE", "LV", "GB", "US"]
 
 pub type Hop = Int where 1 <= it <= 3
 pub type Move = sleep | linger | cross(Hop) | cross_overnight(Hop) | day_trip(Hop)
+pub type Moves = List<Move> where it.size <= 24
 
 // Time passes in half days. Each country's clock is up to a whole day behind, so a crossing can
 // take her back to the date before, or on to the next without a midnight.
@@ -31,12 +32,24 @@ pub type Travels {
 }
 
 // She arrives in Estonia on day 0, and her moves begin on day 1.
-pub fn Travels.new(moves: [Move], zones: Zones = [0; 4]) -> Travels {
+fn Travels.begin(moves: [Move], zones: Zones) -> Travels {
   var travels = Travels { zones, now: zones[0] }
   travels.note(:arrival, world[0], 0)
   travels.make(:sleep)
   for move in moves { travels.make(move) }
+  travels
+}
+
+pub fn Travels.new(moves: [Move], zones: Zones = [0; 4]) -> Travels {
+  var travels = Travels.begin(moves, zones)
   travels.stay_on()
+  travels
+}
+
+// A planned trip ends like this, with no word of where she goes next.
+pub fn Travels.ending_in_departure(moves: [Move], zones: Zones) -> Travels {
+  var travels = Travels.begin(moves, zones)
+  travels.note(:departure, world[travels.here], travels.date())
   travels
 }
 
@@ -103,9 +116,10 @@ pub fn Travels.today(self) -> Int { @diary.size - 1 }
 fn is_baltic(place: Str) -> Bool { place == "EE" or place == "LV" }
 fn has_baltic(places: [Text]) -> Bool { places.any(place => is_baltic(place)) }
 
-// Her days in Estonia or Latvia, from day 1 to today.
-pub fn Travels.real_count(self, partial_days: PartialDays) -> Int {
-  @diary[1..].count(page => match partial_days {
+// Whether a day counts as spent in Estonia or Latvia.
+pub fn Travels.counts(self, day: Int, partial_days: PartialDays) -> Bool {
+  page = @diary[day]
+  match partial_days {
     :both => has_baltic(page.places)
     :arrival => has_baltic(page.ended_in)
     :departure => has_baltic(page.began_in)
@@ -113,7 +127,17 @@ pub fn Travels.real_count(self, partial_days: PartialDays) -> Int {
       or (has_baltic(page.began_in)
         and has_baltic(page.ended_in)
         and page.places.all(it => is_baltic(it)))
-  })
+  }
+}
+
+// How many of the days from `first` to `last` count.
+pub fn Travels.real_count(self, partial_days: PartialDays, first: Int, last: Int) -> Int {
+  var total = 0
+  for day in first..=last {
+    if @counts(day, partial_days) { total += 1 }
+  }
+
+  total
 }
 
 // Each list of this many moves that can be made from the choices.

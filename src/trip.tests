@@ -1,3 +1,6 @@
+import ./counting { PartialDays }
+import ./crossing { Crossing }
+import ./diary { Moves, Travels, Zones }
 import ./limit { DayCount, Window }
 import ./notation { crossings_of }
 
@@ -79,4 +82,114 @@ test "a move that was forgotten before a day trip still stops a trip" {
   limit = Limit { countries: ["FR"], max_days: 60, window: :calendar_year, partial_days: :both }
   report = plan(record, [stay("FR", 91, 120)]).report([("france", limit)])
   expect not report.fits and report.limits[0].peak == Count { min: 32, max: 100 }
+}
+
+test "a trip's travel days count as the limit says" {
+  trip = plan("+GB:0", [stay("DE", 50, 52), stay("FR", 52, 54), stay("DE", 55, 57)])
+  peaks = PartialDays.all.map(partial_days => {
+    limit = Limit { countries: ["DE", "FR"], max_days: 10, window: :rolling_days(30), partial_days }
+    trip.report([("limit", limit)]).limits[0].peak.max
+  })
+
+  expect peaks == [8, 6, 6, 4]
+}
+
+// The tests below invent her travels, post the first part and plan the rest. The diary's day 5
+// falls on January 1.
+const day_0 = 360
+const new_year = 5
+
+type Allowed = Int where 0 <= it <= 8
+type Length = Int where 1 <= it <= 8
+
+// A limit on Estonia and Latvia, which is yearly if it has no length.
+data SmallLimit { max_days: Allowed, length: Length?, partial_days: PartialDays }
+
+fn SmallLimit.limit(self) -> Limit {
+  window: Window = if @length is some(length) { :rolling_days(length) } else { :calendar_year }
+  Limit { countries: ["EE", "LV"], max_days: @max_days, window, partial_days: @partial_days }
+}
+
+// She's in the first planned stay already, so the record ends with its arrival.
+data Split { posted: List<Crossing>, planned: List<PlannedStay> }
+
+fn split(travels: Travels, choice: Size) -> Split {
+  crossings = travels.crossings.map(it => Crossing {
+    ..it,
+    date: time.Date.from_day_number(day_0 + it.date.day_number()),
+  })
+
+  current = 2 * (choice % (crossings.size / 2))
+  Split {
+    posted: crossings_of("+GB:-400 -GB:{day_0}") + crossings[..current + 1],
+    planned: crossings[current..].chunks(2).map(ends => PlannedStay {
+      country: ends[0].country,
+      arrival: ends[0].date,
+      departure: ends[1].date,
+    }),
+  }
+}
+
+// Each day of the trip that counts in the diary, with the count in the window that it ends.
+fn real_loads(travels: Travels, planned: [PlannedStay], small: SmallLimit) -> List<(Int, Int)> {
+  trip_start = planned.map(it => it.arrival.day_number() - day_0).min() else panic("it has a stay")
+  trip_end = planned.map(it => it.departure.day_number() - day_0).max() else panic("it has a stay")
+
+  var loads = List<(Int, Int)>()
+  for day in trip_start..=trip_end {
+    year_start = if day >= new_year { new_year } else { 0 }
+    first = if small.length is some(length) { max(day - length + 1, 0) } else { year_start }
+    if travels.counts(day, small.partial_days) {
+      loads.push((day_0 + day, travels.real_count(small.partial_days, first, day)))
+    }
+  }
+
+  loads
+}
+
+fn Split.report(self, small: SmallLimit) -> Report {
+  Trip(timeline.rebuild(@posted), @planned).report([("limit", small.limit())])
+}
+
+test "with a full record and a full plan, a trip's report agrees with the diary" (
+  moves: Moves,
+  zones: Zones,
+  choice: Size,
+  small: SmallLimit,
+) {
+  travels = Travels.ending_in_departure(moves, zones)
+  known = split(travels, choice)
+  loads = real_loads(travels, known.planned, small)
+  peak = loads.map(it => it.1).max() else 0
+  first_over = loads.first_where(it => it.1 > small.max_days)
+
+  report = known.report(small)
+  expect report.fits == (first_over is none)
+  expect report.limits[0].peak == Count { min: peak, max: peak }
+  expect report.limits[0].verdict == if first_over is none { :fits } else { :exceeds }
+  expect report.limits[0].first_day_over?.day_number() == first_over.map(it => it.0)
+}
+
+test "with a crossing forgotten and a stay left out of the plan, a trip fits only if it really does" (
+  moves: Moves,
+  choice: Size,
+  forgotten: Size,
+  left_out: Size,
+  small: SmallLimit,
+) {
+  travels = Travels.ending_in_departure(moves, [0; 4])
+  var known = split(travels, choice)
+  peak = real_loads(travels, known.planned, small).map(it => it.1).max() else 0
+
+  known.posted.remove(forgotten % known.posted.size)
+  index = left_out % known.planned.size
+  if 0 < index < known.planned.size - 1 {
+    nights = known.planned[index + 1].arrival.day_number()
+      - known.planned[index - 1].departure.day_number()
+    if nights > 1 { known.planned.remove(index) }  // Any fewer would be one journey.
+  }
+
+  report = known.report(small)
+  expect report.limits[0].peak.min <= peak <= report.limits[0].peak.max
+  expect peak <= small.max_days or not report.fits
 }
