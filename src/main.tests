@@ -2,6 +2,7 @@
 // 2027-03-01, just after 09:00 UTC.
 import json
 import tasks
+import time
 import server/scenarios {
   Reply, TestClient, anonymous, as_user, day, kill, move_clock, start, wait,
 }
@@ -242,29 +243,86 @@ test "a planned trip is tested against every limit" {
   })
 }
 
+// Each route's method, path, body and roles. `id` is that of a crossing.
+fn every_route(id: Str) -> List<(Text, Text, Text, Text)> {
+  [
+    ("POST", "/crossings", crossing_json("arrival", "FI", "2027-01-02"), "owner"),
+    ("DELETE", "/crossings/{id}", "", "owner"),
+    ("PUT", "/limits/britain", britain, "adviser"),
+    ("DELETE", "/limits/britain", "", "adviser"),
+    ("GET", "/crossings", "", "owner adviser"),
+    ("GET", "/stays", "", "owner adviser"),
+    ("GET", "/gaps", "", "owner adviser"),
+    ("GET", "/limits", "", "owner adviser"),
+    ("GET", "/totals", "", "owner adviser"),
+    ("POST", "/trips/check", trip_json("FR", "2027-04-01", "2027-04-02"), "owner adviser"),
+    ("GET", "/years/2027", "", "owner adviser accountant"),
+  ]
+}
+
 test "each route admits just its roles" {
   with_server(() => {
     id = arrive("EE", "2027-01-01").text_at("id")
-    routes: List<(Text, Text, Text, Text)> = [
-      ("POST", "/crossings", crossing_json("arrival", "FI", "2027-01-02"), "owner"),
-      ("DELETE", "/crossings/{id}", "", "owner"),
-      ("PUT", "/limits/britain", britain, "adviser"),
-      ("DELETE", "/limits/britain", "", "adviser"),
-      ("GET", "/crossings", "", "owner adviser"),
-      ("GET", "/stays", "", "owner adviser"),
-      ("GET", "/gaps", "", "owner adviser"),
-      ("GET", "/limits", "", "owner adviser"),
-      ("GET", "/totals", "", "owner adviser"),
-      ("POST", "/trips/check", trip_json("FR", "2027-04-01", "2027-04-02"), "owner adviser"),
-      ("GET", "/years/2027", "", "owner adviser accountant"),
-    ]
-
-    for (method, path, body, roles) in routes {
+    for (method, path, body, roles) in every_route(id) {
       expect anonymous().call(method, path, body).status() == 401
       for name in ["guest", "accountant", "adviser", "owner"] {
         status = client(name).call(method, path, body).status()
         expect if roles.contains(name) { 200 <= status <= 204 } else { status == 403 }
       }
     }
+  })
+}
+
+// Time away from Britain. If it has no country, she posted neither crossing of that stay.
+type Abroad = de | fr
+type Nights = Int where 0 <= it <= 4
+data Absence { country: Abroad?, nights: Nights }
+type Absences = List<Absence> where it.size <= 5
+type Spacing = Int where 2 <= it <= 6
+
+// Posts the absences with this many nights at home before each, and returns the crossings' ids.
+fn post_absences(absences: [Absence], spacing: Spacing) -> List<Text> {
+  var replies: List<Reply> = [arrive("GB", "2025-12-01")]
+  var home_on = time.Date { year: 2027, month: 1, day: 1 }.day_number()
+  for absence in absences {
+    left = "{time.Date.from_day_number(home_on + spacing)}"
+    home_on += spacing + absence.nights
+    returned = "{time.Date.from_day_number(home_on)}"
+    replies.extend([depart("GB", left), arrive("GB", returned)])
+    if absence.country is some(country) {
+      replies.extend([
+        arrive(country.name.upper_ascii(), left),
+        depart(country.name.upper_ascii(), returned),
+      ])
+    }
+  }
+
+  replies.map(reply => reply.text_at("id"))
+}
+
+fn all_that_the_accountant_sees(id: Str) -> List<Text> {
+  accountant = client("accountant")
+  replies = every_route(id).map(((method, path, body, _)) => accountant.call(method, path, body))
+    + [2024, 2025, 2026, 2028].map(year => accountant.get("/years/{year}"))
+  replies.map(reply => "{reply.status()} {reply.header_text} {reply.body}")
+}
+
+test "two records with the same yearly totals look the same to the accountant" (
+  absences: Absences,
+  one: Spacing,
+  other: Spacing,
+) {
+  with_server(() => {
+    expect put_limit("britain", britain).status() == 201
+    expect put_limit("schengen", schengen).status() == 201
+    ids = post_absences(absences, one)
+    seen = all_that_the_accountant_sees(ids[0])
+    for id in ids {
+      expect client("owner").delete("/crossings/{id}").status() == 204
+    }
+
+    // The same absences, in the opposite order and on other dates.
+    _ = post_absences(absences.reversed(), other)
+    expect all_that_the_accountant_sees(ids[0]) == seen
   })
 }

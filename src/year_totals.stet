@@ -1,0 +1,123 @@
+// A calendar year's totals. They're all that the accountant sees, so they have no dates.
+import json { Json }
+import ./calendar { Day, Year }
+import ./counting { Count, Rule }
+import ./counting_spec { days_counted }
+import ./country { Country }
+import ./limit { Limit }
+import ./timeline { Period }
+
+data CountryTotal { country: Country, days: Count }
+data LimitTotal { name: Text, days: Count }
+pub data YearTotals is Json { year: Year, countries: List<CountryTotal>, limits: List<LimitTotal> }
+
+// The totals of the days from `first` to `last`.
+pub fn YearTotals.new(
+  periods: [Period],
+  limits: [(Text, Limit)],
+  year: Year,
+  first: Day,
+  last: Day,
+) -> YearTotals {
+  require first <= last
+  claim result.year == year
+  claim result.countries.map(total => total.country) == visited(periods, first, last)
+  claim every total in result.countries {
+    is_count(total.days, periods, any_time_in(total.country), first, last)
+  }
+
+  claim result.limits.size == limits.size
+  claim every i, total in result.limits {
+    total.name == limits[i].0 and is_count(total.days, periods, limits[i].1.rule(), first, last)
+  }
+
+  YearTotals {
+    year,
+    countries: visited(periods, first, last).map(country => {
+      CountryTotal { country, days: counting.count(periods, any_time_in(country), first, last) }
+    }),
+    limits: limits.map(((name, limit)) => {
+      LimitTotal { name, days: counting.count(periods, limit.rule(), first, last) }
+    }),
+  }
+}
+
+spec fn is_count(days: Count, periods: [Period], rule: Rule, first: Int, last: Int) -> Bool {
+  days.min == days_counted(periods, rule, :minimum, first, last)
+    and days.max == days_counted(periods, rule, :maximum, first, last)
+}
+
+fn any_time_in(country: Country) -> Rule {
+  claim every other: Country { result.countries.has(other) == (other == country) }
+  claim result.partial_days == :both
+
+  Rule { countries: Set.of([country]), partial_days: :both }
+}
+
+// These are in the order of their codes, which doesn't give away the order of her visits.
+fn visited(periods: [Period], first: Day, last: Day) -> List<Country> {
+  claim every i in 1..result.size { result[i - 1] < result[i] }
+  claim every country: Country {
+    result.has(country) == has_stay(periods, country, first, last)
+  }
+
+  var countries = Set<Country>()
+  for done, period in periods {
+    invariant every country: Country {
+      countries.has(country) == has_stay(periods[..done], country, first, last)
+    }
+
+    if period.place is :stay(country) and max(period.first, first) <= min(period.last, last) {
+      countries.add(country)
+    }
+  }
+
+  countries.keys().sorted()
+}
+
+spec fn has_stay(periods: [Period], country: Country, first: Int, last: Int) -> Bool {
+  any period in periods {
+    period.place is :stay(place)
+      and place == country
+      and max(period.first, first) <= min(period.last, last)
+  }
+}
+
+// So the list of countries says no more than their totals do.
+proof fn stay_shows_in_total(periods: [Period], country: Country, first: Int, last: Int) {
+  decreases last - first + 1
+  claim has_stay(periods, country, first, last)
+    == (days_counted(periods, any_time_in(country), :minimum, first, last) > 0)
+
+  if first <= last { stay_shows_in_total(periods, country, first, last - 1) }
+}
+
+spec fn count_alike(one: [Period], other: [Period], rule: Rule, first: Int, last: Int) -> Bool {
+  days_counted(one, rule, :minimum, first, last) == days_counted(other, rule, :minimum, first, last)
+    and days_counted(one, rule, :maximum, first, last)
+      == days_counted(other, rule, :maximum, first, last)
+}
+
+// Two records that have the same totals look the same to the accountant.
+pub proof fn shows_only_totals(
+  one: [Period],
+  other: [Period],
+  limits: [(Text, Limit)],
+  year: Year,
+  first: Day,
+  last: Day,
+) {
+  require first <= last
+  require every country: Country { count_alike(one, other, any_time_in(country), first, last) }
+  require every entry in limits { count_alike(one, other, entry.1.rule(), first, last) }
+  claim YearTotals(one, limits, year, first, last) == YearTotals(other, limits, year, first, last)
+
+  prove every country: Country {
+    has_stay(one, country, first, last) == has_stay(other, country, first, last)
+  } by {
+    stay_shows_in_total(one, country, first, last)
+    stay_shows_in_total(other, country, first, last)
+  }
+
+  same_members_sorted(visited(one, first, last), visited(other, first, last), (a, b) => a < b)
+}
