@@ -8,3 +8,5 @@ limits src/main.stet
   may edit ($DATA or data) including $MORE_DATA
   // Every other route has to name its roles, so that a new one isn't open to the accountant.
   only src/routes/years may use http.SignedIn.admit, http.Anyone.admit
+  // No change is let off the proofs in State.rules.
+  nobody may use saved_state.Tx.skip_proof

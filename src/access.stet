@@ -6,8 +6,9 @@ import server/verbs { NoDatabase }
 
 pub type Role = owner | adviser | accountant
 
-pub fn require_role(caller: SignedIn<Text>, allowed: [Role]) {
-  if not allowed.any(role => role.name == caller.id) {
+// A change calls this again with `tx.user_id`, which is how `State.rules` is proved for it.
+pub fn require_role(user_id: Str, allowed: [Role]) {
+  if not allowed.any(role => role.name == user_id) {
     fail error.forbidden("Your token doesn't allow that.")
   }
 }
@@ -18,7 +19,7 @@ pub Owner is verbs.Caller<Text> {
   checks = ["not adviser", "not accountant"]
 
   fn admit(take by: SignedIn<Text>, _given: (), edit _tx: NoDatabase) -> Owner {
-    require_role(by, [:owner])
+    require_role(by.id, [:owner])
     Owner { caller: by }
   }
 }
@@ -30,7 +31,7 @@ pub OwnerOrAdviser is verbs.Caller<Text> {
   checks = ["not accountant"]
 
   fn admit(take by: SignedIn<Text>, _given: (), edit _tx: NoDatabase) -> OwnerOrAdviser {
-    require_role(by, [:owner, :adviser])
+    require_role(by.id, [:owner, :adviser])
     OwnerOrAdviser {}
   }
 }
@@ -41,7 +42,7 @@ pub Adviser is verbs.Caller<Text> {
   checks = ["not owner", "not accountant"]
 
   fn admit(take by: SignedIn<Text>, _given: (), edit _tx: NoDatabase) -> Adviser {
-    require_role(by, [:adviser])
+    require_role(by.id, [:adviser])
     Adviser { caller: by }
   }
 }

@@ -41,7 +41,8 @@ pub State is saved_state.Stored {
     role = Role.from_name(tx.user_id)
 
     by_owner = crossings.all_changes(before.crossings, (_, _, _) => role == Role.owner)
-    tx.guard_rule("only the owner changes crossings", by_owner)
+    kept_by_owner = tx.keeps_rule("only the owner changes crossings", by_owner)
+    proved require kept_by_owner
 
     tx.guard_rule(
       "the crossings are within their quota",
@@ -62,7 +63,8 @@ pub State is saved_state.Stored {
     )
 
     by_adviser = limits.all_changes(before.limits, (_, _, _) => role == Role.adviser)
-    tx.guard_rule("only the adviser changes limits", by_adviser)
+    kept_by_adviser = tx.keeps_rule("only the adviser changes limits", by_adviser)
+    proved require kept_by_adviser
 
     tx.guard_rule(
       "the limits are within their quota",

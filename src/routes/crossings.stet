@@ -39,6 +39,7 @@ fn list(_: OwnerOrAdviser, request: Request, wanted: Wanted) -> Page {
 
 fn add(owner: Owner, request: Request, crossing: Crossing) -> Response {
   database.write(request, owner.caller, (state, tx) => {
+    access.require_role(tx.user_id, [:owner])
     calendar.refuse_if_future("date", crossing.date, tx.now)
     id = tx.new_id()
     state.crossings.insert(id, crossing)
@@ -47,7 +48,8 @@ fn add(owner: Owner, request: Request, crossing: Crossing) -> Response {
 }
 
 fn remove(owner: Owner, request: Request, id: Str) -> Response {
-  database.write(request, owner.caller, (state, _) => {
+  database.write(request, owner.caller, (state, tx) => {
+    access.require_role(tx.user_id, [:owner])
     if not state.crossings.has(id) { fail error.not_found() }
     state.crossings.remove(id)
     http.empty(204)

@@ -39,7 +39,8 @@ fn put(adviser: Adviser, request: Request, name: Str, limit: Limit) -> Response 
     )
   }
 
-  database.write(request, adviser.caller, (state, _) => {
+  database.write(request, adviser.caller, (state, tx) => {
+    access.require_role(tx.user_id, [:adviser])
     is_new = not state.limits.has(name)
     state.limits.put(name, limit)
     http.json_of(if is_new { 201 } else { 200 }, LimitView { name, limit: Flat(limit) })
@@ -47,7 +48,8 @@ fn put(adviser: Adviser, request: Request, name: Str, limit: Limit) -> Response 
 }
 
 fn remove(adviser: Adviser, request: Request, name: Str) -> Response {
-  database.write(request, adviser.caller, (state, _) => {
+  database.write(request, adviser.caller, (state, tx) => {
+    access.require_role(tx.user_id, [:adviser])
     if not state.limits.has(name) { fail error.not_found() }
     state.limits.remove(name)
     http.empty(204)

@@ -11,7 +11,7 @@ import /src/year_totals { YearTotals }
 pub fn add_routes(edit router: http.Router<Text>) { router.read("GET /years/:year", show) }
 
 fn show(caller: SignedIn<Text>, request: Request, year: Year) -> YearTotals {
-  access.require_role(caller, Role.all)
+  access.require_role(caller.id, Role.all)
   now = Clock.now()
   database.read(request, state => {
     (first, year_end) = calendar.days_of_year(year)
