@@ -3,8 +3,9 @@
 import json
 import tasks
 import time
+import ./access { Role }
 import server/scenarios {
-  Reply, TestClient, anonymous, as_user, day, kill, move_clock, start, wait,
+  Reply, TestClient, anonymous, as_user, day, kill, move_clock, power_loss, start, wait,
 }
 
 with scenarios
@@ -142,6 +143,132 @@ test "the adviser adds, replaces and removes a limit" {
     expect client("adviser").delete("/limits/britain").status() == 204
     expect client("adviser").delete("/limits/britain").status() == 404
     expect client("owner").get("/limits").text_at("limits.0.name") == "schengen"
+  })
+}
+
+fn restart_after_power_loss() {
+  power_loss()
+  start([])
+}
+
+test "whatever fails, a removal that was accepted stays done, and takes no other crossing with it" {
+  with_server(() => {
+    owner = client("owner")
+    ids = ["2027-01-01", "2027-01-02"].map(date => arrive("EE", date).text_at("id"))
+    removal = simulate(() => owner.delete("/crossings/{ids[0]}"))
+    later = arrive("EE", "2027-01-03").text_at("id")
+    restart_after_power_loss()
+
+    saved = owner.get("/crossings")
+    expect saved.contains(ids[1]) and saved.contains(later)
+    if removal.end is :status(204) { expect not saved.contains(ids[0]) }
+  })
+}
+
+test "whatever fails, a limit that was added, replaced or removed stays so" {
+  with_server(() => {
+    for name in ["a-replaced", "c-removed"] { expect put_limit(name, britain).status() == 201 }
+    replies = simulate(() => tasks.map_index(3, index => match index {
+      0 => put_limit("a-replaced", britain.replace("15", "45"))
+      1 => put_limit("b-added", schengen)
+      else => client("adviser").delete("/limits/c-removed")
+    }))
+
+    restart_after_power_loss()
+    saved = client("owner").get("/limits")
+    max_days = saved.int_at("limits.0.max_days")
+    expect saved.text_at("limits.0.name") == "a-replaced"
+    expect max_days == 45 or (max_days == 15 and replies[0].end is not :status(200))
+    if replies[1].end is :status(201) { expect saved.int_at("limits.1.max_days") == 90 }
+    if replies[2].end is :status(204) { expect not saved.contains("c-removed") }
+  })
+}
+
+// With few dates and names, steps often meet on the same one.
+type Few = Int where 1 <= it <= 3
+type Change = post(Few) | remove_crossing(Size) | put(Few, Few) | remove_limit(Few)
+type Action = allowed(Change) | by(Role, Change) | crash | power_cut
+type Actions = List<Action> where it.size <= 24
+
+// What the server should hold, by each crossing's id and each limit's name.
+type Model { dates: Map<Text, Text> = Map(), max_days: Map<Text, Int> = Map() }
+
+fn Model.send(edit self, role: Role, change: Change) {
+  caller = client(role.name)
+  match change {
+    :post(number) => {
+      date = "2027-01-0{number}"
+      reply = caller.post("/crossings", crossing_json("arrival", "EE", date))
+      expect reply.status() == if role == :owner { 201 } else { 403 }
+      if role == :owner { @dates[reply.text_at("id")] = date }
+    }
+    :remove_crossing(choice) => {
+      id = @dates.keys().get(choice % (@dates.size + 1)) else "unknown"
+      expected = if role != :owner {
+        403
+      } else if @dates.swap_remove(id) is none {
+        404
+      } else {
+        204
+      }
+
+      expect caller.delete("/crossings/{id}").status() == expected
+    }
+    :put(name, days) => {
+      expected = if role != :adviser { 403 } else if @max_days.has("{name}") { 200 } else { 201 }
+      expect caller.put("/limits/{name}", britain.replace("15", "{days}")).status() == expected
+      if role == :adviser { @max_days["{name}"] = days }
+    }
+    :remove_limit(name) => {
+      expected = if role != :adviser {
+        403
+      } else if @max_days.swap_remove("{name}") is none {
+        404
+      } else {
+        204
+      }
+
+      expect caller.delete("/limits/{name}").status() == expected
+    }
+  }
+}
+
+fn Model.of_server() -> Model {
+  var model = Model {}
+  saved = client("owner").get("/crossings")
+  for i in 0..saved.int_at("crossings.size") {
+    model.dates[saved.text_at("crossings.{i}.id")] = saved.text_at("crossings.{i}.date")
+  }
+
+  listed = client("owner").get("/limits")
+  for i in 0..listed.int_at("limits.size") {
+    model.max_days[listed.text_at("limits.{i}.name")] = listed.int_at("limits.{i}.max_days")
+  }
+
+  model
+}
+
+test "through crashes, the server holds just what the owner and the adviser changed" (
+  actions: Actions,
+) {
+  with_server(() => {
+    var model = Model {}
+    for action in actions {
+      match action {
+        :allowed(change) => model.send(
+          if change is :post(_) | :remove_crossing(_) { :owner } else { :adviser },
+          change,
+        )
+        :by(role, change) => model.send(role, change)
+        :crash => {
+          kill()
+          start([])
+        }
+        :power_cut => restart_after_power_loss()
+      }
+
+      expect Model.of_server() == model
+    }
   })
 }
 
