@@ -3,6 +3,7 @@ import json { Json }
 import ./calendar { Day, distant_future, distant_past }
 import ./country { Country }
 import ./crossing { Crossing, Kind }
+import ./timeline_spec { accounts_for, is_shown_by }
 import ./travel_order { Step }
 
 // A crossing that must have happened, though its country may not be known.
@@ -27,9 +28,29 @@ fn Period.between(take place: Place, one: Day, other: Day) -> Period {
 }
 
 pub fn rebuild(crossings: [Crossing]) -> List<Period> {
+  periods_of(travel_order.steps_of(crossings))
+}
+
+fn periods_of(steps: [Step]) -> List<Period> {
+  claim every i in 0..steps.size + 1 {
+    accounts_for(result, steps.get(i - 1), steps.get(i)?.crossing)
+  }
+
+  claim every period in result {
+    any i in 0..steps.size + 1 {
+      is_shown_by(period, steps.get(i - 1), steps.get(i)?.crossing)
+    }
+  }
+
   var periods = List<Period>()
   var previous: Step? = none
-  for step in travel_order.steps_of(crossings) {
+  for done, step in steps {
+    invariant previous == steps.get(done - 1)
+    invariant every i in 0..done { accounts_for(periods, steps.get(i - 1), steps[i].crossing) }
+    invariant every period in periods {
+      any i in 0..done { is_shown_by(period, steps.get(i - 1), steps[i].crossing) }
+    }
+
     periods.append(periods_between(previous, step.crossing))
     previous = step
   }
@@ -39,6 +60,9 @@ pub fn rebuild(crossings: [Crossing]) -> List<Period> {
 
 // `before` is none at the start of the record, and `after` is none at its end.
 fn periods_between(before: Step?, after: Crossing?) -> List<Period> {
+  claim accounts_for(result, before, after)
+  claim every period in result { is_shown_by(period, before, after) }
+
   step = before else return gap_between(none, after)
   is_joined = if after is some(next) { step.leads_to(next) } else { step.location() is not none }
   if not is_joined { return gap_between(step.crossing, after) }

@@ -1,0 +1,60 @@
+// What the stays and gaps have to say about each two neighboring crossings, once they're in order.
+// timeline.stet is proved to agree with this.
+import ./calendar { distant_future, distant_past }
+import ./crossing { Crossing }
+import ./timeline { Period }
+import ./travel_order { Step }
+
+// The time from one crossing to the next is all in a gap, unless they join up beyond doubt as a
+// stay or a night's journey. That goes for the time before the first and after the last too.
+pub spec fn accounts_for(periods: [Period], before: Step?, after: Crossing?) -> Bool {
+  first = before?.crossing.date.day_number() else distant_past
+  last = after?.date.day_number() else distant_future
+  is_journey(before, after) or any period in periods {
+    is_explained = match period.place {
+      :stay(country) => is_stay(before, after) and before?.crossing.country == country
+      :gap(_) => true
+    }
+
+    is_explained and period.first <= min(first, last) and max(first, last) <= period.last
+  }
+}
+
+spec fn is_stay(before: Step?, after: Crossing?) -> Bool {
+  step = before else return false
+  not step.is_in_doubt
+    and step.crossing.kind == :arrival
+    and if after is some(next) {
+      next.kind == :departure and next.country == step.crossing.country
+    } else {
+      true
+    }
+}
+
+spec fn is_journey(before: Step?, after: Crossing?) -> Bool {
+  step = before else return false
+  next = after else return false
+  not step.is_in_doubt
+    and step.crossing.kind == :departure
+    and next.kind == :arrival
+    and next.date.day_number() <= step.crossing.date.day_number() + 1
+}
+
+spec fn runs_between(period: Period, arrival: Crossing?, departure: Crossing?) -> Bool {
+  from = arrival else return false
+  (one, other) = (from.date.day_number(), departure?.date.day_number() else distant_future)
+  period == Period { place: :stay(from.country), first: min(one, other), last: max(one, other) }
+}
+
+spec fn is_date_of(period: Period, crossing: Crossing?) -> Bool {
+  runs_between(period, crossing, crossing)
+}
+
+// Whether a period is a gap, or a stay that these crossings show. That runs from its arrival to its
+// departure, or is just one crossing's date.
+pub spec fn is_shown_by(period: Period, before: Step?, after: Crossing?) -> Bool {
+  period.place is :gap(_)
+    or (is_stay(before, after) and runs_between(period, before?.crossing, after))
+    or is_date_of(period, before?.crossing)
+    or is_date_of(period, after)
+}
