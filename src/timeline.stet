@@ -31,6 +31,13 @@ pub fn rebuild(crossings: [Crossing]) -> List<Period> {
   periods_of(travel_order.steps_of(crossings))
 }
 
+pub proof fn order_of_posting_is_ignored(one: [Crossing], other: [Crossing]) {
+  require is_permutation(one, other)
+  claim rebuild(one) == rebuild(other)
+
+  travel_order.steps_ignore_order_of_posting(one, other)
+}
+
 fn periods_of(steps: [Step]) -> List<Period> {
   claim every i in 0..steps.size + 1 {
     accounts_for(result, steps.get(i - 1), steps.get(i)?.crossing)

@@ -19,8 +19,22 @@ pub fn Step.location(self) -> Country? {
   if @crossing.kind == :arrival and not @is_in_doubt { @crossing.country } else { none }
 }
 
-pub fn steps_of(crossings: [Crossing]) -> List<Step> {
-  var routes = best_routes(outlooks_of(crossings))
+pub fn steps_of(crossings: [Crossing]) -> List<Step> { steps_of_sorted(by_day(crossings)) }
+
+// The key covers every field, so that the order of posting can't matter.
+fn by_day(crossings: [Crossing]) -> List<Crossing> {
+  crossings.sorted_by(it => (it.travel_day(), it.country[..], Int(it.kind), it.date))
+}
+
+pub proof fn steps_ignore_order_of_posting(one: [Crossing], other: [Crossing]) {
+  require is_permutation(one, other)
+  claim steps_of(one) == steps_of(other)
+
+  prove by_day(one) == by_day(other)
+}
+
+fn steps_of_sorted(sorted: [Crossing]) -> List<Step> {
+  var routes = best_routes(outlooks_of(sorted))
   doubt_nights_near_gaps(edit routes)
 
   var steps = List<Step>()
@@ -157,10 +171,7 @@ fn can_be_first(first: Crossing, same_day: [Crossing]) -> Bool {
     )
 }
 
-fn outlooks_of(crossings: [Crossing]) -> List<Outlook> {
-  // The key covers every field, so that the order of posting can't matter.
-  sorted = crossings.sorted_by(it => (it.travel_day(), it.country[..], Int(it.kind), it.date))
-
+fn outlooks_of(sorted: [Crossing]) -> List<Outlook> {
   var outlooks = List<Outlook>()
   for same_day in reverse sorted.chunks_by(it => it.travel_day()) {
     if_last = same_day.map(last => match outlooks.last() {
