@@ -119,6 +119,17 @@ test "nor is a journey into such a day believed, or one out of a stop beside a g
   expect rebuilt("+EE:0 +GB:2 -GB:2 +LV:3").ends_with("GB:2..2 (+?? -??):2..3 LV:3..")
 }
 
+test "after a gap, only a plain departure confirms where a day with stops ended" {
+  via_france = "+EE:0 -DE:5 +FR:5 -FR:5 +GB:5"
+  expect rebuilt("{via_france} -GB:9 +US:9").contains("GB:5..9")
+  expect rebuilt("{via_france} -GB:9 +FR:9 -FR:9 +GB:9").contains("(-GB +GB):5..9")
+  expect rebuilt("+EE:0 -EE:2 -GB:5 +EE:5 -EE:5 +GB:5 -GB:9 +US:9").contains("(-GB +GB):5..9")
+}
+
+test "a journey into a day of stops is doubted if a gap follows that day" {
+  expect rebuilt("+EE:0 -EE:3 +GB:4 -GB:4 -EE:6 +GB:6").contains("(+?? -??):3..4")
+}
+
 test "a day trip is doubted if a gap follows it that may hide a night's journey" {
   expect rebuilt("+EE:0 -US:2 +EE:2 -EE:2 +US:2 +EE:3 -EE:3 +LV:3").starts_with("():..0 EE:0..0 (")
 }

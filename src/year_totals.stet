@@ -112,11 +112,12 @@ pub proof fn shows_only_totals(
   require every entry in limits { count_alike(one, other, entry.1.rule(), first, last) }
   claim YearTotals(one, limits, year, first, last) == YearTotals(other, limits, year, first, last)
 
+  // Each record lists just the countries whose minimum is above 0, so both list the same ones.
   prove every country: Country {
     has_stay(one, country, first, last) == has_stay(other, country, first, last)
   } by {
     stay_shows_in_total(one, country, first, last)
-    stay_shows_in_total(other, country, first, last)
+    stay_shows_in_total(other, country, first, last)  // The same goes for the other record.
   }
 
   same_members_sorted(visited(one, first, last), visited(other, first, last), (a, b) => a < b)
