@@ -13,7 +13,7 @@ The spec leaves these open. Each has the answer that the service uses today.
   crossings than the record needs, so those that join up are believed. If she forgets a whole round
   trip, or has posted nothing since she left the country of her last arrival, she's counted as having
   stayed, in the minimum too. So is she if she forgets a move and then posts a day trip back, since
-  that reads as a day trip the other way, until a later crossing shows that she moved.
+  that reads as a day trip the other way, until she posts her departure from the new country.
 - **Where is she between her last crossing and a planned trip?** Still in the country that she last
   arrived in. If she means to go elsewhere first, that has to be part of the plan.
 - **Does a limit that's already exceeded stop a trip to somewhere else?** No. A day of a trip is

@@ -44,7 +44,7 @@ She never posted her departure from Germany, so the trip isn't reported as fitti
 | `DELETE /crossings/:id` | owner | Removes one |
 | `GET /crossings?limit=&from=` | owner, adviser | Lists them by date. Pass a page's `next` as `from` |
 | `GET /stays` | owner, adviser | The dates she's known to have been in each country |
-| `GET /gaps` | owner, adviser | The uncertain dates, and the crossings that each gap lacks |
+| `GET /gaps` | owner, adviser | The gaps in her record, and the crossings that each may lack |
 | `PUT /limits/:name` | adviser | Adds or replaces a limit |
 | `DELETE /limits/:name` | adviser | Removes one |
 | `GET /limits` | owner, adviser | Lists them |
@@ -57,6 +57,7 @@ She never posted her departure from Germany, so the trip isn't reported as fitti
   as a cruise, as a stay in `XZ` (international waters and airspace), or it will be a gap.
 - **If a crossing came after one that's dated a day later,** as on a flight east over the date line,
   post it with `"date_went_back": true`.
+- **A gap is counted from the day before it begins,** since a forgotten crossing may have gone back.
 - **A limit's `window`** is `"calendar_year"` or `{"rolling_days": N}`. `max_days` is the most that's
   allowed, so a rule that applies from 183 days has 182.
 - **`partial_days`** says which travel days count: `both` (any part of a day), `arrival` (she's there
@@ -72,14 +73,33 @@ Proved, for any stays and gaps:
 - A count is exactly the number of dates in its range that count under the partial-day rule, so no
   date counts twice.
 - Wherever she went during the gaps, her count would be between the minimum and the maximum.
+- A rolling window has exactly its number of days, and a yearly one begins on January 1. A total is
+  the count in that window, with the verdict described above.
+- A trip is her record up to its start, then the planned stays, with a gap for any days that the
+  plan leaves open. It's refused just if it's empty, out of order, or begins before her latest stay
+  or gap.
 - A trip fits if and only if each of its days that might count toward a limit is within that limit
-  under the maximum count. Every day of every planned stay is a day of the trip.
+  under the maximum count. Its peaks, verdicts and first days over are those of the same counts.
+- A year's report has those counts, for each limit and each country that she stayed in. Two records
+  with the same totals give the same report, so it shows the accountant nothing else. That proof
+  starts after the route has chosen the year's dates, and doesn't cover timing.
+
+Proved, for any crossings:
+- The stays and gaps don't depend on the order of posting.
+- Once the crossings are in order, with the doubtful nights marked, the time between two of them is
+  a gap unless they join up as a stay or a night's journey, and every stay is one that they show.
+
+Proved for every route, trusting the store's own code, and checked again on every write: only the
+owner changes crossings, and only the adviser changes limits. The quotas are only checked on each
+write.
 
 Only tested:
-- Finding those stays and gaps from the crossings, and the gaps in a plan. The counts are compared
-  with a diary of invented travels, with and without forgotten crossings.
-- That the order of posting doesn't matter, and on which date a window begins.
-- The routes, who may call each, and that accepted crossings survive crashes and disk faults.
-
-Checked on every write: only the owner changes crossings, only the adviser changes limits, and both
-stay within their quotas.
+- **Putting the crossings in order, and marking the doubtful nights.** The bounds on her real count,
+  and so a trip's verdict, depend on this step. The order is compared with a model that tries every
+  one. The counts and the trips are compared with a diary of invented travels, which has day trips,
+  time zones and forgotten crossings. Those tests leave out crossings whose absence leaves no trace,
+  where the counts can be wrong (see NOTES.md).
+- Which crossings a gap is said to lack, which date is today, and a year's first and last days.
+- The routes: that each passes the stored data to the proved code and sends its answer, who may read
+  each, and that no reply lets the accountant tell apart two records with the same yearly totals.
+- That accepted crossings, limits and removals survive crashes, power cuts and disk faults.
