@@ -51,6 +51,11 @@ test "a gap allows for a forgotten crossing that took her back a date" {
   expect counts_of("+US:0 -US:10 -EE:14 +GB:14") == "1..6 0..5 0..5 0..4"
 }
 
+test "a gap allows for a forgotten crossing on the date after it ends" {
+  // She really left Latvia on day 10, and landed on day 9.
+  expect counts_of("+EE:0 -EE:5 +LV:5 +US:9") == "5..10 4..9 5..10 4..9"
+}
+
 test "a gap before a date that went back reaches the later date" {
   // She really left Estonia on day 10.
   expect counts_of("+GB:0 -GB:5 +EE:5 +US<9") == "1..7 0..6 0..6 0..5"

@@ -59,6 +59,12 @@ test "a trip that fits only under the minimum doesn't fit" {
   expect plan("", [stay("FR", 110, 111)]).summary() == "uncertain 2..30 from 110"
 }
 
+test "days that a plan leaves open may run into the date after its next stay begins" {
+  // She could stay in France until day 120, and land in America on day 119.
+  expect plan("+GB:0", [stay("DE", 110, 115), stay("US", 119, 125)]).summary()
+    == "uncertain 6..11 from 120"
+}
+
 test "she stays where she is until the trip begins" {
   expect plan("+GB:0 -GB:101 +DE:101", [stay("FR", 109, 111)]).summary()
     == "exceeds 11..11 from 111"
