@@ -79,11 +79,16 @@ fn Travels.posted(self, is_forgotten: fn(Int) -> Bool) -> List<Crossing> {
   posted
 }
 
+// This looks at each date, since in a total, a day to spare would hide one that's left out.
 fn Travels.expect_within_bounds(self, is_forgotten: fn(Int) -> Bool) {
   periods = timeline.rebuild(@posted(is_forgotten))
   for partial_days in PartialDays.all {
-    bounds = count(periods, baltic(partial_days), 1, @today())
-    expect bounds.min <= @real_count(partial_days, 1, @today()) <= bounds.max
+    lowest = running_totals(periods, baltic(partial_days), :minimum, 1, @today())
+    highest = running_totals(periods, baltic(partial_days), :maximum, 1, @today())
+    for day in 1..=@today() {
+      real = @real_count(partial_days, day, day)
+      expect lowest[day] - lowest[day - 1] <= real <= highest[day] - highest[day - 1]
+    }
   }
 }
 
@@ -176,6 +181,11 @@ fn Travels.expect_within_bounds_despite(self, lapses: [Lapse]) {
     first = lapse.position % @crossing_count()
     var more = forgotten + [first]
     if lapse.is_of_two and first + 1 < @crossing_count() { more.push(first + 1) }
+
+    // Having forgotten a crossing, she may not know that the date went back after it.
+    unaware = @unaware_of(more)
+    if unaware.leaves_a_trace(more) { unaware.expect_within_bounds(index => more.has(index)) }
+
     if not @leaves_a_trace(more) { continue }
     forgotten = more
     @expect_within_bounds(index => forgotten.has(index))

@@ -70,12 +70,13 @@ pub proof fn counts_add_up(
   if middle <= last { counts_add_up(periods, rule, bound, first, middle, last - 1) }
 }
 
-// Whether `real` has all the recorded stays, and anything else that it has lies within a gap.
+// Whether `real` has all the recorded stays, and anything else that it has happened during a gap.
+// Local dates can be a day apart, so that may be on the date before the gap or the one after it.
 spec fn fills_gaps(recorded: [Period], real: [Period]) -> Bool {
   keeps_stays = every period in recorded { period.place is :gap(_) or real.has(period) }
   keeps_stays and every period in real {
     recorded.has(period) or any gap in recorded {
-      gap.place is :gap(_) and begins(gap) <= begins(period) and period.last <= gap.last
+      gap.place is :gap(_) and gap.first - 1 <= begins(period) and period.last <= gap.last + 1
     }
   }
 }

@@ -110,6 +110,18 @@ fn Travels.note(edit self, kind: Kind, country: Str, day: Int) {
   @diary[day].places.push(country)
 }
 
+// The same travels, as she'd post them if only the crossings that she remembers told her when a
+// date went back.
+pub fn Travels.unaware_of(self, forgotten: [Int]) -> Travels {
+  var travels = copy self, remembered = List<time.Date>()
+  for index, crossing in @crossings {
+    travels.crossings[index].date_went_back = remembered.any(date => date > crossing.date)
+    if not forgotten.has(index) { remembered.push(crossing.date) }
+  }
+
+  travels
+}
+
 // The latest date that she has seen.
 pub fn Travels.today(self) -> Int { @diary.size - 1 }
 

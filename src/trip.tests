@@ -1,6 +1,6 @@
 import ./counting { PartialDays }
 import ./crossing { Crossing }
-import ./diary { Moves, Travels, Zones }
+import ./diary { Move, Moves, Travels, Zones, every_way }
 import ./limit { DayCount, Window }
 import ./notation { crossings_of }
 
@@ -176,6 +176,20 @@ test "with a full record and a full plan, a trip's report agrees with the diary"
   expect report.limits[0].first_day_over?.day_number() == first_over.map(it => it.0)
 }
 
+// Takes a stay out of the plan, if that leaves days open.
+fn Split.leave_out(edit self, index: Int) {
+  before = @planned.get(index - 1) else return
+  after = @planned.get(index + 1) else return
+  nights = after.arrival.day_number() - before.departure.day_number()
+  if nights > 1 { @planned.remove(index) }  // Any fewer would be one journey.
+}
+
+fn Split.expect_within_bounds(self, real_peak: Int, small: SmallLimit) {
+  report = @report(small)
+  expect report.limits[0].peak.min <= real_peak <= report.limits[0].peak.max
+  expect real_peak <= small.max_days or not report.fits
+}
+
 test "with a crossing forgotten and a stay left out of the plan, a trip fits only if it really does" (
   moves: Moves,
   choice: Size,
@@ -188,14 +202,23 @@ test "with a crossing forgotten and a stay left out of the plan, a trip fits onl
   peak = real_loads(travels, known.planned, small).map(it => it.1).max() else 0
 
   known.posted.remove(forgotten % known.posted.size)
-  index = left_out % known.planned.size
-  if 0 < index < known.planned.size - 1 {
-    nights = known.planned[index + 1].arrival.day_number()
-      - known.planned[index - 1].departure.day_number()
-    if nights > 1 { known.planned.remove(index) }  // Any fewer would be one journey.
-  }
+  known.leave_out(left_out % known.planned.size)
+  known.expect_within_bounds(peak, small)
+}
 
-  report = known.report(small)
-  expect report.limits[0].peak.min <= peak <= report.limits[0].peak.max
-  expect peak <= small.max_days or not report.fits
+test "that holds for every way to make four moves over the date line, and leave a stay out" {
+  set_time_limit(120s)
+  choices: List<Move> = [:sleep, :linger, :cross(1), :cross(2), :cross(3), :cross_overnight(1)]
+  zones = each<Zones>([0, 2, 0, 2], [2, 0, 0, 2], [0, 0, 2, 1], [1, 2, 0, 0])
+  small = SmallLimit { max_days: 3, length: 8, partial_days: each(PartialDays.all) }
+  for moves in every_way(choices, 4) {
+    travels = Travels.ending_in_departure(moves + [Move.sleep], zones)
+    whole = split(travels, 0)
+    peak = real_loads(travels, whole.planned, small).map(it => it.1).max() else 0
+    for left_out in 0..whole.planned.size {
+      var known = copy whole
+      known.leave_out(left_out)
+      known.expect_within_bounds(peak, small)
+    }
+  }
 }
