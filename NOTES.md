@@ -5,8 +5,8 @@ The spec leaves these open. Each has the answer that the service uses today.
 - **Where might she have been during a gap?** Anywhere. So a gap adds to the maximum of every limit,
   and not only to those of the countries on either side of it.
 - **Might a forgotten crossing have taken her back a date?** Yes, as on a flight east over the date
-  line or a border crossed just after midnight. So a gap is counted from the day before the one that
-  it's shown to begin on, which adds up to a day to the maximum.
+  line or a border crossed just after midnight. So a gap is counted a day beyond each of the ends
+  that it's shown with, which adds up to two days to the maximum.
 - **Where was she before her first crossing?** That's a gap too. Until the record reaches back over
   a limit's whole window, a trip that would really fit may be reported as uncertain.
 - **What about crossings whose absence leaves no trace?** She's taken to have forgotten no more
@@ -34,9 +34,8 @@ The spec leaves these open. Each has the answer that the service uses today.
 ## Other rules
 - A departure and an arrival elsewhere on the same or the next date are one journey, whose night is
   spent in no country. A longer one, or one that ends in the country it left, is a gap.
-- A gap runs from the date of the crossing before it to the date of the one after it, or the next
-  if that one's date went back. A record that ends in a departure ends in a gap.
-  An open end of a stay or a gap is shown as null.
+- A gap runs from the date of the crossing before it to the date of the one after it. A record that
+  ends in a departure ends in a gap. An open end of a stay or a gap is shown as null.
 - The order of one date's crossings is worked out from how they join up. If the missing crossings
   could equally well be in several places, each of those is a gap until they're posted. So is a night
   next to a gap, if a stop or a day trip leaves it open where she spent it. One forgotten move can

@@ -33,8 +33,8 @@ it. The server listens on `HOST` and `PORT` (127.0.0.1:8080), and keeps its data
 
 She never posted her departure from Germany, so the trip isn't reported as fitting:
 
-    {"fits":false,"limits":[{"name":"schengen","peak":{"min":31,"max":102},"max_days":90,
-      "verdict":"uncertain","first_day_over":"2026-06-19"}]}
+    {"fits":false,"limits":[{"name":"schengen","peak":{"min":31,"max":103},"max_days":90,
+      "verdict":"uncertain","first_day_over":"2026-06-18"}]}
 
 ## Routes
 
@@ -57,7 +57,8 @@ She never posted her departure from Germany, so the trip isn't reported as fitti
   as a cruise, as a stay in `XZ` (international waters and airspace), or it will be a gap.
 - **If a crossing came after one that's dated a day later,** as on a flight east over the date line,
   post it with `"date_went_back": true`.
-- **A gap is counted from the day before it begins,** since a forgotten crossing may have gone back.
+- **A gap is counted from the day before it begins to the day after it ends,** since a forgotten
+  crossing may have gone back a date. The time before her first crossing is a gap too.
 - **A limit's `window`** is `"calendar_year"` or `{"rolling_days": N}`. `max_days` is the most that's
   allowed, so a rule that applies from 183 days has 182.
 - **`partial_days`** says which travel days count: `both` (any part of a day), `arrival` (she's there

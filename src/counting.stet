@@ -112,14 +112,17 @@ fn mark(edit days: List<Presence>, first: Int, period: Period, is_inside: Bool) 
   claim days.size == (old days).size
   claim every i, before in old days {
     days[i]
-      == if period.earliest_day() <= first + i <= period.last {
+      == if period.earliest_day() <= first + i <= period.latest_day() {
         before.with_period(period, is_inside, first + i)
       } else {
         before
       }
   }
 
-  for index in max(period.earliest_day() - first, 0)..min(period.last - first + 1, days.size) {
+  for index in max(period.earliest_day() - first, 0)..min(
+    period.latest_day() - first + 1,
+    days.size,
+  ) {
     days[index] = days[index].with_period(period, is_inside, first + index)
   }
 }
@@ -131,8 +134,8 @@ fn Presence.with_period(self, period: Period, is_inside: Bool, day: Int) -> Pres
     ..self,
     at_all: true,
     at_start: @at_start or period.earliest_day() < day,
-    at_end: @at_end or day < period.last,
-    without_crossing: @without_crossing or period.earliest_day() < day < period.last,
+    at_end: @at_end or day < period.latest_day(),
+    without_crossing: @without_crossing or period.earliest_day() < day < period.latest_day(),
   }
 }
 

@@ -17,55 +17,56 @@ fn counts_of(crossings: Str) -> Text {
 }
 
 test "partial days count as the rule says" {
-  expect counts_of("+GB:0 -GB:10 +EE:10 -EE:14 +GB:14") == "5 4 4 3"
-  expect counts_of("+GB:0 -GB:10 +EE:10 -EE:10 +GB:10") == "1 0 0 0"
-  expect counts_of("+GB:0 -GB:21 +EE:21") == "10 10 9 9"
-  expect counts_of("+EE:0 -EE:10 +GB:10") == "10 9 10 9"
+  expect counts_of("+GB:-1 -GB:10 +EE:10 -EE:14 +GB:14") == "5 4 4 3"
+  expect counts_of("+GB:-1 -GB:10 +EE:10 -EE:10 +GB:10") == "1 0 0 0"
+  expect counts_of("+GB:-1 -GB:21 +EE:21") == "10 10 9 9"
+  expect counts_of("+EE:-1 -EE:10 +GB:10") == "10 9 10 9"
 }
 
 test "a date in two countries of a group counts once, as a whole day" {
-  expect counts_of("+GB:0 -GB:10 +EE:10 -EE:12 +LV:12 -LV:14 +GB:14") == "5 4 4 3"
+  expect counts_of("+GB:-1 -GB:10 +EE:10 -EE:12 +LV:12 -LV:14 +GB:14") == "5 4 4 3"
 }
 
 test "a day trip out of the group spoils only a whole day" {
-  expect counts_of("+EE:0 -EE:10 +FI:10 -FI:10 +EE:10") == "30 30 30 29"
+  expect counts_of("+EE:-1 -EE:10 +FI:10 -FI:10 +EE:10") == "30 30 30 29"
 }
 
 test "a night on a journey is in no country" {
-  expect counts_of("+EE:0 -EE:10 +LV:11") == "30 29 29 28"
+  expect counts_of("+EE:-1 -EE:10 +LV:11") == "30 29 29 28"
 }
 
 test "a date that she lived through twice counts once" {
-  expect counts_of("+EE:0 -EE:10 +LV<9") == "30 30 30 30"
-  expect counts_of("+EE:0 -EE:10 +US<9") == "10 9 10 9"
+  expect counts_of("+EE:-1 -EE:10 +LV<9") == "30 30 30 30"
+  expect counts_of("+EE:-1 -EE:10 +US<9") == "10 9 10 9"
 }
 
 test "a gap parts the minimum from the maximum, wherever it is" {
-  expect counts_of("+GB:0 -GB:10 +EE:10 +GB:14") == "1..6 0..5 0..5 0..4"
-  expect counts_of("+GB:0 -GB:10 +US:14") == "0..6 0..5 0..5 0..4"
+  expect counts_of("+GB:-1 -GB:10 +EE:10 +GB:14") == "1..7 0..6 0..6 0..5"
+  expect counts_of("+GB:-1 -GB:10 +US:14") == "0..7 0..6 0..6 0..5"
+  expect counts_of("+GB:0") == "0..1 0 0..1 0"
   expect counts_of("") == "0..30 0..30 0..30 0..30"
 }
 
 test "a gap allows for a forgotten crossing that took her back a date" {
   // She really flew back into day 9, as "+EE<9".
-  expect counts_of("+US:0 -US:10 -EE:14 +GB:14") == "1..6 0..5 0..5 0..4"
+  expect counts_of("+US:-1 -US:10 -EE:14 +GB:14") == "1..7 0..6 0..6 0..5"
 }
 
 test "a gap allows for a forgotten crossing on the date after it ends" {
   // She really left Latvia on day 10, and landed on day 9.
-  expect counts_of("+EE:0 -EE:5 +LV:5 +US:9") == "5..10 4..9 5..10 4..9"
+  expect counts_of("+EE:-1 -EE:5 +LV:5 +US:9") == "5..10 4..9 5..10 4..9"
 }
 
 test "a gap before a date that went back reaches the later date" {
   // She really left Estonia on day 10.
-  expect counts_of("+GB:0 -GB:5 +EE:5 +US<9") == "1..7 0..6 0..6 0..5"
+  expect counts_of("+GB:-1 -GB:5 +EE:5 +US<9") == "1..7 0..6 0..6 0..5"
 }
 
 fn Travels.expect_exact_counts(self) {
   periods = timeline.rebuild(@crossings)
   for partial_days in PartialDays.all {
-    real = @real_count(partial_days, 1, @today())
-    expect count(periods, baltic(partial_days), 1, @today()) == Count { min: real, max: real }
+    real = @real_count(partial_days, 2, @today())
+    expect count(periods, baltic(partial_days), 2, @today()) == Count { min: real, max: real }
   }
 }
 

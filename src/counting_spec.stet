@@ -11,16 +11,21 @@ spec fn begins(period: Period) -> Int {
   if period.place is :stay(_) { period.first } else { period.first - 1 }
 }
 
+// Or it may have brought her back from the date after.
+spec fn ends(period: Period) -> Int {
+  if period.place is :stay(_) { period.last } else { period.last + 1 }
+}
+
 // Whether one period in the rule's countries reaches from `first` to `last`.
 pub spec fn spans(periods: [Period], rule: Rule, bound: Bound, first: Int, last: Int) -> Bool {
   any period in periods {
-    is_inside(period, rule, bound) and begins(period) <= first and last <= period.last
+    is_inside(period, rule, bound) and begins(period) <= first and last <= ends(period)
   }
 }
 
 pub spec fn was_elsewhere(periods: [Period], rule: Rule, bound: Bound, day: Int) -> Bool {
   any period in periods {
-    not is_inside(period, rule, bound) and begins(period) <= day <= period.last
+    not is_inside(period, rule, bound) and begins(period) <= day <= ends(period)
   }
 }
 
@@ -76,7 +81,7 @@ spec fn fills_gaps(recorded: [Period], real: [Period]) -> Bool {
   keeps_stays = every period in recorded { period.place is :gap(_) or real.has(period) }
   keeps_stays and every period in real {
     recorded.has(period) or any gap in recorded {
-      gap.place is :gap(_) and gap.first - 1 <= begins(period) and period.last <= gap.last + 1
+      gap.place is :gap(_) and gap.first - 1 <= begins(period) and ends(period) <= gap.last + 1
     }
   }
 }

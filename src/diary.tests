@@ -31,12 +31,11 @@ pub type Travels {
   pub readonly crossings: List<Crossing> = [],
 }
 
-// She arrives in Estonia on day 0, and her moves begin on day 1.
+// She arrives in Estonia on day 0. The gap before that reaches day 1, so her moves begin on day 2.
 fn Travels.begin(moves: [Move], zones: Zones) -> Travels {
   var travels = Travels { zones, now: zones[0] }
   travels.note(:arrival, world[0], 0)
-  travels.make(:sleep)
-  for move in moves { travels.make(move) }
+  for move in [Move.sleep, :sleep] + moves { travels.make(move) }
   travels
 }
 

@@ -17,9 +17,13 @@ pub type Place = stay(Country) | gap(List<Missing>)
 // usually share a date. A journey between two countries belongs to no period.
 pub data Period { place: Place, first: Day, last: Day }
 
-// A forgotten crossing may have taken her back a date, so a gap can reach the day before its first.
+// A forgotten crossing may have taken her back a date, so a gap can reach a day beyond each end.
 pub fn Period.earliest_day(self) -> Int {
   if @place is :gap(_) { @first - 1 } else { @first }
+}
+
+pub fn Period.latest_day(self) -> Int {
+  if @place is :gap(_) { @last + 1 } else { @last }
 }
 
 // The local date can go back between two crossings, so their days may come in either order.
@@ -106,9 +110,7 @@ fn gap_between(before: Crossing?, after: Crossing?) -> List<Period> {
     periods.push(Period { place: :stay(country), first, last: first })
   }
 
-  // If the date went back, she had already seen the next one.
-  end = if after?.date_went_back == true { last + 1 } else { last }
-  periods.push(Period { place: :gap(missing), first: min(first, last), last: max(first, end) })
+  periods.push(Period.between(:gap(missing), first, last))
   if left is some(country) {
     periods.push(Period { place: :stay(country), first: last, last })
   }

@@ -47,15 +47,15 @@ test "a trip that's over the limit only in its middle doesn't fit" {
 
 // Day 365 is 1971-01-01.
 test "a trip over New Year is tested in each year" {
-  expect plan("+GB:0", [stay("FR", 356, 374)]).summary(:calendar_year) == "fits 10..10"
-  expect plan("+GB:-1", [stay("FR", 354, 366)]).summary(:calendar_year) == "exceeds 11..11 from 364"
+  expect plan("+GB:-2", [stay("FR", 356, 374)]).summary(:calendar_year) == "fits 10..10"
+  expect plan("+GB:-2", [stay("FR", 354, 366)]).summary(:calendar_year) == "exceeds 11..11 from 364"
 }
 
 test "a trip that fits only under the minimum doesn't fit" {
   expect plan("+GB:0 -GB:101 +DE:101 +GB:108", [stay("FR", 110, 114)]).summary()
-    == "uncertain 6..14 from 111"
+    == "uncertain 6..15 from 110"
   expect plan("+GB:0", [stay("FR", 110, 111), stay("GB", 125, 126)]).summary()
-    == "uncertain 2..16 from 120"
+    == "uncertain 2..17 from 120"
   expect plan("", [stay("FR", 110, 111)]).summary() == "uncertain 2..30 from 110"
 }
 
@@ -87,7 +87,7 @@ test "a move that was forgotten before a day trip still stops a trip" {
   record = "+GB:-200 -FR:60 +GB:60 -GB:60 +FR:60 -FR:69 +US:69"
   limit = Limit { countries: ["FR"], max_days: 60, window: :calendar_year, partial_days: :both }
   report = plan(record, [stay("FR", 91, 120)]).report([("france", limit)])
-  expect not report.fits and report.limits[0].peak == Count { min: 32, max: 100 }
+  expect not report.fits and report.limits[0].peak == Count { min: 32, max: 101 }
 }
 
 test "a trip's travel days count as the limit says" {
@@ -100,10 +100,10 @@ test "a trip's travel days count as the limit says" {
   expect peaks == [8, 6, 6, 4]
 }
 
-// The tests below invent her travels, post the first part and plan the rest. The diary's day 5
+// The tests below invent her travels, post the first part and plan the rest. The diary's day 6
 // falls on January 1.
-const day_0 = 360
-const new_year = 5
+const day_0 = 359
+const new_year = 6
 
 type Allowed = Int where 0 <= it <= 8
 type Length = Int where 1 <= it <= 8
