@@ -125,6 +125,20 @@ test "a missing crossing is reported until it's posted" {
   })
 }
 
+test "a date that went back is stored with its crossing, and joins up the flight" {
+  with_server(() => {
+    owner = client("owner")
+    _ = arrive("JP", "2027-01-01")
+    _ = depart("JP", "2027-01-10")
+    landing = `{"kind":"arrival","country":"US","date":"2027-01-09","date_went_back":true}`
+    expect owner.post("/crossings", landing).status() == 201
+    restart_after_power_loss()
+
+    expect owner.get("/stays").json_at("stays")
+      == `[{"country":"JP","from":"2027-01-01","to":"2027-01-10"},{"country":"US","from":"2027-01-09","to":null}]`
+  })
+}
+
 const schengen =
   `{"countries":["DE","FR"],"max_days":90,"window":{"rolling_days":180},"partial_days":"both"}`
 
@@ -343,6 +357,16 @@ test "a year is totaled by country and by limit, up to today" {
     expect earlier.json_at("countries") == `[{"country":"GB","days":{"min":31,"max":365}}]`
     expect client("accountant").get("/years/2024").json_at("limits.1.days") == `{"min":0,"max":366}`
     expect client("accountant").get("/years/2028").status() == 404
+  })
+}
+
+test "a year has totals from its first day, even if that has only begun where she is" {
+  with_server(() => {
+    move_clock(305 * day + 2h)  // It's 11:00 UTC on December 31.
+    expect client("accountant").get("/years/2028").status() == 404
+    _ = arrive("NZ", "2028-01-01")
+    expect client("accountant").get("/years/2028").json_at("countries")
+      == `[{"country":"NZ","days":{"min":1,"max":1}}]`
   })
 }
 
