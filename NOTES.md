@@ -14,13 +14,22 @@ The spec leaves these open. Each has the answer that the service uses today.
   trip, or has posted nothing since she left the country of her last arrival, she's counted as having
   stayed, in the minimum too. So is she if she forgets a move and then posts a day trip back, since
   that reads as a day trip the other way, until she posts her departure from the new country.
+- **Should a crossing have a time of day?** It has none, so one date's crossings are read in the
+  order that needs the fewest forgotten, and a trip can wrongly fit. If she forgets a move from
+  Britain to France, and later changes planes in London without posting that arrival, her months in
+  France count as British, and the gap is just that day. If she posts the first leg of a day trip
+  twice, she's taken to have moved. An optional time would show both as gaps.
 - **Where is she between her last crossing and a planned trip?** Still in the country that she last
-  arrived in. If she means to go elsewhere first, that has to be part of the plan.
+  arrived in, which she leaves on the date that the trip begins. If she means to go elsewhere first,
+  or to leave on another date, as over the date line, that has to be part of the plan.
+- **Where does she go when a planned trip ends?** Nowhere that counts. If she flies home that day, it
+  isn't tested against her home's limit unless the plan says so. Taking it as a gap instead would
+  let any limit that's used up stop every trip.
 - **Does a limit that's already exceeded stop a trip to somewhere else?** No. A day of a trip is
   tested against each limit that it might count toward, and no others.
 - **What may the adviser see?** All that the owner sees.
 - **May the accountant see the current year?** Yes, so one who asks every day can tell which
-  country's total is growing.
+  country's total is growing, and so where she is. Showing only past years would prevent that.
 
 ## Rules that must always hold
 1. A date counts at most once toward a limit, however many of its countries I was in that day.
@@ -48,6 +57,7 @@ The spec leaves these open. Each has the answer that the service uses today.
   year are listed. Its total for a limit follows that limit's partial days, whatever its window.
 - A trip may begin on or after the date of her last crossing, even if that's past. Each stay begins
   no more than a day before the previous one ends, and days between stays are a gap, as above.
+  Its days run from its earliest arrival to its latest departure.
 - Dates are in the years 1900 to 2199, and a window has at most 36,600 days. There are at most
   20,000 crossings, 100 on a date, and 200 limits. A request's body has at most 64 KiB.
 - A limit's name has 1 to 64 small letters, digits and hyphens.

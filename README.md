@@ -59,6 +59,9 @@ She never posted her departure from Germany, so the trip isn't reported as fitti
   post it with `"date_went_back": true`.
 - **A gap is counted from the day before it begins to the day after it ends,** since a forgotten
   crossing may have gone back a date. The time before her first crossing is a gap too.
+- **A plan counts only the stays that it lists.** If she leaves her current country on another date
+  than she arrives in the next, begin with a stay that ends on that date. To test the day that she
+  gets home, end with a stay there.
 - **A limit's `window`** is `"calendar_year"` or `{"rolling_days": N}`. `max_days` is the most that's
   allowed, so a rule that applies from 183 days has 182.
 - **`partial_days`** says which travel days count: `both` (any part of a day), `arrival` (she's there
@@ -73,12 +76,13 @@ She never posted her departure from Germany, so the trip isn't reported as fitti
 Proved, for any stays and gaps:
 - A count is exactly the number of dates in its range that count under the partial-day rule, so no
   date counts twice.
-- Wherever she went during the gaps, her count would be between the minimum and the maximum.
+- Wherever she went during the gaps, even on the date before or after one, her count would be
+  between the minimum and the maximum.
 - A rolling window has exactly its number of days, and a yearly one begins on January 1. A total is
   the count in that window, with the verdict described above.
 - A trip is her record up to its start, then the planned stays, with a gap for any days that the
-  plan leaves open. It's refused just if it's empty, out of order, or begins before her latest stay
-  or gap.
+  plan leaves open. It's refused just if it's empty or out of order, or its first stay begins before
+  her latest stay or gap.
 - A trip fits if and only if each of its days that might count toward a limit is within that limit
   under the maximum count. Its peaks, verdicts and first days over are those of the same counts.
 - A year's report has those counts, for each limit and each country that she stayed in. Two records
@@ -99,7 +103,8 @@ Only tested:
   and so a trip's verdict, depend on this step. The order is compared with a model that tries every
   one. The counts and the trips are compared with a diary of invented travels, which has day trips,
   time zones and forgotten crossings. Those tests leave out crossings whose absence leaves no trace,
-  where the counts can be wrong (see NOTES.md).
+  and records that could be explained by forgetting fewer. There the counts can be wrong by months,
+  even if a gap is shown (see NOTES.md).
 - Which crossings a gap is said to lack, which date is today, and a year's first and last days.
 - The routes: that each passes the stored data to the proved code and sends its answer, who may read
   each, and that no reply lets the accountant tell apart two records with the same yearly totals.
