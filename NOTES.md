@@ -43,8 +43,9 @@ The spec leaves these open. Each has the answer that the service uses today.
 ## Other rules
 - A departure and an arrival elsewhere on the same or the next date are one journey, whose night is
   spent in no country. A longer one, or one that ends in the country it left, is a gap.
-- A gap runs from the date of the crossing before it to the date of the one after it. A record that
-  ends in a departure ends in a gap. An open end of a stay or a gap is shown as null.
+- A gap runs from the date of the crossing before it to the date of the one after it, or the next
+  if that one's date went back. A record that ends in a departure ends in a gap.
+  An open end of a stay or a gap is shown as null.
 - The order of one date's crossings is worked out from how they join up. If the missing crossings
   could equally well be in several places, each of those is a gap until they're posted. So is a night
   next to a gap, if a stop or a day trip leaves it open where she spent it. One forgotten move can

@@ -119,10 +119,9 @@ fn mark(edit days: List<Presence>, first: Int, period: Period, is_inside: Bool) 
       }
   }
 
-  for index in max(period.earliest_day() - first, 0)..min(
-    period.latest_day() - first + 1,
-    days.size,
-  ) {
+  start = max(period.earliest_day() - first, 0)
+  end = min(period.latest_day() - first + 1, days.size)
+  for index in start..end {
     days[index] = days[index].with_period(period, is_inside, first + index)
   }
 }

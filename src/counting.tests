@@ -59,7 +59,14 @@ test "a gap allows for a forgotten crossing on the date after it ends" {
 
 test "a gap before a date that went back reaches the later date" {
   // She really left Estonia on day 10.
-  expect counts_of("+GB:-1 -GB:5 +EE:5 +US<9") == "1..7 0..6 0..6 0..5"
+  expect counts_of("+GB:-1 -GB:5 +EE:5 +US<9") == "1..8 0..7 0..7 0..6"
+}
+
+test "a gap before a date that went back also covers a crossing that's missing later that day" {
+  // She really came back to Estonia on day 4, left on day 5 and landed in Britain on day 4.
+  posted = "+EE:3 -EE:4 +LV:4 -LV:4 +GB<3 -GB<3 +EE:4 +GB:4 -GB:4 +XZ:4 -XZ:6 +US:6"
+  periods = timeline.rebuild(crossings_of("+GB:0 -GB:3 {posted}"))
+  expect count(periods, baltic(:both), 5, 5) == Count { min: 0, max: 1 }
 }
 
 fn Travels.expect_exact_counts(self) {
@@ -234,6 +241,14 @@ test "where dates go back and crossings are forgotten, the real count is within 
   lapses: Lapses,
 ) {
   Travels(moves, zones).expect_within_bounds_despite(lapses)
+}
+
+test "that holds where a day trip goes back a date, and one of its crossings is forgotten" {
+  earlier: List<Move> = [:cross(1), :day_trip(1), :day_trip(2), :cross(2), :day_trip(1), :cross(1)]
+  travels = Travels(earlier + [Move.day_trip(1), :cross(1)], [0, 0, 0, 1])
+  for position in 0..travels.crossing_count() {
+    travels.expect_within_bounds_despite([Lapse { position, is_of_two: false }])
+  }
 }
 
 test "both hold for every way to make four moves over the date line, and forget one crossing" {

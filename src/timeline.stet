@@ -110,7 +110,9 @@ fn gap_between(before: Crossing?, after: Crossing?) -> List<Period> {
     periods.push(Period { place: :stay(country), first, last: first })
   }
 
-  periods.push(Period.between(:gap(missing), first, last))
+  // If the date went back, she had already seen the next one.
+  end = if after?.date_went_back == true { last + 1 } else { last }
+  periods.push(Period { place: :gap(missing), first: min(first, last), last: max(first, end) })
   if left is some(country) {
     periods.push(Period { place: :stay(country), first: last, last })
   }

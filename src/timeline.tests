@@ -69,7 +69,7 @@ test "a flight over the date line can land on the date before it left" {
 }
 
 test "a date that went back shows that a crossing on the next is missing" {
-  expect rebuilt("+EE:1 -EE:3 +US<4") == "():..1 EE:1..3 (+?? -??):3..4 US:4.."
+  expect rebuilt("+EE:1 -EE:3 +US<4") == "():..1 EE:1..3 (+?? -??):3..5 US:4.."
 }
 
 test "a country that's visited on both of a day's dates has no night between the visits" {
