@@ -429,7 +429,9 @@ type Abroad = de | fr
 type Nights = Int where 0 <= it <= 4
 data Absence { country: Abroad?, nights: Nights }
 type Absences = List<Absence> where it.size <= 5
-type Spacing = Int where 2 <= it <= 6
+
+// Any closer, and two gaps would share a day, which would change the totals.
+type Spacing = Int where 3 <= it <= 7
 
 // Posts the absences with this many nights at home before each, and returns the crossings' ids.
 fn post_absences(absences: [Absence], spacing: Spacing) -> List<Text> {
