@@ -55,6 +55,8 @@ She never posted her departure from Germany, so the trip isn't reported as fitti
 
 - **Countries** are ISO 3166 codes, with `XK` for Kosovo. Post a journey of two nights or more, such
   as a cruise, as a stay in `XZ` (international waters and airspace), or it will be a gap.
+- **A crossing's `time`** is optional, and is its local time and offset from UTC, exactly as in
+  `"08:00+01:00"`. Offsets run from -12:00 to +14:00.
 - **If a crossing came after one that's dated a day later,** as on a flight east over the date line,
   post it with `"date_went_back": true`.
 - **A gap is counted from the day before it begins to the day after it ends,** since a forgotten

@@ -2,6 +2,7 @@
 import json { Json }
 import ./calendar { Day, LocalDate }
 import ./country { Country }
+import ./local_time { LocalTime }
 
 pub type Kind = arrival | departure
 
@@ -9,6 +10,7 @@ pub data Crossing is Json {
   kind: Kind,
   country: Country,
   date: LocalDate,
+  time: LocalTime? = none,
 
   // It came after a crossing that's dated a day later, as on a flight east over the date line.
   date_went_back: Bool = false,

@@ -58,6 +58,49 @@ test "a crossing needs a real country and a real date" {
   })
 }
 
+fn timed_json(kind: Str, country: Str, date: Str, at: Str) -> Text {
+  json.object().put("kind", kind).put("country", country).put("date", date).put("time", at).finish()
+}
+
+fn post_crossing(body: Str) -> Reply { client("owner").post("/crossings", body) }
+fn crossing_count() -> Int { client("owner").get("/crossings").int_at("crossings.size") }
+
+// `value` is JSON.
+fn arrive_with_time(value: Str) -> Reply {
+  post_crossing(`{"kind":"arrival","country":"EE","date":"2027-01-01","time":` + value + "}")
+}
+
+test "a bad time is refused, and nothing is stored" {
+  with_server(() => {
+    texts = ["08:00", "8:00+01:00", "24:00+01:00", "08:00:00+01:00", "08:00Z", "08:00+14:01", ""]
+    for value in texts.map(text => json.quote(text)) + ["800", "false", "[]", `{}`] {
+      reply = arrive_with_time(value)
+      expect reply.status() == 400 and reply.text_at("field") == "time"
+    }
+
+    expect crossing_count() == 0
+  })
+}
+
+test "a time is kept, and shown as it was posted" {
+  at = each("23:59+05:45", "00:00-12:00", "08:00-00:00")
+  with_server(() => {
+    expect arrive_with_time(json.quote(at)).text_at("time") == at
+    restart_after_power_loss()
+    expect client("owner").get("/crossings").text_at("crossings.0.time") == at
+  })
+}
+
+test "a crossing whose time is null or left out is shown without one" {
+  with_server(() => {
+    for reply in [arrive_with_time("null"), arrive("EE", "2027-01-01")] {
+      expect reply.status() == 201 and not reply.body.contains(`"time"`)
+    }
+
+    expect crossing_count() == 2 and not client("owner").get("/crossings").body.contains(`"time"`)
+  })
+}
+
 test "a date is accepted once it has begun somewhere on Earth" {
   with_server(() => {
     expect arrive("KI", "2027-03-02").text_at("error") == "future_date"

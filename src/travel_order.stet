@@ -23,7 +23,9 @@ pub fn steps_of(crossings: [Crossing]) -> List<Step> { steps_of_sorted(by_day(cr
 
 // The key covers every field, so that the order of posting can't matter.
 fn by_day(crossings: [Crossing]) -> List<Crossing> {
-  crossings.sorted_by(it => (it.travel_day(), it.country[..], Int(it.kind), it.date))
+  crossings.sorted_by(
+    it => (it.travel_day(), it.country[..], Int(it.kind), it.date, it.time else "")
+  )
 }
 
 pub proof fn steps_ignore_order_of_posting(one: [Crossing], other: [Crossing]) {
