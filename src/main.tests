@@ -437,6 +437,119 @@ test "a planned trip is tested against every limit" {
   })
 }
 
+const france = `{"countries":["FR"],"max_days":60,"window":"calendar_year","partial_days":"both"}`
+
+// Starts with a limit on France, and an arrival on 2025-06-01 that has no time.
+fn living_in(country: Str, scene: fn()) {
+  with_server(() => {
+    expect put_limit("france", france).status() == 201
+    expect arrive(country, "2025-06-01").status() == 201
+    scene()
+  })
+}
+
+fn post_all(bodies: [Text]) {
+  for body in bodies { expect post_crossing(body).status() == 201 }
+}
+
+fn day_trip_to_london(date: Str) -> List<Text> {
+  [
+    timed_json("departure", "FR", date, "08:00+01:00"),
+    timed_json("arrival", "GB", date, "08:20+00:00"),
+    timed_json("departure", "GB", date, "18:00+00:00"),
+    timed_json("arrival", "FR", date, "20:20+01:00"),
+  ]
+}
+
+// The gaps after the one that's before her first crossing.
+fn later_gaps() -> List<Text> {
+  reply = client("owner").get("/gaps")
+  List.filled_by(reply.int_at("gaps.size") - 1, i => reply.json_at("gaps.{i + 1}"))
+}
+
+fn french_days() -> Text { totals_on("2026-03-10").json_at("limits.0.days") }
+
+const forgotten_move = `{"from":"2025-06-01","to":"2026-03-01","missing":[{"kind":"departure","country":"GB"},{"kind":"arrival","country":"FR"}]}`
+
+fn expect_move_before_day_trip() {
+  expect later_gaps() == [forgotten_move]
+  expect french_days() == `{"min":10,"max":69}`
+  trip = check_trip("FR", "2026-03-10", "2026-03-20")
+  expect trip.json_at("fits") == "false"
+  expect trip.json_at("limits.0")
+    == `{"name":"france","peak":{"min":20,"max":79},"max_days":60,"verdict":"uncertain","first_day_over":"2026-03-10"}`
+}
+
+test "times show a move that was forgotten before a day trip back, in any order of posting" {
+  var unposted = day_trip_to_london("2026-03-01"), order = List<Text>()
+  while not unposted.is_empty() { order.push(unposted.remove(each(0..unposted.size))) }
+
+  living_in("GB", () => {
+    post_all(order)
+    expect_move_before_day_trip()
+    restart_after_power_loss()
+    expect_move_before_day_trip()
+  })
+}
+
+test "times show a move that was forgotten before a change of planes" {
+  living_in("GB", () => {
+    post_all([
+      timed_json("departure", "FR", "2026-03-01", "08:00+01:00"),
+      timed_json("departure", "GB", "2026-03-01", "12:00+00:00"),
+      timed_json("arrival", "US", "2026-03-01", "15:00-05:00"),
+    ])
+
+    stop = `{"from":"2026-03-01","to":"2026-03-01","missing":[{"kind":"arrival","country":"GB"}]}`
+    expect later_gaps() == [forgotten_move, stop]
+    expect french_days() == `{"min":1,"max":61}`
+    trip = check_trip("FR", "2026-03-10", "2026-03-20")
+    expect trip.text_at("limits.0.verdict") == "uncertain"
+    expect trip.json_at("limits.0.peak") == `{"min":12,"max":72}`
+  })
+}
+
+test "times are compared in UTC, and a departure comes before an arrival at the same moment" {
+  living_in("EE", () => {
+    post_all([
+      timed_json("departure", "EE", "2026-03-01", "10:00+02:00"),
+      timed_json("arrival", "SE", "2026-03-01", "09:55+01:00"),
+      timed_json("departure", "SE", "2026-03-01", "17:00+01:00"),
+      timed_json("arrival", "NO", "2026-03-01", "17:00+01:00"),
+    ])
+
+    expect later_gaps().is_empty()
+    expect client("owner").get("/stays").json_at("stays")
+      == `[{"country":"EE","from":"2025-06-01","to":"2026-03-01"},{"country":"SE","from":"2026-03-01","to":"2026-03-01"},{"country":"NO","from":"2026-03-01","to":null}]`
+  })
+}
+
+test "a timed crossing whose date went back is put in order with the next date's" {
+  living_in("JP", () => {
+    post_all([
+      timed_json("departure", "JP", "2026-03-02", "00:30+09:00"),
+      `{"kind":"arrival","country":"US","date":"2026-03-01","time":"17:30-08:00","date_went_back":true}`,
+    ])
+
+    expect later_gaps().is_empty()
+    expect client("owner").get("/stays").json_at("stays")
+      == `[{"country":"JP","from":"2025-06-01","to":"2026-03-02"},{"country":"US","from":"2026-03-01","to":null}]`
+  })
+}
+
+test "a date's times are used only once all of its crossings have one" {
+  living_in("GB", () => {
+    day_trip = day_trip_to_london("2026-03-01")
+    post_all(day_trip[..3])
+    untimed = arrive("FR", "2026-03-01").text_at("id")
+    expect later_gaps().is_empty() and french_days() == `{"min":1,"max":1}`
+
+    expect client("owner").delete("/crossings/{untimed}").status() == 204
+    post_all(day_trip[3..])
+    expect_move_before_day_trip()
+  })
+}
+
 // Each route's method, path, body and roles. `id` is that of a crossing.
 fn every_route(id: Str) -> List<(Text, Text, Text, Text)> {
   [
