@@ -271,3 +271,65 @@ test "both hold for every way to make four moves over the date line, and forget 
     }
   }
 }
+
+// She forgets these crossings, except where that would hide them between two that join up, or after
+// an arrival that ends her record.
+fn Travels.expect_within_bounds_unless_hidden(self, forgets: fn(Int) -> Bool) {
+  var forgotten = List<Int>(), run = List<Int>()
+  var before: Crossing? = none
+  for index in 0..=@crossing_count() {
+    after = @crossings.get(index)
+    if after is not none and forgets(index) {
+      run.push(index)
+      continue
+    }
+
+    if before is none or missing_between(before, after) > 0 { forgotten.extend(run) }
+    run.clear()
+    before = after
+  }
+
+  @expect_within_bounds(index => forgotten.has(index))
+}
+
+// Whether she forgets each crossing. The pattern repeats.
+type Forgetting = List<Bool> where it.size >= 1
+
+test "with times, the real count is within the bounds however many crossings are forgotten" (
+  moves: Moves,
+  zones: Zones,
+  forgets: Forgetting,
+) {
+  travels = Travels(moves, zones).with_times()
+  travels.expect_exact_counts()
+  travels.expect_within_bounds_unless_hidden(index => forgets[index % forgets.size])
+}
+
+test "that holds for every way to make three timed moves, and forget any of their crossings" {
+  set_time_limit(120s)
+  choices: List<Move> = [:cross(1), :cross(2), :cross(3), :cross_overnight(1), :cross_overnight(3)]
+  zones = each<Zones>([0; 4], [0, 2, 0, 2], [1, 2, 0, 0])
+  pauses: List<List<Move>> = [[], [:linger], [:sleep, :sleep, :sleep, :sleep]]
+  (first_pause, second_pause) = (each(pauses), each(pauses))
+  for moves in every_way(choices, 3) {
+    with_pauses = moves[..1] + first_pause + moves[1..2] + second_pause + moves[2..] + pauses[2]
+    travels = Travels(with_pauses, zones).with_times()
+    for subset in 0..1 << travels.crossing_count() {
+      travels.expect_within_bounds_unless_hidden(index => (subset >> index) % 2 == 1)
+    }
+  }
+}
+
+type Positions = List<Size> where it.size <= 6
+
+test "with some times left out, a full record is exact, and lapses that leave a trace are bounded" (
+  moves: Moves,
+  zones: Zones,
+  untimed: Positions,
+  lapses: Lapses,
+) {
+  plain = Travels(moves, zones)
+  travels = plain.with_times(except: untimed.map(it => it % plain.crossing_count()))
+  travels.expect_exact_counts()
+  travels.expect_within_bounds_despite(lapses)
+}

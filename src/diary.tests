@@ -14,6 +14,17 @@ pub type Moves = List<Move> where it.size <= 24
 pub type Lag = Int where 0 <= it <= 2
 pub type Zones = [Lag; 4]
 
+// A local clock, in half days since day 0 began there.
+data Reading { half_days: Int, lag: Lag }
+
+fn Reading.date(self) -> Int { @half_days / 2 }
+
+// The time this many minutes into the half day.
+fn Reading.time(self, minutes: Int) -> Text {
+  hour = @half_days % 2 * 12 + minutes / 60
+  "{hour.zero_pad(2)}:{(minutes % 60).zero_pad(2)}{["+12:00", "+00:00", "-12:00"][@lag]}"
+}
+
 // What happened on one local date, which she may have lived through twice.
 type Page {
   places: List<Text> = [],
@@ -29,12 +40,13 @@ pub type Travels {
   arrived_on: Int = 0,
   diary: List<Page> = [],
   pub readonly crossings: List<Crossing> = [],
+  readings: List<Reading> = [],  // one for each crossing
 }
 
 // She arrives in Estonia on day 0. The gap before that reaches day 1, so her moves begin on day 2.
 fn Travels.begin(moves: [Move], zones: Zones) -> Travels {
   var travels = Travels { zones, now: zones[0] }
-  travels.note(:arrival, world[0], 0)
+  travels.note(:arrival, world[0], travels.clock())
   for move in [Move.sleep, :sleep] + moves { travels.make(move) }
   travels
 }
@@ -48,7 +60,7 @@ pub fn Travels.new(moves: [Move], zones: Zones = [0; 4]) -> Travels {
 // A planned trip ends like this, with no word of where she goes next.
 pub fn Travels.ending_in_departure(moves: [Move], zones: Zones) -> Travels {
   var travels = Travels.begin(moves, zones)
-  travels.note(:departure, world[travels.here], travels.date())
+  travels.note(:departure, world[travels.here], travels.clock())
   travels
 }
 
@@ -71,7 +83,11 @@ fn Travels.make(edit self, move: Move) {
   }
 }
 
-fn Travels.date(self) -> Int { (@now - @zones[@here]) / 2 }
+fn Travels.clock(self) -> Reading {
+  Reading { half_days: @now - @zones[@here], lag: @zones[@here] }
+}
+
+fn Travels.date(self) -> Int { @clock().date() }
 
 fn Travels.linger(edit self) {
   date = @date()
@@ -87,26 +103,42 @@ fn Travels.linger(edit self) {
 }
 
 fn Travels.cross(edit self, hop: Hop, half_days: Int) {
+  left_at = @clock()
   left_on = @date()
-  @note(:departure, world[@here], left_on)
+  @note(:departure, world[@here], left_at)
   @now += half_days
   @here = (@here + hop) % world.size
   @arrived_on = @date()
   if @arrived_on > left_on + 1 {  // README.md asks for a longer journey to be posted like this.
-    @note(:arrival, "XZ", left_on)
-    @note(:departure, "XZ", @arrived_on)
+    @note(:arrival, "XZ", left_at)
+    @note(:departure, "XZ", @clock())
     for edit page in @diary[left_on + 1..@arrived_on] { page.places.push("XZ") }
   }
 
-  @note(:arrival, world[@here], @arrived_on)
+  @note(:arrival, world[@here], @clock())
 }
 
-fn Travels.note(edit self, kind: Kind, country: Str, day: Int) {
+fn Travels.note(edit self, kind: Kind, country: Str, reading: Reading) {
+  day = reading.date()
   date = time.Date.from_day_number(day)
   date_went_back = @crossings.any(earlier => earlier.date > date)
   @crossings.push(Crossing { kind, country, date, date_went_back })
+  @readings.push(reading)
   @diary.grow_to(day + 1, Page {})
   @diary[day].places.push(country)
+}
+
+// The same travels, with the true time of each crossing but those at these positions. Unless half
+// days pass, a stay takes a minute and a journey takes no time.
+pub fn Travels.with_times(self, except: [Int] = []) -> Travels {
+  var travels = copy self
+  for index, reading in @readings {
+    if not except.has(index) {
+      travels.crossings[index].time = reading.time((index + 1) / 2)
+    }
+  }
+
+  travels
 }
 
 // The same travels, as she'd post them if only the crossings that she remembers told her when a

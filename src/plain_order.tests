@@ -1,5 +1,6 @@
 // A slow, plain model of putting crossings in order, which tries every way. It shares no rule with
 // the code that it checks.
+import time
 import ./crossing { Crossing }
 
 // `before` is none at the start of the record, and `after` is none at its end.
@@ -31,7 +32,22 @@ pub fn missing_in(order: [Crossing]) -> Int {
   missing
 }
 
-// Every order of the crossings that has the fewest missing.
+// Whether all that are on the same day as this crossing have times.
+pub fn is_on_timed_day(crossing: Crossing, all: [Crossing]) -> Bool {
+  not all.any(it => it.travel_day() == crossing.travel_day() and it.time is none)
+}
+
+fn moment_of(crossing: Crossing) -> Moment {
+  at = crossing.time else panic("it has a time")
+  time.parse("{crossing.date}T{at[..5]}:00{at[5..]}") else panic("that's RFC 3339")
+}
+
+fn is_earlier(one: Crossing, other: Crossing) -> Bool {
+  moment_of(one) < moment_of(other)
+    or (moment_of(one) == moment_of(other) and one.kind == :departure and other.kind == :arrival)
+}
+
+// Of the orders that the times allow, every one that has the fewest missing.
 pub fn best_orders(crossings: [Crossing]) -> List<List<Crossing>> {
   for allowed in 0..=3 * crossings.size + 1 {
     var found = List<List<Crossing>>(), order = List<Crossing>()
@@ -57,7 +73,13 @@ fn search(
     if missing > allowed or left[..index].has(next) { continue }
     skips_an_arrival = next.kind == :arrival
       and left.any(it => it.kind == :arrival and it.country == next.country and it.date < next.date)
-    if skips_an_arrival { continue }
+    is_too_soon = if is_on_timed_day(next, order + left) {
+      left.any(it => it.travel_day() == next.travel_day() and is_earlier(it, next))
+    } else {
+      skips_an_arrival
+    }
+
+    if is_too_soon { continue }
     order.push(next)
     search(edit order, left[..index] + left[index + 1..], allowed - missing, edit found)
     _ = order.pop()

@@ -1,7 +1,8 @@
 import time
 import ./crossing { Kind }
+import ./local_time { LocalTime }
 import ./notation { crossings_of }
-import ./plain_order { best_orders, missing_in }
+import ./plain_order { best_orders, is_on_timed_day, missing_in }
 
 // Where she is after an order's last crossing on each day, or "?" if one is missing there.
 fn nights_of(order: [Crossing]) -> List<Text> {
@@ -52,19 +53,24 @@ fn expect_same_as_trying_every_order(crossings: [Crossing]) {
 }
 
 type Few = Int where 0 <= it <= 2
-type Drawn = List<(Kind, Few, Few, Bool)> where it.size <= 7
+data Sketch { kind: Kind, place: Few, day: Few, date_went_back: Bool }
+type Drawn = List<Sketch> where it.size <= 7
+
+fn Sketch.crossing(self) -> Crossing {
+  countries: List<Country> = ["EE", "LV", "GB"]
+  days = [0, 1, 3]
+  Crossing {
+    kind: @kind,
+    country: countries[@place],
+    date: time.Date.from_day_number(days[@day] - if @date_went_back { 1 } else { 0 }),
+    date_went_back: @date_went_back,
+  }
+}
 
 test "a night is believed only if every best order agrees on it, and always then away from gaps" (
   drawn: Drawn,
 ) {
-  countries: List<Country> = ["EE", "LV", "GB"]
-  days = [0, 1, 3]
-  expect_same_as_trying_every_order(drawn.map(((kind, place, day, date_went_back)) => Crossing {
-    kind,
-    country: countries[place],
-    date: time.Date.from_day_number(days[day] - if date_went_back { 1 } else { 0 }),
-    date_went_back,
-  }))
+  expect_same_as_trying_every_order(drawn.map(it => it.crossing()))
 }
 
 test "that holds for any day of up to five crossings, whatever is on each side of it" {
@@ -80,4 +86,44 @@ test "that holds for any day of up to five crossings, whatever is on each side o
       expect_same_as_trying_every_order(crossings_of("{before} {day} {after}"))
     }
   }
+}
+
+// The first two are one moment, and so is the third on the date before.
+const times: List<LocalTime> = [
+  "10:00+02:00", "09:00+01:00", "23:00-09:00", "09:55+01:00", "00:30+14:00",
+]
+
+// A position in `times`, or one past them for no time.
+type TimeChoice = Int where 0 <= it <= 5
+type DrawnWithTimes = List<(Sketch, TimeChoice)> where it.size <= 7
+
+fn crossings_from(drawn: DrawnWithTimes) -> List<Crossing> {
+  drawn.map(((sketch, choice)) => Crossing { ..sketch.crossing(), time: times.get(choice) })
+}
+
+test "with times, the best orders are chosen from those that the times allow" (
+  drawn: DrawnWithTimes,
+) {
+  expect_same_as_trying_every_order(crossings_from(drawn))
+}
+
+test "neighbors on timed days are believed just if they join up" (drawn: DrawnWithTimes) {
+  crossings = crossings_from(drawn)
+  steps = steps_of(crossings)
+  for index in 1..steps.size {
+    (before, after) = (steps[index - 1].crossing, steps[index].crossing)
+    if is_on_timed_day(before, crossings) and is_on_timed_day(after, crossings) {
+      expect steps[index - 1].leads_to(after) == (plain_order.missing_between(before, after) == 0)
+    }
+  }
+}
+
+test "a day that lacks one time is read as if it had none" (drawn: DrawnWithTimes) {
+  crossings = crossings_from(drawn)
+  var steps = steps_of(crossings)
+  for edit step in steps {
+    if not is_on_timed_day(step.crossing, crossings) { step.crossing.time = none }
+  }
+
+  expect steps_of(steps.map(step => step.crossing)) == steps
 }
