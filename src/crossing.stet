@@ -21,6 +21,12 @@ pub fn Crossing.travel_day(self) -> Int {
   @date.day_number() + if @date_went_back { 1 } else { 0 }
 }
 
+// When it happened, if it has a time.
+pub fn Crossing.moment(self) -> Moment? {
+  elapsed = local_time.after_utc_midnight(try @time) else panic("a LocalTime can be read")
+  @date.start_of_day() + elapsed
+}
+
 pub fn Kind.opposite(self) -> Kind {
   match self {
     :arrival => :departure

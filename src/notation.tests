@@ -1,13 +1,18 @@
 // A short way for tests to write crossings. "+EE:1 -EE:5" is an arrival in Estonia on day 1, and a
-// departure from it on day 5. In "+US<4", the date has gone back to day 4.
+// departure from it on day 5. In "+US<4", the date has gone back to day 4. "+EE:1@08" is at 08:00
+// in UTC.
 import time
 import ./crossing { Crossing }
 
 pub fn crossings_of(text: Str) -> List<Crossing> {
-  text.words().map(word => Crossing {
-    kind: if word.starts_with("+") { :arrival } else { :departure },
-    country: word[1..3],
-    date: time.Date.from_day_number(word[4..].to_int() else panic("a crossing needs a day")),
-    date_went_back: word[3] == '<',
+  text.words().map(word => {
+    (day, hour) = word[4..].cut('@')
+    Crossing {
+      kind: if word.starts_with("+") { :arrival } else { :departure },
+      country: word[1..3],
+      date: time.Date.from_day_number(day.to_int() else panic("a crossing needs a day")),
+      time: hour.map(it => "{it}:00+00:00"),
+      date_went_back: word[3] == '<',
+    }
   })
 }

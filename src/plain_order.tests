@@ -42,6 +42,11 @@ fn moment_of(crossing: Crossing) -> Moment {
   time.parse("{crossing.date}T{at[..5]}:00{at[5..]}") else panic("that's RFC 3339")
 }
 
+pub fn are_duplicates(one: Crossing, other: Crossing) -> Bool {
+  if one.time is none or other.time is none { return false }
+  one.kind == other.kind and moment_of(one) == moment_of(other)
+}
+
 fn is_earlier(one: Crossing, other: Crossing) -> Bool {
   moment_of(one) < moment_of(other)
     or (moment_of(one) == moment_of(other) and one.kind == :departure and other.kind == :arrival)

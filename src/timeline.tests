@@ -139,18 +139,34 @@ test "beside a gap, a night within one day's crossings isn't believed" {
   expect not rebuilt("+EE:0 +JP:5 -JP:5 +US<4 -US:5 +MX:5").contains("US:4..5")
 }
 
+test "times are followed even if another order would need fewer forgotten" {
+  expect rebuilt("+EE:1 +FI:5@08 -EE:5@10")
+    == "():..1 EE:1..1 (-EE):1..5 FI:5..5 (-FI +EE):5..5 EE:5..5 (+??):5.."
+}
+
+test "a gap within a timed day casts no doubt on the nights beside it" {
+  expect rebuilt("+GB:0 -GB:5@08 +GB:5@12 +EE:5@18")
+    == "():..0 GB:0..5 (+?? -??):5..5 GB:5..5 (-GB):5..5 EE:5.."
+}
+
+test "a day without times still casts doubt on the night that it shares with a timed one" {
+  expect rebuilt("+GB:0@08 +GB:5 -GB:5 +EE:5").starts_with("():..0 GB:0..0 (-GB +GB):0..5")
+  expect rebuilt("+EE:0 +GB:2 -GB:2 +LV:3@08").ends_with("GB:2..2 (+?? -??):2..3 LV:3..")
+}
+
 // With few countries and days, these often share both.
 type Few = Int where 0 <= it <= 3
 
 test "any crossings give the same periods, in whatever order they're posted" (
-  drawn: List<(Kind, Few, Few, Bool)>,
+  drawn: List<(Kind, Few, Few, Few?, Bool)>,
   seed: u64,
 ) {
   countries: List<Country> = ["EE", "LV", "GB", "US"]
-  var crossings = drawn.map(((kind, place, day, date_went_back)) => Crossing {
+  var crossings = drawn.map(((kind, place, day, hour, date_went_back)) => Crossing {
     kind,
     country: countries[place],
     date: time.Date.from_day_number(day),
+    time: hour.map(it => "0{it}:00+00:00"),
     date_went_back,
   })
 

@@ -1,5 +1,6 @@
-// Puts crossings in the order that they happened. They have no time of day, and a forgotten one may
-// be posted months late, so the order within a date is worked out from how they join up.
+// Puts crossings in the order that they happened, though a forgotten one may be posted months late.
+// A day is timed if all of its crossings have times, and then those give its order. Any other day's
+// is worked out from how the crossings join up.
 //
 // The best orders are those that need the fewest missing crossings, over the whole record. Any of
 // them may be the real one, so where she was between two days is believed only if they all agree.
@@ -45,6 +46,15 @@ fn steps_of_sorted(sorted: [Crossing]) -> List<Step> {
   steps
 }
 
+fn is_timed(same_day: [Crossing]) -> Bool { same_day.all(crossing => crossing.time is not none) }
+
+// The positions of a day's crossings in the order of their times, or none if the day isn't timed.
+fn order_by_time(same_day: [Crossing]) -> List<Int>? {
+  if not is_timed(same_day) { return none }
+  keys = same_day.map(it => (it.moment() else panic("the day is timed"), it.kind == :arrival))
+  List.filled_by(same_day.size, position => position).sorted_by(position => keys[position])
+}
+
 // One day's crossings, in order.
 type Route { crossings: List<Crossing>, is_ending_in_doubt: Bool = false }
 
@@ -58,15 +68,16 @@ fn is_settled(routes: [Route], index: Int) -> Bool {
 }
 
 // If the date went back, there can be a night within the day too. Beside a gap, the crossings on
-// each side of it may really be from two visits.
+// each side of it may really be from two visits, unless times show that they're neighbors.
 fn Route.steps(self, is_day_settled: Bool) -> List<Step> {
   touches_gap = not is_day_settled or @is_ending_in_doubt
+  may_mix_visits = touches_gap and not is_timed(@crossings)
   List.filled_by(@crossings.size, index => {
     crossing = @crossings[index]
     next = @crossings.get(index + 1) else return Step { crossing, is_in_doubt: @is_ending_in_doubt }
     Step {
       crossing,
-      is_in_doubt: touches_gap and crossing.kind == :arrival and crossing.date != next.date,
+      is_in_doubt: may_mix_visits and crossing.kind == :arrival and crossing.date != next.date,
     }
   })
 }
@@ -132,6 +143,8 @@ fn Route.countries_with_spare(self, kind: Kind) -> List<Country> {
 
 // Whether the day has only one way to end, or the next day's departure confirms where it did.
 fn Route.has_plain_ending(self, next: read Route?) -> Bool {
+  if is_timed(@crossings) { return true }
+
   last = @crossings[@crossings.size - 1]
   if last.kind == :departure {
     return @crossings.all(crossing => crossing.kind == :departure)
@@ -147,6 +160,8 @@ fn Route.has_plain_ending(self, next: read Route?) -> Bool {
 }
 
 fn Route.has_plain_beginning(self, next: read Route?) -> Bool {
+  if is_timed(@crossings) { return true }
+
   first = @crossings[0]
   left = @countries_with_spare(:departure)
   has_only_stops = left.is_empty() and @countries_with_spare(:arrival).is_empty()
@@ -160,7 +175,7 @@ fn Route.has_plain_beginning(self, next: read Route?) -> Bool {
 
 // For each of a day's crossings, the fewest that are missing from there to the end of the record,
 // if it's the day's first and if it's the last.
-type Outlook { day: TravelDay, if_first: List<Int>, if_last: List<Int> }
+type Outlook { day: TravelDay, by_time: List<Int>?, if_first: List<Int>, if_last: List<Int> }
 
 const ruled_out = 1 << 60  // more than any record can lack
 
@@ -181,9 +196,15 @@ fn outlooks_of(sorted: [Crossing]) -> List<Outlook> {
       none => fewest_missing(last, none)
     })
 
-    var outlook = Outlook { day: TravelDay(same_day), if_first: [], if_last }
+    var outlook = Outlook {
+      day: TravelDay(same_day),
+      by_time: order_by_time(same_day),
+      if_first: [],
+      if_last,
+    }
+
     outlook.if_first = List.filled_by(same_day.size, first => {
-      if can_be_first(same_day[first], same_day) {
+      if outlook.by_time is not none or can_be_first(same_day[first], same_day) {
         least(outlook.missing_by_last(first))
       } else {
         ruled_out
@@ -206,9 +227,16 @@ fn Outlook.missing_by_first(self, before: read Crossing?) -> List<Int> {
 
 fn Outlook.missing_by_last(self, first: Int) -> List<Int> {
   List.filled_by(@if_last.size, last => {
-    within = @day.fewest_missing(first, last) else return ruled_out
+    within = @missing_within(first, last) else return ruled_out
     within + @if_last[last]
   })
+}
+
+// It's none if the day can't have these ends. A timed day lacks the same crossings in every order
+// of the record, so those needn't be counted.
+fn Outlook.missing_within(self, first: Int, last: Int) -> Int? {
+  order = @by_time else return @day.fewest_missing(first, last)
+  if order.first() == first and order.last() == last { 0 } else { none }
 }
 
 fn Outlook.best_firsts(self, before: read Crossing?) -> List<Int> {
@@ -220,6 +248,8 @@ fn Outlook.best_lasts(self, first: Int) -> List<Int> { positions_of_least(@missi
 // Follows one best order through the day, with as little missing within it as can be. It begins
 // with an arrival if it can, so that a missing departure is reported in the gap before the day.
 fn Outlook.route_after(self, before: read Crossing?) -> List<Crossing> {
+  if @by_time is some(order) { return order.map(position => @day.crossings[position]) }
+
   ends = @best_firsts(before).flat_map(first => @best_lasts(first).map(last => (first, last)))
   best = ends.min_by(((first, last)) => {
     missing_within = @if_first[first] - @if_last[last]

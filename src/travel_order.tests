@@ -2,7 +2,7 @@ import time
 import ./crossing { Kind }
 import ./local_time { LocalTime }
 import ./notation { crossings_of }
-import ./plain_order { best_orders, is_on_timed_day, missing_in }
+import ./plain_order { are_duplicates, best_orders, is_on_timed_day, missing_in }
 
 // Where she is after an order's last crossing on each day, or "?" if one is missing there.
 fn nights_of(order: [Crossing]) -> List<Text> {
@@ -104,7 +104,13 @@ fn crossings_from(drawn: DrawnWithTimes) -> List<Crossing> {
 test "with times, the best orders are chosen from those that the times allow" (
   drawn: DrawnWithTimes,
 ) {
-  expect_same_as_trying_every_order(crossings_from(drawn))
+  // Two of one kind at one moment have no order, and the second is refused.
+  var accepted = List<Crossing>()
+  for crossing in crossings_from(drawn) {
+    if not accepted.any(it => are_duplicates(it, crossing)) { accepted.push(crossing) }
+  }
+
+  expect_same_as_trying_every_order(accepted)
 }
 
 test "neighbors on timed days are believed just if they join up" (drawn: DrawnWithTimes) {
