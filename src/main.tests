@@ -509,6 +509,21 @@ test "times show a move that was forgotten before a change of planes" {
   })
 }
 
+test "a leg that's posted twice is refused, whatever its country" {
+  living_in("FR", () => {
+    day_trip = day_trip_to_london("2026-01-10")
+    post_all(day_trip)
+    for body in day_trip[..2] + [timed_json("departure", "GB", "2026-01-10", "07:00+00:00")] {
+      reply = post_crossing(body)
+      expect reply.status() == 409 and reply.text_at("error") == "duplicate_crossing"
+    }
+
+    expect crossing_count() == 5 and later_gaps().is_empty()
+    expect french_days() == `{"min":69,"max":69}`
+    expect totals_on("2026-03-10").text_at("limits.0.verdict") == "exceeds"
+  })
+}
+
 test "times are compared in UTC, and a departure comes before an arrival at the same moment" {
   living_in("EE", () => {
     post_all([
