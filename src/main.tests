@@ -4,6 +4,7 @@ import json
 import tasks
 import time
 import ./access { Role }
+import ./crossing { Kind }
 import server/scenarios {
   Reply, TestClient, anonymous, as_user, day, kill, move_clock, power_loss, start, wait,
 }
@@ -521,6 +522,88 @@ test "a leg that's posted twice is refused, whatever its country" {
     expect crossing_count() == 5 and later_gaps().is_empty()
     expect french_days() == `{"min":69,"max":69}`
     expect totals_on("2026-03-10").text_at("limits.0.verdict") == "exceeds"
+  })
+}
+
+// Each is a date and a time, with a number that's the same for those at one moment.
+const timings = [
+  ("2026-03-01", "15:30+00:00", 0),
+  ("2026-03-01", "15:30-00:00", 0),
+  ("2026-03-01", "21:15+05:45", 0),
+  ("2026-03-02", "00:30+09:00", 0),
+  ("2026-03-01", "15:31+00:00", 1),
+  ("2026-03-02", "15:30+00:00", 2),
+  ("2026-03-01", "23:00-12:00", 3),
+  ("2026-03-03", "01:00+14:00", 3),
+]
+
+// A position in `timings`, or one past them for no time.
+type Timing = Int where 0 <= it <= 8
+data Posting { kind: Kind, country: Abroad, timing: Timing, date_went_back: Bool }
+type TimedAction = post(Posting) | remove_latest | power_cut
+type TimedActions = List<TimedAction> where it.size <= 24
+
+fn Posting.send(self) -> Reply {
+  timing = timings.get(@timing)
+  post_crossing(
+    json.object()
+      .put("kind", @kind.name)
+      .put("country", @country.name.upper_ascii())
+      .put("date", timing.map(it => it.0) else "2026-03-01")
+      .put("time", timing.map(it => it.1))
+      .put("date_went_back", @date_went_back)
+      .finish()
+  )
+}
+
+fn Posting.repeats(self, other: Posting) -> Bool {
+  @kind == other.kind
+    and timings.get(@timing) is some(own)
+    and timings.get(other.timing) is some(others)
+    and own.2 == others.2
+}
+
+test "a crossing is refused just if one of its kind is stored at its moment" (
+  actions: TimedActions,
+) {
+  with_server(() => {
+    var stored = List<(Text, Posting)>()
+    for action in actions {
+      match action {
+        :post(posting) => if stored.any(((_, other)) => posting.repeats(other)) {
+          expect posting.send().text_at("error") == "duplicate_crossing"
+        } else {
+          stored.push((posting.send().text_at("id"), posting))
+        }
+        :remove_latest => if stored.pop() is some((id, _)) {
+          expect client("owner").delete("/crossings/{id}").status() == 204
+        }
+        :power_cut => restart_after_power_loss()
+      }
+
+      expect crossing_count() == stored.size
+    }
+  })
+}
+
+test "when several requests post one timed crossing, only one succeeds" {
+  with_server(() => {
+    body = timed_json("arrival", "EE", "2027-01-01", "08:00+02:00")
+    statuses = simulate(only: [], () => tasks.map_index(3, _ => post_crossing(body).status()))
+    expect statuses.sorted() == [201, 409, 409] and crossing_count() == 1
+  })
+}
+
+test "whatever fails, a retry of a timed crossing gets its first answer, and isn't a duplicate" {
+  with_server(() => {
+    owner = client("owner").with_header("idempotency-key", "key")
+    body = timed_json("arrival", "EE", "2027-01-01", "08:00+02:00")
+    first = simulate(() => owner.post("/crossings", body))
+
+    retry = owner.post("/crossings", body)
+    expect retry.status() == 201
+    if first.end is :status(201) { expect retry.body == first.body }
+    expect post_crossing(body).status() == 409 and crossing_count() == 1
   })
 }
 
