@@ -29,10 +29,18 @@ pub fn State.today(self, now: Moment) -> time.Date {
   latest.first()?.date else time.date(now)
 }
 
-pub data CrossingIndexes { date: store.Index<time.Date> }
+pub data CrossingIndexes {
+  date: store.Index<time.Date>,
+  kind_and_moment: store.Index<(Text, Moment)>,
+}
 
 CrossingIndexes is store.Indexes<Text, Crossing> {
-  fn add_keys(edit self, _id: Text, crossing: Crossing) { @date.add(crossing.date) }
+  fn add_keys(edit self, _id: Text, crossing: Crossing) {
+    @date.add(crossing.date)
+    if crossing.moment() is some(moment) {
+      @kind_and_moment.add_unique((crossing.kind.name, moment))
+    }
+  }
 }
 
 pub State is saved_state.Stored {

@@ -42,6 +42,13 @@ fn add(owner: Owner, request: Request, crossing: Crossing) -> Response {
     access.require_role(tx.user_id, [:owner])
     calendar.refuse_if_future("date", crossing.date, tx.now)
     id = tx.new_id()
+    if state.crossings.has_conflict(id, crossing) {
+      fail error.conflict(
+        "You have a crossing of that kind at that moment.",
+        code: "duplicate_crossing",
+      )
+    }
+
     state.crossings.insert(id, crossing)
     Created(view_of(id, crossing)).respond()
   })
