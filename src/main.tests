@@ -414,6 +414,34 @@ test "a year has totals from its first day, even if that has only begun where sh
   })
 }
 
+test "a year that's all gap shows that she may have spent it anywhere" {
+  with_server(() => {
+    accountant = client("accountant")
+    _ = arrive("GB", "2024-06-01")
+    _ = arrive("TH", "2026-03-01")
+    expect accountant.get("/years/2025").body
+      == `{"year":2025,"countries":[],"any_other_country":{"min":0,"max":365},"limits":[]}`
+
+    later = accountant.get("/years/2026")
+    expect later.json_at("countries") == `[{"country":"TH","days":{"min":306,"max":365}}]`
+    expect later.json_at("any_other_country") == `{"min":0,"max":61}`
+
+    _ = depart("GB", "2026-03-01")
+    expect accountant.get("/years/2025").json_at("countries")
+      == `[{"country":"GB","days":{"min":365,"max":365}}]`
+    for year in [2025, 2026] {
+      expect accountant.get("/years/{year}").json_at("any_other_country") == `{"min":0,"max":0}`
+    }
+  })
+}
+
+test "this year's total for any other country stops at today" {
+  with_server(() => {
+    expect client("accountant").get("/years/2027").json_at("any_other_country")
+      == `{"min":0,"max":60}`
+  })
+}
+
 fn trip_json(country: Str, arrival: Str, departure: Str) -> Text {
   stay = json.object().put("country", country).put("arrival", arrival).put("departure", departure)
   "\{\"stays\":[{stay.finish()}]}"
