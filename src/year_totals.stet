@@ -26,6 +26,11 @@ pub fn YearTotals.new(
     is_count(total.days, periods, any_time_in(total.country), first, last)
   }
 
+  // The report gives every country's total, whether it's listed or not.
+  claim every country: Country {
+    is_count(result.days_in(country), periods, any_time_in(country), first, last)
+  }
+
   claim result.limits.size == limits.size
   claim every i, total in result.limits {
     total.name == limits[i].0 and is_count(total.days, periods, limits[i].1.rule(), first, last)
@@ -40,6 +45,11 @@ pub fn YearTotals.new(
       LimitTotal { name, days: counting.count(periods, limit.rule(), first, last) }
     }),
   }
+}
+
+// What a reader of the report takes a country's total to be.
+spec fn YearTotals.days_in(self, country: Country) -> Count {
+  @countries.first_where(total => total.country == country)?.days else Count { min: 0, max: 0 }
 }
 
 spec fn is_count(days: Count, periods: [Period], rule: Rule, first: Int, last: Int) -> Bool {
