@@ -1,7 +1,7 @@
 // A calendar year's totals. They're all that the accountant sees, so they have no dates.
 import json { Json }
 import ./calendar { Day, Year }
-import ./counting { Count, Rule }
+import ./counting { Bound, Count, Rule }
 import ./counting_spec { days_counted }
 import ./country { Country }
 import ./limit { Limit }
@@ -9,7 +9,13 @@ import ./timeline { Period }
 
 data CountryTotal { country: Country, days: Count }
 data LimitTotal { name: Text, days: Count }
-pub data YearTotals is Json { year: Year, countries: List<CountryTotal>, limits: List<LimitTotal> }
+
+pub data YearTotals is Json {
+  year: Year,
+  countries: List<CountryTotal>,
+  any_other_country: Count,
+  limits: List<LimitTotal>,
+}
 
 // The totals of the days from `first` to `last`.
 pub fn YearTotals.new(
@@ -36,11 +42,13 @@ pub fn YearTotals.new(
     total.name == limits[i].0 and is_count(total.days, periods, limits[i].1.rule(), first, last)
   }
 
+  proof only_gaps_count_elsewhere(periods, first, last)
   YearTotals {
     year,
     countries: visited(periods, first, last).map(country => {
       CountryTotal { country, days: counting.count(periods, any_time_in(country), first, last) }
     }),
+    any_other_country: counting.count(periods, gaps_only(), first, last),
     limits: limits.map(((name, limit)) => {
       LimitTotal { name, days: counting.count(periods, limit.rule(), first, last) }
     }),
@@ -49,7 +57,7 @@ pub fn YearTotals.new(
 
 // What a reader of the report takes a country's total to be.
 spec fn YearTotals.days_in(self, country: Country) -> Count {
-  @countries.first_where(total => total.country == country)?.days else Count { min: 0, max: 0 }
+  @countries.first_where(total => total.country == country)?.days else @any_other_country
 }
 
 spec fn is_count(days: Count, periods: [Period], rule: Rule, first: Int, last: Int) -> Bool {
@@ -63,6 +71,9 @@ fn any_time_in(country: Country) -> Rule {
 
   Rule { countries: Set.of([country]), partial_days: :both }
 }
+
+// Only the gaps count toward a country where she has no known stay.
+fn gaps_only() -> Rule { Rule { countries: Set(), partial_days: :both } }
 
 // These are in the order of their codes, which doesn't give away the order of her visits.
 fn visited(periods: [Period], first: Day, last: Day) -> List<Country> {
@@ -102,6 +113,18 @@ proof fn stay_shows_in_total(periods: [Period], country: Country, first: Int, la
   if first <= last { stay_shows_in_total(periods, country, first, last - 1) }
 }
 
+proof fn only_gaps_count_elsewhere(periods: [Period], first: Int, last: Int) {
+  decreases last - first + 1
+  claim every country: Country {
+    has_stay(periods, country, first, last) or every bound: Bound {
+      days_counted(periods, any_time_in(country), bound, first, last)
+        == days_counted(periods, gaps_only(), bound, first, last)
+    }
+  }
+
+  if first <= last { only_gaps_count_elsewhere(periods, first, last - 1) }
+}
+
 spec fn count_alike(one: [Period], other: [Period], rule: Rule, first: Int, last: Int) -> Bool {
   days_counted(one, rule, :minimum, first, last) == days_counted(other, rule, :minimum, first, last)
     and days_counted(one, rule, :maximum, first, last)
@@ -120,6 +143,10 @@ pub proof fn shows_only_totals(
   require first <= last
   require every country: Country { count_alike(one, other, any_time_in(country), first, last) }
   require every entry in limits { count_alike(one, other, entry.1.rule(), first, last) }
+
+  // If she stayed in every country on Earth, the total for any other is one more to compare.
+  require (any country: Country { not has_stay(one, country, first, last) })
+    or count_alike(one, other, gaps_only(), first, last)
   claim YearTotals(one, limits, year, first, last) == YearTotals(other, limits, year, first, last)
 
   // Each record lists just the countries whose minimum is above 0, so both list the same ones.
@@ -131,4 +158,6 @@ pub proof fn shows_only_totals(
   }
 
   same_members_sorted(visited(one, first, last), visited(other, first, last), (a, b) => a < b)
+  only_gaps_count_elsewhere(one, first, last)
+  only_gaps_count_elsewhere(other, first, last)
 }
