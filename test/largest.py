@@ -70,18 +70,23 @@ def server(folder):
         process.wait()
 
 
-def crossing(kind, country, day):
+def crossing(kind, country, day, minute=None):
     body = {"kind": kind, "country": country, "date": str(START + timedelta(day))}
+    if minute is not None:
+        body["time"] = f"08:{minute:02}+02:00"
     return ("owner", "POST", "/crossings", body)
 
 
-def check_day_trips(stops, countries):
+def check_day_trips(stops, countries, with_times=False):
     """She lives in Estonia, and every day makes a trip with this many stops in these countries."""
     trips = 19_999 // (2 * stops + 2)
+    route = ["EE"] + [countries[i % len(countries)] for i in range(stops)] + ["EE"]
     requests = [crossing("arrival", "EE", 0)]
     for day in range(1, trips + 1):
-        for country in ["EE"] + [countries[i % len(countries)] for i in range(stops)]:
-            requests += [crossing("arrival", country, day), crossing("departure", country, day)]
+        for leg in range(stops + 1):
+            minute = leg if with_times else None
+            requests.append(crossing("departure", route[leg], day, minute))
+            requests.append(crossing("arrival", route[leg + 1], day, minute))
 
     limit = {
         "countries": (["EE"] + countries * 50)[:300],
@@ -91,7 +96,7 @@ def check_day_trips(stops, countries):
     }
     requests += [("adviser", "PUT", f"/limits/limit-{i}", limit) for i in range(200)]
 
-    folder = f"data-{stops}-{len(countries)}"
+    folder = f"data-{stops}-{len(countries)}-{with_times}"
     with server(folder):
         send_all(requests)
 
@@ -118,3 +123,5 @@ def check_day_trips(stops, countries):
 check_day_trips(stops=1, countries=ABROAD[:7])  # the most dates
 check_day_trips(stops=49, countries=ABROAD[:7])  # the most crossings on each date
 check_day_trips(stops=49, countries=ABROAD)  # the most countries on each date
+check_day_trips(stops=1, countries=ABROAD[:7], with_times=True)
+check_day_trips(stops=49, countries=ABROAD, with_times=True)
