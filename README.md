@@ -55,10 +55,11 @@ She never posted her departure from Germany, so the trip isn't reported as fitti
 
 - **Countries** are ISO 3166 codes, with `XK` for Kosovo. Post a journey of two nights or more, such
   as a cruise, as a stay in `XZ` (international waters and airspace), or it will be a gap.
-- **A crossing's `time`** is optional, and is its local time and offset from UTC, exactly as in
-  `"08:00+01:00"`. Offsets run from -12:00 to +14:00.
+- **Date a land crossing by when you passed the border,** and not by your ticket. A night's journey
+  is spent in no country, even between two of one group, so a night train's dates would lose a night.
 - **If a crossing came after one that's dated a day later,** as on a flight east over the date line,
-  post it with `"date_went_back": true`.
+  post it with `"date_went_back": true`, even if it has a time. It's put in order with the next
+  date's crossings.
 - **A gap is counted from the day before it begins to the day after it ends,** since a forgotten
   crossing may have gone back a date. The time before her first crossing is a gap too.
 - **A plan counts only the stays that it lists.** If she leaves her current country on another date
@@ -72,6 +73,30 @@ She never posted her departure from Germany, so the trip isn't reported as fitti
 - **A `verdict`** is `fits` if the maximum count is within the limit, `exceeds` if even the minimum is
   over it, and otherwise `uncertain`. A trip's `peak` is the fullest window that ends on one of its
   days that count, or 0 if none does.
+- **A year's `any_other_country`** is the total for a country that isn't listed, because she has no
+  known stay there that year. Its maximum is the days that the year's gaps may cover.
+
+## Give each crossing its time
+
+    {"kind": "departure", "country": "FR", "date": "2026-03-01", "time": "08:00+01:00"}
+
+`time` is the local time and its offset from UTC, in exactly that form. Offsets run from -12:00 to
++14:00. It may be null or left out. Days are counted by local date either way, and plans take no times.
+
+If all of a date's crossings have times, they're read in the order of their moments in UTC, with a
+departure before an arrival at the same moment. Two neighbors on such dates have a gap between them
+just if they don't join up. A crossing with the same kind and moment as a stored one gets 409
+`duplicate_crossing`, whatever its country. To add a time to a crossing, remove it and post it again.
+
+**If even one of a date's crossings has no time, a trip can wrongly fit by months.** That date's
+times are ignored, and it's read in the order that needs the fewest forgotten crossings:
+- You forget a move from Britain to France, and later post a day trip to London. It reads as a day
+  trip to France, with no gap, and your months there count as British.
+- After that move, you change planes in London and don't post that arrival. The gap is just that day.
+- You post the first leg of a day trip twice. It's accepted, and you're taken to have moved.
+
+Even times can't show crossings that you forgot between two that join up, such as a whole round trip,
+or after an arrival that ends your record.
 
 ## What's proved, and what's tested
 
@@ -87,9 +112,10 @@ Proved, for any stays and gaps:
   her latest stay or gap.
 - A trip fits if and only if each of its days that might count toward a limit is within that limit
   under the maximum count. Its peaks, verdicts and first days over are those of the same counts.
-- A year's report has those counts, for each limit and each country that she stayed in. Two records
-  with the same totals give the same report, so it shows the accountant nothing else. That proof
-  starts after the route has chosen the year's dates, and doesn't cover timing.
+- A year's report has those counts for each limit and for every country, either listed or as
+  `any_other_country`. Two records with the same totals give the same report, so it shows the
+  accountant nothing else. That proof starts after the route has chosen the year's dates, and doesn't
+  cover timing.
 
 Proved, for any crossings:
 - The stays and gaps don't depend on the order of posting.
@@ -104,9 +130,11 @@ Only tested:
 - **Putting the crossings in order, and marking the doubtful nights.** The bounds on her real count,
   and so a trip's verdict, depend on this step. The order is compared with a model that tries every
   one. The counts and the trips are compared with a diary of invented travels, which has day trips,
-  time zones and forgotten crossings. Those tests leave out crossings whose absence leaves no trace,
-  and records that could be explained by forgetting fewer. There the counts can be wrong by months,
-  even if a gap is shown (see NOTES.md).
+  time zones and forgotten crossings. Its clocks are at most 24 hours apart, with one for each
+  country (see NOTES.md). Where every crossing has its time, the counts are tested with any forgotten
+  that times can show. Otherwise the tests also leave out records that could be explained by
+  forgetting fewer. There the counts can be wrong by months, even if a gap is shown.
+- Reading a time, and refusing a duplicate crossing.
 - Which crossings a gap is said to lack, which date is today, and a year's first and last days.
 - The routes: that each passes the stored data to the proved code and sends its answer, who may read
   each, and that no reply lets the accountant tell apart two records with the same yearly totals.
