@@ -1,25 +1,24 @@
 # Notes
 
 ## Open questions
-Each is a rare case in which rule 3 can be a day out, and has the answer that the service uses today.
-- **Can a date go back by two?** It's taken to go back by one at most, which is all that the mark and
-  a gap's extra day allow for. Two would take a journey of under two hours, just after midnight,
-  between clocks that are more than 24 hours apart, as from +14:00 to -11:00.
-- **Can the date go back inside one country?** A stay is counted from the earlier of its two dates to
-  the later, as if she'd spent that night there. So one from 00:10 to 23:50 on the date before, in
-  the next time zone, is a day under `arrival` or `departure`, in the minimum too.
+None.
 
 ## Rules that must always hold
 1. A date counts at most once toward a limit, however many of its countries I was in that day.
 2. Whatever I did during a gap, my real count is between the minimum and the maximum.
 3. If all my crossings have their true times and marks, my real count is between the minimum and the
-   maximum, however many I forgot. The only exceptions are those forgotten between two that join up,
-   or after an arrival that ends my record.
+   maximum, however many I forgot. The only exceptions are:
+   - Crossings forgotten between two that join up, or after an arrival that ends my record.
+   - A crossing that goes back two dates, which can put a count a day out.
+   - A stay whose date goes back inside one country, which can too.
 4. I'm told that a trip fits only if every day of it fits under the maximum count.
 5. My counts depend on the crossings that were accepted, and not on the order I posted them in.
 6. My accountant sees yearly totals and nothing else.
 7. Only I change my crossings, and only my adviser changes the limits.
 8. A crossing that the service has accepted is never lost.
+9. The dates I'm offered are the best that fit. Their plan passes `/trips/check`, and no later
+   departure (`longest`) or earlier arrival (`earliest`) among those searched would. I'm told that
+   nothing fits only if nothing searched does.
 
 ## Other rules
 The owner has decided these:
@@ -37,6 +36,12 @@ The owner has decided these:
 - A night's journey is spent in no country, even between two of one group.
 - The adviser sees all that the owner sees.
 - The accountant sees the current year, though one who asks every day can tell where she is.
+- A date goes back by one at most, which is all that the mark and a gap's extra day allow for. Two
+  would take a journey of under two hours, just after midnight, as from +14:00 to -11:00.
+- A stay runs from its earlier date to its later. So one from 00:10 to 23:50 on the date before, in
+  the next time zone, is a day under `arrival` or `departure`, in the minimum too.
+- With ten years of weekly moves and 20 limits, a search for dates takes under a second. The largest
+  allowed takes under ten.
 
 These fill in the rest:
 - A departure and an arrival elsewhere on the same or the next date are one journey. A longer one,
@@ -59,6 +64,8 @@ These fill in the rest:
 - A trip may begin on or after the date of her last crossing, even if that's past. Each stay begins
   no more than a day before the previous one ends, and days between stays are a gap, as above.
   Its days run from its earliest arrival to its latest departure.
+- A search with several faults is refused for the first of these: a field that's bad or out of
+  range, `starts_too_early`, `out_of_order`, `whereabouts_unknown`.
 - Dates are in the years 1900 to 2199, and a window has at most 36,600 days. There are at most
   20,000 crossings, 100 on a date, and 200 limits. A request's body has at most 64 KiB.
 - A limit's name has 1 to 64 small letters, digits and hyphens.
