@@ -44,9 +44,47 @@ pub fn running_totals(
     total == days_counted(periods, rule, bound, first, first + n - 1)
   }
 
+  totals_of(presence_by_day(periods, rule, bound, first, last), rule.partial_days)
+}
+
+// The days from `first` to `last` with some periods marked on them. They can be counted along with
+// other periods many times over, without going through these again.
+pub type MarkedDays {
+  pub readonly periods: [Period],
+  pub readonly rule: Rule,
+  pub readonly bound: Bound,
+  pub readonly first: Int,
+  pub readonly last: Int,
+  days: List<Presence>,
+}
+
+pub fn MarkedDays.new(
+  periods: [Period],
+  take rule: Rule,
+  bound: Bound,
+  first: Int,
+  last: Int,
+) -> MarkedDays {
+  require first <= last
+
+  days = presence_by_day(periods, rule, bound, first, last)
+  MarkedDays { periods, rule, bound, first, last, days }
+}
+
+// The `running_totals` of its own periods followed by `added`.
+pub fn MarkedDays.running_totals_with(self, added: [Period]) -> List<Int> {
+  var days = copy @days
+  for period in added {
+    mark(edit days, @first, period, @rule.includes(period.place, @bound))
+  }
+
+  totals_of(days, @rule.partial_days)
+}
+
+fn totals_of(days: [Presence], partial_days: PartialDays) -> List<Int> {
   var totals: List<Int> = [0]
-  for index, presence in presence_by_day(periods, rule, bound, first, last) {
-    totals.push(totals[index] + if presence.counts(rule.partial_days) { 1 } else { 0 })
+  for index, presence in days {
+    totals.push(totals[index] + if presence.counts(partial_days) { 1 } else { 0 })
   }
 
   totals

@@ -2,7 +2,10 @@
 // departure from it on day 5. In "+US<4", the date has gone back to day 4. "+EE:1@08" is at 08:00
 // in UTC.
 import time
+import ./calendar { Day }
+import ./country { Country }
 import ./crossing { Crossing }
+import ./trip { PlannedStay }
 
 pub fn crossings_of(text: Str) -> List<Crossing> {
   text.words().map(word => {
@@ -15,4 +18,12 @@ pub fn crossings_of(text: Str) -> List<Crossing> {
       date_went_back: word[3] == '<',
     }
   })
+}
+
+pub fn stay(take country: Country, arrival: Day, departure: Day) -> PlannedStay {
+  PlannedStay {
+    country,
+    arrival: time.Date.from_day_number(arrival),
+    departure: time.Date.from_day_number(departure),
+  }
 }

@@ -15,7 +15,11 @@ pub data PlannedStay { country: Country, arrival: LocalDate, departure: LocalDat
 pub type Refusal = empty | starts_before_last_crossing | out_of_order
 
 // `periods` is her record followed by the trip, which runs from `first` to `last`.
-pub type Trip { periods: List<Period>, first: Day, last: Day } where first <= last
+pub type Trip {
+  pub readonly periods: List<Period>,
+  pub readonly first: Day,
+  pub readonly last: Day,
+} where first <= last
 
 // `recorded` ends with an open period, which is taken to last until the trip begins.
 pub fn Trip.new(take recorded: List<Period>, stays: [PlannedStay]) -> Trip {

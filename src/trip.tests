@@ -2,15 +2,7 @@ import ./counting { PartialDays }
 import ./crossing { Crossing }
 import ./diary { Move, Moves, Travels, Zones, every_way }
 import ./limit { DayCount, Window }
-import ./notation { crossings_of }
-
-fn stay(take country: Country, arrival: Day, departure: Day) -> PlannedStay {
-  PlannedStay {
-    country,
-    arrival: time.Date.from_day_number(arrival),
-    departure: time.Date.from_day_number(departure),
-  }
-}
+import ./notation { crossings_of, stay }
 
 fn plan(crossings: Str, stays: [PlannedStay]) -> Trip {
   Trip(timeline.rebuild(crossings_of(crossings)), stays)
