@@ -15,6 +15,9 @@ pub fn refuse_if_future(field: Str, date: time.Date, now: Moment) {
 // A date as a count of days from 1970-01-01.
 pub type Day = time.DayNumber
 
+// The last day that a LocalDate can be.
+pub const last_local_day: Day = days_of_year(2199).1
+
 // These stand for the open ends of a period, and lie far outside the range of a LocalDate.
 pub const distant_past: Day = -700_000
 pub const distant_future: Day = 2_900_000
