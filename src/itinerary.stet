@@ -1,4 +1,5 @@
 // All of a plan but the dates of one visit, which a search is to find.
+import json { Json }
 import time
 import ./calendar { Day, LocalDate }
 import ./country { Country }
@@ -8,12 +9,14 @@ import ./trip { PlannedStay, Refusal, Trip }
 // How many days a visit or a booked stay may be from the date that a search starts from.
 pub const reach = 730
 
+pub type BookedStays = List<PlannedStay> where it.size <= 100
+
 // A visit that she wants, on or after `from`, and her booked stays on either side of it.
-pub data Wish {
+pub data Wish is Json {
   country: Country,
   from: LocalDate,
-  before: List<PlannedStay> = [],
-  after: List<PlannedStay> = [],
+  before: BookedStays = [],
+  after: BookedStays = [],
   then: Country? = none,  // where she waits for the first of `after`
 }
 

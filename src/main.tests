@@ -689,6 +689,7 @@ fn every_route(id: Str) -> List<(Text, Text, Text, Text)> {
     ("GET", "/limits", "", "owner adviser"),
     ("GET", "/totals", "", "owner adviser"),
     ("POST", "/trips/check", trip_json("FR", "2027-04-01", "2027-04-02"), "owner adviser"),
+    ("POST", "/trips/longest", `{"country":"FR","from":"2027-04-01"}`, "owner adviser"),
     ("GET", "/years/2027", "", "owner adviser accountant"),
   ]
 }
@@ -759,5 +760,202 @@ test "two records with the same yearly totals look the same to the accountant" (
     // The same absences, in the opposite order and on other dates.
     _ = post_absences(absences.reversed(), other)
     expect all_that_the_accountant_sees(ids[0]) == seen
+  })
+}
+
+fn limit_json(country: Str, max_days: Int, partial_days: Str) -> Text {
+  britain.replace("GB", country).replace("15", "{max_days}").replace("arrival", partial_days)
+}
+
+// Starts with 60 of Schengen's 90 days used, and her back in Britain since 2026-03-10. The scene is
+// given the id of her departure from Portugal.
+fn after_portugal(scene: fn(Str)) {
+  with_server(() => {
+    expect put_limit("schengen", schengen.replace(`"FR"`, `"FR","PT"`)).status() == 201
+    post_all([
+      crossing_json("arrival", "GB", "2025-01-01"),
+      crossing_json("departure", "GB", "2026-01-10"),
+      crossing_json("arrival", "PT", "2026-01-10"),
+      crossing_json("arrival", "GB", "2026-03-10"),
+    ])
+
+    scene(depart("PT", "2026-03-10").text_at("id"))
+  })
+}
+
+// `more` has any other members of the body, as JSON.
+fn search(route: Str, country: Str, from: Str, more: [Text]) -> Reply {
+  members = [`"country":` + json.quote(country), `"from":` + json.quote(from)] + more
+  client("owner").post("/trips/{route}", "\{{members.join(",")}}")
+}
+
+fn longest(country: Str, more: [Text] = [], from: Str = "2026-04-01") -> Reply {
+  search("longest", country, from, more)
+}
+
+// A member for a search's body. Each stay is written as "TH 2026-03-25 2026-03-28".
+fn booked(field: Str, stays: [Text]) -> Text {
+  objects = stays.map(
+    stay => json.object()
+      .put("country", stay[..2])
+      .put("arrival", stay[3..13])
+      .put("departure", stay[14..])
+      .finish()
+  )
+  "{json.quote(field)}:[{objects.join(",")}]"
+}
+
+fn visit_in(reply: Reply) -> Text {
+  if reply.json_at("found") == "false" { return "nothing" }
+  "{reply.text_at("arrival")} to {reply.text_at("departure")}, {reply.int_at("days")} days"
+}
+
+fn stays_in(reply: Reply) -> List<Text> {
+  List.filled_by(reply.int_at("stays.size"), i => {
+    ["country", "arrival", "departure"].map(field => reply.text_at("stays.{i}.{field}")).join(" ")
+  })
+}
+
+fn limits_in(reply: Reply) -> List<Text> {
+  List.filled_by(reply.int_at("limited_by.size"), i => {
+    entry = "limited_by.{i}"
+    peak = "{reply.int_at("{entry}.peak.min")}..{reply.int_at("{entry}.peak.max")}"
+    "{reply.text_at("{entry}.name")} {peak} from {reply.text_at("{entry}.first_day_over")}"
+  })
+}
+
+test "the longest visit is found, and arriving a day later can make it far longer" {
+  after_portugal(_ => {
+    reply = longest("FR")
+    expect reply.status() == 200
+    expect reply.body
+      == `{"found":true,"arrival":"2026-04-01","departure":"2026-04-30","days":30,"stays":[{"country":"GB","arrival":"2026-04-01","departure":"2026-04-01"},{"country":"FR","arrival":"2026-04-01","departure":"2026-04-30"}],"limited_by":[{"name":"schengen","peak":{"min":91,"max":91},"max_days":90,"verdict":"exceeds","first_day_over":"2026-05-01"}]}`
+
+    expect visit_in(longest("FR", from: "2026-06-08")) == "2026-06-08 to 2026-07-07, 30 days"
+    expect visit_in(longest("FR", from: "2026-06-09")) == "2026-06-09 to 2026-09-06, 90 days"
+    expect visit_in(longest("US")) == "2026-04-01 to 2028-03-31, 731 days"
+    expect limits_in(longest("US")).is_empty()
+  })
+}
+
+test "a search stops at the end of 2199" {
+  after_portugal(_ => {
+    reply = longest("FR", from: "2199-10-03")
+    expect visit_in(reply) == "2199-10-03 to 2199-12-31, 90 days" and limits_in(reply).is_empty()
+  })
+}
+
+const june_in_germany = booked("after", ["DE 2026-06-01 2026-06-20"])
+const march_in_thailand = booked("before", ["TH 2026-03-25 2026-03-28"])
+
+test "a visit leaves room for a trip that's booked" {
+  after_portugal(_ => {
+    reply = longest("FR", [june_in_germany])
+    expect visit_in(reply) == "2026-04-01 to 2026-04-10, 10 days"
+    expect limits_in(reply) == ["schengen 91..91 from 2026-06-20"]
+    expect stays_in(reply) == [
+      "GB 2026-04-01 2026-04-01",
+      "FR 2026-04-01 2026-04-10",
+      "GB 2026-04-10 2026-06-01",
+      "DE 2026-06-01 2026-06-20",
+    ]
+
+    expect longest("FR", [june_in_germany, `"then":"PT"`]).body
+      == `{"found":false,"limited_by":[{"name":"schengen","peak":{"min":141,"max":141},"max_days":90,"verdict":"exceeds","first_day_over":"2026-05-01"}]}`
+
+    late = longest("FR", [june_in_germany], from: "2026-05-25")
+    expect visit_in(late) == "2026-05-25 to 2026-06-01, 8 days" and limits_in(late).is_empty()
+    expect stays_in(late)
+      == ["GB 2026-05-25 2026-05-25", "FR 2026-05-25 2026-06-01", "DE 2026-06-01 2026-06-20"]
+  })
+}
+
+test "with a gap, a visit has to fit under the maximum" {
+  after_portugal(departure => {
+    expect client("owner").delete("/crossings/{departure}").status() == 204
+    reply = longest("FR")
+    expect visit_in(reply) == "2026-04-01 to 2026-04-28, 28 days"
+    expect limits_in(reply) == ["schengen 30..91 from 2026-04-29"]
+    expect reply.text_at("limited_by.0.verdict") == "uncertain"
+  })
+}
+
+test "a long visit is found though the shorter ones don't fit" {
+  after_portugal(_ => {
+    expect put_limit("britain", limit_json("GB", 90, "arrival")).status() == 201
+    expect put_limit("usa", limit_json("US", 70, "both")).status() == 201
+    reply = longest("US", [booked("after", ["DE 2026-08-01 2026-08-10"])])
+    expect visit_in(reply) == "2026-04-01 to 2026-06-09, 70 days"
+    expect limits_in(reply) == ["usa 71..71 from 2026-06-10"]
+  })
+}
+
+test "a visit to the country that she's in says when she must leave" {
+  after_portugal(_ => {
+    expect put_limit("britain", limit_json("GB", 90, "arrival")).status() == 201
+    expect visit_in(longest("GB")) == "2026-04-01 to 2026-05-30, 60 days"
+    expect limits_in(longest("GB")) == ["britain 91..91 from 2026-05-30"]
+  })
+}
+
+test "in a search, null or an empty list means none" {
+  after_portugal(_ => {
+    plain = longest("FR").body
+    expect longest("FR", [`"before":null,"after":null,"then":null`]).body == plain
+    expect longest("FR", [`"before":[],"after":[]`]).body == plain
+  })
+}
+
+// The field that a search for France is refused for, or none if it's answered.
+fn refused_field(more: [Text], country: Str = "FR", from: Str = "2026-04-01") -> Text? {
+  reply = longest(country, more, from)
+  if reply.status() == 200 { return none }
+  expect reply.status() == 400
+  reply.text_at("field")
+}
+
+test "a search with a bad field is refused, and the field is named" {
+  after_portugal(_ => {
+    expect refused_field([], country: "UK") == "country"
+    expect refused_field([], from: "2200-01-01") == "from"
+    expect refused_field([`"stays":[]`]) == "stays"
+    expect refused_field([booked("after", ["DE 2026-06-02 2026-06-01"])]) == "after[0]"
+    expect refused_field([booked("before", ["UK 2026-03-25 2026-03-28"])]) == "before[0].country"
+    expect refused_field([june_in_germany, `"then":"UK"`]) == "then"
+    expect refused_field([`"then":"PT"`]) == "then"
+    expect refused_field([`"then":"PT","after":[]`]) == "then"
+    expect refused_field([`"then":"PT","after":null`]) == "then"
+  })
+}
+
+test "each side has at most 100 booked stays, within 730 days of `from`" {
+  after_portugal(_ => {
+    day_trip: Text = "TH 2026-04-01 2026-04-01"
+    for field in ["before", "after"] {
+      expect refused_field([booked(field, List.filled(100, day_trip))]) is none
+      expect refused_field([booked(field, List.filled(101, day_trip))]) == field
+    }
+
+    expect refused_field([booked("after", ["DE 2028-03-01 2028-03-31"])]) is none
+    expect refused_field([booked("after", ["DE 2028-03-01 2028-04-01"])]) == "after"
+    expect refused_field([march_in_thailand], from: "2028-03-24") is none
+    expect refused_field([march_in_thailand], from: "2028-03-25") == "before"
+  })
+}
+
+fn refusal_in(reply: Reply) -> Text { "{reply.status()} {reply.text_at("error")}" }
+
+test "a search is refused if its plan is out of order, too early, or begins nowhere" {
+  after_portugal(_ => {
+    overlapping = booked("before", ["TH 2026-03-25 2026-04-02"])
+    expect refusal_in(longest("FR", [overlapping])) == "400 out_of_order"
+    expect refusal_in(longest("FR", from: "2026-03-09")) == "409 starts_too_early"
+
+    expect depart("GB", "2026-03-25").status() == 201
+    expect refusal_in(longest("FR")) == "409 whereabouts_unknown"
+    expect refusal_in(longest("FR", from: "2026-03-24")) == "409 starts_too_early"
+    expect refusal_in(longest("FR", [june_in_germany], from: "2026-06-02")) == "400 out_of_order"
+    expect refused_field([`"then":"PT"`]) == "then"
+    expect visit_in(longest("FR", [march_in_thailand])) == "2026-04-01 to 2026-04-27, 27 days"
   })
 }

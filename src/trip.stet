@@ -201,7 +201,7 @@ pub fn Trip.report(self, limits: [(Text, Limit)]) -> Report {
   Report { fits: outcomes.all(outcome => outcome.verdict == :fits), limits: outcomes }
 }
 
-fn Trip.outcome(self, name: Str, limit: Limit) -> Outcome {
+pub fn Trip.outcome(self, name: Str, limit: Limit) -> Outcome {
   claim @is_outcome(result, name, limit)
 
   lowest = @loads(limit, :minimum)

@@ -1,13 +1,21 @@
-// The route that tests a planned trip. It saves nothing.
+// The routes that test a planned trip, and find dates for one. They save nothing.
 import error
 import json { Json }
+import time
 import server/http { Request }
 import server/verbs { Verbs }
 import /src/access { OwnerOrAdviser }
+import /src/itinerary { Itinerary, WhereaboutsUnknown, Wish, reach }
 import /src/state { database }
-import /src/trip { PlannedStay, Refusal, Report, Trip }
+import /src/trip { Outcome, PlannedStay, Refusal, Report, Trip }
+import /src/visit_search { Answer }
 
-pub fn add_routes(edit router: http.Router<Text>) { router.read("POST /trips/check", check_trip) }
+pub fn add_routes(edit router: http.Router<Text>) {
+  router.read("POST /trips/check", check_trip)
+  router.with(http.Options { accepts_null_as_empty: true }, group => {
+    group.read("POST /trips/longest", find_longest)
+  })
+}
 
 data Plan is Json { stays: List<PlannedStay> }
 
@@ -16,6 +24,57 @@ fn check_trip(_: OwnerOrAdviser, request: Request, plan: Plan) -> Report {
     planned = Trip(state.periods(), plan.stays) catch Refusal(refusal) { fail error_for(refusal) }
     planned.report(state.limits.all().to_list())
   })
+}
+
+// Without a visit, this has only `found` and `limited_by`.
+data AnswerView is Json {
+  found: Bool,
+  arrival: time.Date? = none,
+  departure: time.Date? = none,
+  days: Int? = none,
+  stays: List<PlannedStay>? = none,
+  limited_by: List<Outcome>,
+}
+
+fn view_of(answer: Answer) -> AnswerView {
+  offer = answer.offer else return AnswerView { found: false, limited_by: answer.limited_by }
+  AnswerView {
+    found: true,
+    arrival: offer.visit.arrival,
+    departure: offer.visit.departure,
+    days: offer.visit.departure.day_number() - offer.visit.arrival.day_number() + 1,
+    stays: offer.stays,
+    limited_by: answer.limited_by,
+  }
+}
+
+fn find_longest(_: OwnerOrAdviser, request: Request, wish: Wish) -> AnswerView {
+  refuse_if_out_of_reach("before", wish.before, wish.from)
+  refuse_if_out_of_reach("after", wish.after, wish.from)
+  if wish.then is not none and wish.after.is_empty() {
+    fail error.with_field(error.bad_request("needs a stay in `after`"), "then")
+  }
+
+  database.read(request, state => {
+    recorded = state.periods()
+    limits = state.limits.all().to_list()
+    view_of(visit_search.search(recorded, limits, Itinerary(recorded, wish))) catch e {
+      fail match e {
+        Refusal(refusal) => error_for(refusal)
+        WhereaboutsUnknown(_) => error.conflict(
+          "Your record doesn't say where you are. Give a stay in `before`.",
+          code: "whereabouts_unknown",
+        )
+      }
+    }
+  })
+}
+
+fn refuse_if_out_of_reach(field: Str, stays: [PlannedStay], from: time.Date) {
+  (first, last) = (from.day_number() - reach, from.day_number() + reach)
+  if stays.any(stay => stay.arrival.day_number() < first or last < stay.departure.day_number()) {
+    fail error.with_field(error.bad_request("must be within {reach} days of `from`"), field)
+  }
 }
 
 fn error_for(refusal: Refusal) -> error.Error {
