@@ -1,5 +1,6 @@
 // The routes that test a planned trip, and find dates for one. They save nothing.
 import error
+import format { Flat }
 import json { Json }
 import time
 import server/http { Request }
@@ -8,12 +9,13 @@ import /src/access { OwnerOrAdviser }
 import /src/itinerary { Itinerary, WhereaboutsUnknown, Wish, reach }
 import /src/state { database }
 import /src/trip { Outcome, PlannedStay, Refusal, Report, Trip }
-import /src/visit_search { Answer }
+import /src/visit_search { Answer, Goal, VisitLength }
 
 pub fn add_routes(edit router: http.Router<Text>) {
   router.read("POST /trips/check", check_trip)
   router.with(http.Options { accepts_null_as_empty: true }, group => {
     group.read("POST /trips/longest", find_longest)
+    group.read("POST /trips/earliest", find_earliest)
   })
 }
 
@@ -49,6 +51,16 @@ fn view_of(answer: Answer) -> AnswerView {
 }
 
 fn find_longest(_: OwnerOrAdviser, request: Request, wish: Wish) -> AnswerView {
+  find_dates(request, wish, :longest)
+}
+
+data WishWithLength is Json { wish: Flat<Wish>, days: VisitLength }
+
+fn find_earliest(_: OwnerOrAdviser, request: Request, wanted: WishWithLength) -> AnswerView {
+  find_dates(request, wanted.wish.value, :earliest(wanted.days))
+}
+
+fn find_dates(request: Request, wish: Wish, goal: Goal) -> AnswerView {
   refuse_if_out_of_reach("before", wish.before, wish.from)
   refuse_if_out_of_reach("after", wish.after, wish.from)
   if wish.then is not none and wish.after.is_empty() {
@@ -58,7 +70,7 @@ fn find_longest(_: OwnerOrAdviser, request: Request, wish: Wish) -> AnswerView {
   database.read(request, state => {
     recorded = state.periods()
     limits = state.limits.all().to_list()
-    view_of(visit_search.search(recorded, limits, Itinerary(recorded, wish))) catch e {
+    view_of(visit_search.search(recorded, limits, Itinerary(recorded, wish), goal)) catch e {
       fail match e {
         Refusal(refusal) => error_for(refusal)
         WhereaboutsUnknown(_) => error.conflict(
