@@ -30,11 +30,13 @@ def call(connection, role, method, path, body=None):
     return json.loads(text)
 
 
-def timed(role, method, path, body=None):
+def timed(role, method, path, body=None, within=60):
     began = time.monotonic()
     with connect() as connection:
         reply = call(connection, role, method, path, body)
-    print(f"{method} {path}: {time.monotonic() - began:.2f} s")
+    seconds = time.monotonic() - began
+    print(f"{method} {path}: {seconds:.2f} s")
+    assert seconds < within, path
     return reply
 
 
@@ -77,7 +79,59 @@ def crossing(kind, country, day, minute=None):
     return ("owner", "POST", "/crossings", body)
 
 
-def check_day_trips(stops, countries, with_times=False):
+def date_of(day):
+    return str(START + timedelta(day))
+
+
+def stay_in(country, arrival, departure):
+    return {"country": country, "arrival": date_of(arrival), "departure": date_of(departure)}
+
+
+def search_both_ways(start, within, **booked):
+    """Every visit fits, so no plan's count stops early."""
+    wish = {"country": "FI", "from": date_of(start), **booked}
+    assert timed("owner", "POST", "/trips/longest", wish, within)["days"] == 731
+    soonest = timed("owner", "POST", "/trips/earliest", {**wish, "days": 1}, within)
+    assert soonest["arrival"] == wish["from"]
+
+
+def check_largest_searches(last_crossing, limit):
+    # The longest plans, with the most stays.
+    start = last_crossing + 730
+    before = [stay_in("LV", day, day + 3) for day in range(last_crossing, start, 7)][:100]
+    after = [stay_in("LT", start + 730 - i % 2, start + 730 - i % 2) for i in range(100)]
+    search_both_ways(start, within=10, before=before, after=after)
+
+    # Each stay goes back a date, so the plans share their days with as many crossings as they can.
+    backward = [stay_in("LV", last_crossing - i, last_crossing - i) for i in range(100)]
+    search_both_ways(last_crossing - 99, within=10, before=backward)
+
+    # Nothing fits, so every limit has an entry to work out.
+    tight = {**limit, "max_days": 1400}
+    send_all([("adviser", "PUT", f"/limits/limit-{i}", tight) for i in range(200)])
+    wish = {"country": "FI", "from": date_of(start), "before": before, "after": after}
+    answer = timed("owner", "POST", "/trips/longest", wish, within=10)
+    names = [entry["name"] for entry in answer["limited_by"]]
+    assert not answer["found"] and names == sorted(f"limit-{i}" for i in range(200))
+
+
+def check_weekly_moves():
+    """She has moved every week for ten years, and has 20 limits."""
+    requests = [crossing("arrival", ABROAD[0], 0)]
+    for week in range(1, 523):
+        requests.append(crossing("departure", ABROAD[(week - 1) % len(ABROAD)], 7 * week))
+        requests.append(crossing("arrival", ABROAD[week % len(ABROAD)], 7 * week))
+
+    for i, window in enumerate(["calendar_year", {"rolling_days": 180}] * 10):
+        limit = {"countries": ABROAD, "max_days": 366, "window": window, "partial_days": "both"}
+        requests.append(("adviser", "PUT", f"/limits/limit-{i}", limit))
+
+    with server("data-weekly"):
+        send_all(requests)
+        search_both_ways(7 * 523, within=1)
+
+
+def check_day_trips(stops, countries, with_times=False, with_searches=False):
     """She lives in Estonia, and every day makes a trip with this many stops in these countries."""
     trips = 19_999 // (2 * stops + 2)
     route = ["EE"] + [countries[i % len(countries)] for i in range(stops)] + ["EE"]
@@ -119,9 +173,13 @@ def check_day_trips(stops, countries, with_times=False):
         report = timed("owner", "POST", "/trips/check", {"stays": plan})
         assert report["fits"] and report["limits"][0]["peak"] == full_window
 
+        if with_searches:
+            check_largest_searches(trips, limit)
 
+
+check_weekly_moves()
 check_day_trips(stops=1, countries=ABROAD[:7])  # the most dates
 check_day_trips(stops=49, countries=ABROAD[:7])  # the most crossings on each date
 check_day_trips(stops=49, countries=ABROAD)  # the most countries on each date
 check_day_trips(stops=1, countries=ABROAD[:7], with_times=True)
-check_day_trips(stops=49, countries=ABROAD, with_times=True)
+check_day_trips(stops=49, countries=ABROAD, with_times=True, with_searches=True)

@@ -13,7 +13,9 @@ import /src/visit_search { Answer, Goal, VisitLength }
 
 pub fn add_routes(edit router: http.Router<Text>) {
   router.read("POST /trips/check", check_trip)
-  router.with(http.Options { accepts_null_as_empty: true }, group => {
+
+  // The largest search takes longer than a request's usual share of CPU time.
+  router.with(http.Options { accepts_null_as_empty: true, slow: :cut }, group => {
     group.read("POST /trips/longest", find_longest)
     group.read("POST /trips/earliest", find_earliest)
   })
