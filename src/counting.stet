@@ -57,6 +57,8 @@ pub type MarkedDays {
   pub readonly last: Int,
   days: List<Presence>,
 }
+  claim @days.size == @last - @first + 1
+  claim every i, presence in @days { describes(presence, @periods, @rule, @bound, @first + i) }
 
 pub fn MarkedDays.new(
   periods: [Period],
@@ -73,8 +75,18 @@ pub fn MarkedDays.new(
 
 // The `running_totals` of its own periods followed by `added`.
 pub fn MarkedDays.running_totals_with(self, added: [Period]) -> List<Int> {
+  claim result.size == @last - @first + 2
+  claim every n, total in result {
+    total == days_counted(@periods + added, @rule, @bound, @first, @first + n - 1)
+  }
+
   var days = copy @days
-  for period in added {
+  for done, period in added {
+    invariant days.size == @days.size
+    invariant every i, presence in days {
+      describes(presence, @periods + added[..done], @rule, @bound, @first + i)
+    }
+
     mark(edit days, @first, period, @rule.includes(period.place, @bound))
   }
 

@@ -1,10 +1,11 @@
 // Tests many plans against one record. A record and a window can be far longer than a plan, so the
 // record is counted once for each limit, and only the planned days are counted for each plan.
 import ./calendar { Day, distant_future }
-import ./counting { MarkedDays }
+import ./counting { MarkedDays, Rule }
+import ./counting_spec { counts_add_up, days_counted }
 import ./limit { Limit }
 import ./timeline { Period }
-import ./trip { PlannedStay, Trip }
+import ./trip { PlannedStay, Trip, is_day_of, load_on, plan_fits, with_plan }
 
 // For each limit, whether each plan fits it. `recorded` ends with an open period.
 pub fn which_fit(
@@ -13,52 +14,202 @@ pub fn which_fit(
   limits: [(Text, Limit)],
 ) -> List<List<Bool>> {
   require recorded.last()?.last == distant_future
+  claim if succeeds {
+    result.size == limits.size
+      and every i, row in result { says_which_fit(row, recorded, plans, limits[i].1) }
+  }
 
-  // These leave out the rest of the record, which each limit's Baseline has.
-  trips = plans.map(stays => Trip([recorded[recorded.size - 1]], stays))
+  trips = plans.map(stays => short_trip(recorded, stays))
   first = trips.map(it => it.first).min() else return limits.map(_ => List<Bool>())
   last = trips.map(it => it.last).max() else panic("there is a trip")
+  prove every i, planned in trips { is_short_trip(planned, recorded, plans[i]) }
 
-  limits.map(((_, limit)) => {
+  var rows = List<List<Bool>>()
+  for done, (_, limit) in limits {
+    invariant rows.size == done
+    invariant every i, row in rows { says_which_fit(row, recorded, plans, limits[i].1) }
+
     // A gap in a plan can reach the day before its trip.
     baseline = Baseline(recorded, limit, first - 1, last)
-    trips.map(it => baseline.allows(it))
-  })
+    prove every i, planned in trips {
+      baseline.every_day_fits(planned) == plan_fits(recorded, plans[i], limit)
+    } by {
+      baseline_judges_plan(baseline, planned, plans[i])
+    }
+
+    rows.push(trips.map(it => baseline.allows(it)))
+  }
+
+  rows
+}
+
+pub spec fn says_which_fit(
+  row: [Bool],
+  recorded: [Period],
+  plans: [List<PlannedStay>],
+  limit: Limit,
+) -> Bool {
+  row.size == plans.size and every i, fits in row { fits == plan_fits(recorded, plans[i], limit) }
+}
+
+// A plan's trip, less the periods before the record's open one, which each Baseline has.
+fn short_trip(recorded: [Period], stays: [PlannedStay]) -> Trip {
+  claim if succeeds { is_short_trip(result, recorded, stays) }
+
+  Trip([recorded[recorded.size - 1]], stays)
+}
+
+spec fn is_short_trip(planned: Trip, recorded: [Period], stays: [PlannedStay]) -> Bool {
+  recorded.size > 0
+    and recorded[..recorded.size - 1] + planned.periods == with_plan(recorded, stays)
+    and is_day_of(stays, planned.first)
+    and is_day_of(stays, planned.last)
+    and every stay in stays {
+      planned.first <= stay.arrival.day_number() and stay.departure.day_number() <= planned.last
+    }
 }
 
 // What the record contributes to one limit's maximum count, on the days that plans can change.
-type Baseline { max_days: Int, marked: MarkedDays, windows: List<SplitWindow> }
+type Baseline {
+  recorded: [Period],
+  limit: read Limit,
+  marked: MarkedDays,
+  windows: List<SplitWindow>,
+}
+  claim @recorded.size > 0 and @marked.periods == @recorded[..@recorded.size - 1]
+  claim identical(@marked.rule, @limit.rule()) and @marked.bound == :maximum
+  claim @windows.size == @marked.last - @marked.first + 1
+  claim every day: Day {
+    if @marked.first <= day <= @marked.last {
+      splits(@windows[day - @marked.first], @recorded, @limit, @marked.first, day)
+    }
+  }
 
 // The window that ends on one of the marked days. `start` is the position of the first marked day
 // that's in it, and `carried` is how many of its days before those count.
 data SplitWindow { start: Int, carried: Int }
 
+spec fn splits(
+  window: SplitWindow,
+  recorded: [Period],
+  limit: Limit,
+  first: Int,
+  day: Day,
+) -> Bool {
+  start = limit.window.first_day(day)
+  first + window.start == max(start, first)
+    and window.carried == days_counted(recorded, limit.rule(), :maximum, start, first - 1)
+}
+
 fn Baseline.new(recorded: [Period], limit: Limit, first: Day, last: Day) -> Baseline {
+  claim result.recorded == recorded and result.limit == limit
+  claim result.marked.first == first and result.marked.last == last
+
   oldest = limit.window.first_day(first)
   past = counting.running_totals(recorded, limit.rule(), :maximum, oldest, first)
 
   var windows = List<SplitWindow>()
   for day in first..last + 1 {
+    invariant windows.size == day - first
+    invariant every done: Day {
+      if first <= done < day { splits(windows[done - first], recorded, limit, first, done) }
+    }
+
     start = limit.window.first_day(day)
     carried = past[first - oldest] - past[min(start, first) - oldest]
+    proof counts_add_up(recorded, limit.rule(), :maximum, oldest, min(start, first), first - 1)
     windows.push(SplitWindow { start: max(start - first, 0), carried })
   }
 
   closed = recorded[..recorded.size - 1]
   marked = MarkedDays(closed, limit.rule(), :maximum, first, last)
-  Baseline { max_days: limit.max_days, marked, windows }
+  Baseline { recorded, limit, marked, windows }
 }
 
 fn Baseline.allows(self, planned: Trip) -> Bool {
+  require @marked.first <= planned.first and planned.last <= @marked.last
+  claim result == @every_day_fits(planned)
+
   totals = @marked.running_totals_with(planned.periods)
+  spec periods = @marked.periods + planned.periods
+  first = @marked.first
   for day in planned.first..planned.last + 1 {
-    index = day - @marked.first
+    invariant every done in planned.first..day { @load(planned, done) <= @limit.max_days }
+
+    index = day - first
     window = @windows[index]
+    proof counts_add_up(periods, @marked.rule, :maximum, first, first + window.start, day)
     is_counted = totals[index + 1] > totals[index]
-    if is_counted and window.carried + totals[index + 1] - totals[window.start] > @max_days {
+    if is_counted and window.carried + totals[index + 1] - totals[window.start] > @limit.max_days {
+      prove @load(planned, day) > @limit.max_days
       return false
     }
   }
 
   true
+}
+
+// A day's load, with the days before the marked ones counted from the record alone.
+spec fn Baseline.load(self, planned: Trip, day: Day) -> Int {
+  periods = @marked.periods + planned.periods
+  if not counting_spec.is_counted(periods, @marked.rule, :maximum, day) { return 0 }
+  start = @limit.window.first_day(day)
+  days_counted(@recorded, @marked.rule, :maximum, start, @marked.first - 1)
+    + days_counted(periods, @marked.rule, :maximum, max(start, @marked.first), day)
+}
+
+spec fn Baseline.every_day_fits(self, planned: Trip) -> Bool {
+  every day in planned.first..planned.last + 1 { @load(planned, day) <= @limit.max_days }
+}
+
+proof fn baseline_judges_plan(baseline: Baseline, planned: Trip, stays: [PlannedStay]) {
+  require baseline.recorded.last()?.last == distant_future
+  require is_short_trip(planned, baseline.recorded, stays) and baseline.marked.first < planned.first
+  claim baseline.every_day_fits(planned) == plan_fits(baseline.recorded, stays, baseline.limit)
+
+  periods = with_plan(baseline.recorded, stays)
+  (rule, first) = (baseline.marked.rule, baseline.marked.first)
+  prove every day: Day {
+    is_day_of(stays, day) == (planned.first <= day <= planned.last)
+  }
+
+  prove every day in planned.first..planned.last + 1 {
+    baseline.load(planned, day) == load_on(periods, baseline.limit, :maximum, day)
+  } by {
+    plan_leaves_past_alone(
+      baseline.recorded,
+      stays,
+      rule,
+      baseline.limit.window.first_day(day),
+      first - 1,
+    )
+    counts_add_up(
+      periods,
+      rule,
+      :maximum,
+      baseline.limit.window.first_day(day),
+      max(baseline.limit.window.first_day(day), first),
+      day,
+    )
+  }
+}
+
+// A plan doesn't change how a day counts if that's two days or more before all of its stays.
+proof fn plan_leaves_past_alone(
+  recorded: [Period],
+  stays: [PlannedStay],
+  rule: Rule,
+  first: Int,
+  last: Int,
+) {
+  require recorded.last()?.last == distant_future
+  require every stay in stays { last + 2 <= stay.arrival.day_number() }
+  decreases last - first + 1
+  claim days_counted(with_plan(recorded, stays), rule, :maximum, first, last)
+    == days_counted(recorded, rule, :maximum, first, last)
+
+  trip.plan_begins_no_earlier(stays, last + 2)
+  if first <= last {
+    plan_leaves_past_alone(recorded, stays, rule, first, last - 1)
+  }
 }

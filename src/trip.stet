@@ -98,7 +98,7 @@ spec fn ended_on(recorded: [Period], day: Day) -> [Period] {
 }
 
 // Each stay, after a gap if it's more than a night's journey from the one before.
-spec fn periods_of(stays: [PlannedStay]) -> [Period] {
+pub spec fn periods_of(stays: [PlannedStay]) -> [Period] {
   stay = stays.last() else return []
   earlier = stays[..stays.size - 1]
   first = stay.arrival.day_number()
@@ -156,9 +156,13 @@ pub data Report is json.Json { fits: Bool, limits: List<Outcome> }
 
 // The count in the window that ends on `day`. It's 0 if that day doesn't count toward the limit,
 // since such a day can't break it.
+pub spec fn load_on(periods: [Period], limit: Limit, bound: Bound, day: Day) -> Int {
+  if not is_counted(periods, limit.rule(), bound, day) { return 0 }
+  days_counted(periods, limit.rule(), bound, limit.window.first_day(day), day)
+}
+
 spec fn Trip.load(self, limit: Limit, bound: Bound, day: Day) -> Int {
-  if not is_counted(@periods, limit.rule(), bound, day) { return 0 }
-  days_counted(@periods, limit.rule(), bound, limit.window.first_day(day), day)
+  load_on(@periods, limit, bound, day)
 }
 
 spec fn Trip.every_day_fits(self, limit: Limit) -> Bool {
@@ -190,6 +194,57 @@ spec fn Trip.is_outcome(self, outcome: Outcome, name: Str, limit: Limit) -> Bool
     and @is_peak(outcome.peak.min, limit, :minimum)
     and @is_peak(outcome.peak.max, limit, :maximum)
     and @is_first_day_over(outcome.first_day_over, limit)
+}
+
+// Whether a plan's trip would fit a limit, said without making the trip.
+pub spec fn plan_fits(recorded: [Period], stays: [PlannedStay], limit: Limit) -> Bool {
+  opaque
+  every day: Day {
+    if is_day_of(stays, day) {
+      load_on(with_plan(recorded, stays), limit, :maximum, day) <= limit.max_days
+    }
+  }
+}
+
+pub spec fn is_day_of(stays: [PlannedStay], day: Int) -> Bool {
+  (any stay in stays { stay.arrival.day_number() <= day })
+    and any stay in stays { day <= stay.departure.day_number() }
+}
+
+pub spec fn with_plan(recorded: [Period], stays: [PlannedStay]) -> [Period] {
+  opening = stays.first() else return recorded
+  ended_on(recorded, opening.arrival.day_number()) + periods_of(stays)
+}
+
+pub proof fn plan_fits_just_if_reported_to(
+  recorded: List<Period>,
+  stays: List<PlannedStay>,
+  limits: List<(Text, Limit)>,
+) {
+  require not recorded.is_empty()
+  claim if Trip(recorded, stays) returns planned and planned.report(limits) returns report {
+    report.fits == every entry in limits { plan_fits(recorded, stays, entry.1) }
+  }
+
+  if Trip(recorded, stays) returns planned {
+    prove planned.periods == with_plan(recorded, stays)
+    prove every day: Day {
+      is_day_of(stays, day) == (planned.first <= day <= planned.last)
+    }
+
+    prove every entry in limits {
+      planned.every_day_fits(entry.1) == plan_fits(recorded, stays, entry.1)
+    }
+  }
+}
+
+// No period of a plan begins before its earliest stay.
+pub proof fn plan_begins_no_earlier(stays: [PlannedStay], day: Int) {
+  require every stay in stays { day <= stay.arrival.day_number() }
+  decreases stays.size
+  claim every period in periods_of(stays) { day <= period.first }
+
+  if stays.size > 0 { plan_begins_no_earlier(stays[..stays.size - 1], day) }
 }
 
 pub fn Trip.report(self, limits: [(Text, Limit)]) -> Report {
