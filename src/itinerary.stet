@@ -4,7 +4,7 @@ import time
 import ./calendar { Day, LocalDate }
 import ./country { Country }
 import ./timeline { Period }
-import ./trip { PlannedStay, Refusal, Trip }
+import ./trip { PlannedStay, Refusal, Trip, can_follow }
 
 // How many days a visit or a booked stay may be from the date that a search starts from.
 pub const reach = 730
@@ -24,12 +24,27 @@ pub data WhereaboutsUnknown {}
 
 pub type Itinerary {
   pub readonly wish: Wish,
-  earlier: List<PlannedStay>,
-  waiting: PlannedStay,  // It runs on until the visit begins.
+  pub readonly earlier: List<PlannedStay>,
+  pub readonly waiting: PlannedStay,  // It runs on until the visit begins.
 }
+  claim @waiting.departure <= @wish.from
 
 pub fn Itinerary.new(recorded: [Period], take wish: Wish) -> Itinerary {
   require not recorded.is_empty()
+
+  // She waits in the last of `before`, or else where her record leaves her.
+  claim if succeeds {
+    result.wish == old wish
+      and if result.wish.before.is_empty() {
+        result.earlier.is_empty()
+          and recorded[recorded.size - 1].place == :stay(result.waiting.country)
+          and result.waiting.arrival == result.wish.from
+      } else {
+        result.earlier + [result.waiting] == result.wish.before
+      }
+  }
+
+  claim if succeeds { result.follows(recorded[recorded.size - 1]) }
 
   // What's refused with this visit would be with any other.
   day_visit = PlannedStay { country: wish.country, arrival: wish.from, departure: wish.from }
@@ -47,6 +62,8 @@ pub fn Itinerary.new(recorded: [Period], take wish: Wish) -> Itinerary {
 
 // The last day that the visit may end on.
 pub fn Itinerary.last_day(self) -> Day {
+  claim every date: LocalDate { @may_end_on(date) == (date.day_number() <= result) }
+
   furthest = min(@wish.from.day_number() + reach, calendar.last_local_day)
   next = @wish.after.first() else return furthest
   min(furthest, next.arrival.day_number())
@@ -55,6 +72,7 @@ pub fn Itinerary.last_day(self) -> Day {
 // The whole plan, with a visit that's between `from` and the last day.
 pub fn Itinerary.plan(self, visit: PlannedStay) -> List<PlannedStay> {
   require @wish.from <= visit.arrival
+  claim result == @stays_with(visit)
 
   var stays = @earlier + [PlannedStay { ..@waiting, departure: visit.arrival }, visit]
   if @wish.after.first() is some(next) and visit.departure < next.arrival {
@@ -63,4 +81,32 @@ pub fn Itinerary.plan(self, visit: PlannedStay) -> List<PlannedStay> {
   }
 
   stays + @wish.after
+}
+
+pub spec fn Itinerary.may_end_on(self, date: LocalDate) -> Bool {
+  date.day_number() <= @wish.from.day_number() + 730
+    and (@wish.after.is_empty() or date <= @wish.after[0].arrival)
+}
+
+pub spec fn Itinerary.has_room_for(self, visit: PlannedStay) -> Bool {
+  visit.country == @wish.country and @wish.from <= visit.arrival and @may_end_on(visit.departure)
+}
+
+pub spec fn Itinerary.stays_with(self, visit: PlannedStay) -> [PlannedStay] {
+  if visit.arrival < @wish.from { return [] }
+  through_visit = @earlier + [PlannedStay { ..@waiting, departure: visit.arrival }, visit]
+  next = @wish.after.first() else return through_visit
+  if next.arrival <= visit.departure { return through_visit + @wish.after }
+
+  country = @wish.then else @waiting.country
+  through_visit
+    + [PlannedStay { country, arrival: visit.departure, departure: next.arrival }]
+    + @wish.after
+}
+
+// Whether the plan for every visit would be accepted after the record's open period.
+pub spec fn Itinerary.follows(self, current: Period) -> Bool {
+  every visit: PlannedStay {
+    if @has_room_for(visit) { can_follow(@stays_with(visit), current) }
+  }
 }

@@ -5,7 +5,7 @@ import ./counting { MarkedDays, Rule }
 import ./counting_spec { counts_add_up, days_counted }
 import ./limit { Limit }
 import ./timeline { Period }
-import ./trip { PlannedStay, Trip, is_day_of, load_on, plan_fits, with_plan }
+import ./trip { PlannedStay, Trip, can_follow, is_day_of, load_on, plan_fits, with_plan }
 
 // For each limit, whether each plan fits it. `recorded` ends with an open period.
 pub fn which_fit(
@@ -14,6 +14,7 @@ pub fn which_fit(
   limits: [(Text, Limit)],
 ) -> List<List<Bool>> {
   require recorded.last()?.last == distant_future
+  claim succeeds == every stays in plans { can_follow(stays, recorded[recorded.size - 1]) }
   claim if succeeds {
     result.size == limits.size
       and every i, row in result { says_which_fit(row, recorded, plans, limits[i].1) }
@@ -54,6 +55,8 @@ pub spec fn says_which_fit(
 
 // A plan's trip, less the periods before the record's open one, which each Baseline has.
 fn short_trip(recorded: [Period], stays: [PlannedStay]) -> Trip {
+  require not recorded.is_empty()
+  claim succeeds == can_follow(stays, recorded[recorded.size - 1])
   claim if succeeds { is_short_trip(result, recorded, stays) }
 
   Trip([recorded[recorded.size - 1]], stays)

@@ -82,7 +82,7 @@ spec fn has_day(periods: [Period], day: Int) -> Bool {
   any period in periods { period.first <= day <= period.last }
 }
 
-spec fn can_follow(stays: [PlannedStay], current: Period) -> Bool {
+pub spec fn can_follow(stays: [PlannedStay], current: Period) -> Bool {
   stays.size > 0
     and current.first <= stays[0].arrival.day_number()
     and every i in 1..stays.size { nights_between(stays[i - 1], stays[i]) >= -1 }
