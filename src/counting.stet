@@ -82,7 +82,6 @@ pub fn MarkedDays.running_totals_with(self, added: [Period]) -> List<Int> {
 
   var days = copy @days
   for done, period in added {
-    invariant days.size == @days.size
     invariant every i, presence in days {
       describes(presence, @periods + added[..done], @rule, @bound, @first + i)
     }

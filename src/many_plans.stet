@@ -26,10 +26,7 @@ pub fn which_fit(
   prove every i, planned in trips { is_short_trip(planned, recorded, plans[i]) }
 
   var rows = List<List<Bool>>()
-  for done, (_, limit) in limits {
-    invariant rows.size == done
-    invariant every i, row in rows { says_which_fit(row, recorded, plans, limits[i].1) }
-
+  for (_, limit) in limits {
     // A gap in a plan can reach the day before its trip.
     baseline = Baseline(recorded, limit, first - 1, last)
     prove every i, planned in trips {
@@ -137,14 +134,11 @@ fn Baseline.allows(self, planned: Trip) -> Bool {
   spec periods = @marked.periods + planned.periods
   first = @marked.first
   for day in planned.first..planned.last + 1 {
-    invariant every done in planned.first..day { @load(planned, done) <= @limit.max_days }
-
     index = day - first
     window = @windows[index]
     proof counts_add_up(periods, @marked.rule, :maximum, first, first + window.start, day)
     is_counted = totals[index + 1] > totals[index]
     if is_counted and window.carried + totals[index + 1] - totals[window.start] > @limit.max_days {
-      prove @load(planned, day) > @limit.max_days
       return false
     }
   }

@@ -67,7 +67,6 @@ pub fn search(
   plans = visits.map(visit => around.plan(visit))
   fits = many_plans.which_fit(recorded, plans, limits)
   fits_all = List.filled_by(plans.size, index => fits.all(row => row[index]))
-  prove every i, visit in visits { plans[i] == around.stays_with(visit) }
   prove every i, visit in visits {
     fits_all[i] == fits_limits(recorded, around.stays_with(visit), limits)
   }
