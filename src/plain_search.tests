@@ -7,7 +7,7 @@ import ./timeline { Period }
 import ./trip { Outcome, PlannedStay, Trip }
 import ./visit_search { Answer, Goal, Offer }
 
-fn plan_for(recorded: [Period], wish: Wish, arrival: Int, departure: Int) -> List<PlannedStay> {
+pub fn plan_for(recorded: [Period], wish: Wish, arrival: Int, departure: Int) -> List<PlannedStay> {
   var stays: List<PlannedStay> = copy wish.before
   if stays.is_empty() {
     :stay(here) = recorded[recorded.size - 1].place else panic("her whereabouts are known")

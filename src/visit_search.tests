@@ -1,6 +1,8 @@
 import ./itinerary { WhereaboutsUnknown, Wish }
 import ./plain_search
-import ./small_world { Bookings, Land, Legs, Nights, SmallLimits, limits_of, record_of, stays_from }
+import ./small_world {
+  Bookings, Land, Leg, Legs, Nights, SmallLimit, SmallLimits, limits_of, record_of, stays_from,
+}
 
 type Room = Int where 0 <= it <= 30
 type Days = Int where 1 <= it <= 12
@@ -17,14 +19,14 @@ data SmallWish {
   then: Land?,
 }
 
-fn SmallWish.wish(self, last_crossing: Int) -> Wish {
+fn SmallWish.wish(self, last_crossing: Int, more_room: Int = 0) -> Wish {
   before = stays_from(last_crossing + @wait, @before)
   from = (before.last()?.departure.day_number() else last_crossing) + @slack
   Wish {
     country: @land.code(),
     from: time.Date.from_day_number(from),
     before,
-    after: stays_from(from + @room, @after),
+    after: stays_from(from + @room + more_room, @after),
     then: @then.map(land => land.code()),
   }
 }
@@ -48,4 +50,29 @@ test "a search gives the answer that checking each plan by hand does" (
     expect search(recorded, limits, Itinerary(recorded, wish), goal)
       == plain_search.search(recorded, limits, wish, goal)
   }
+}
+
+// Random limits tend to allow every visit or none, so these allow just what one visit needs.
+test "that holds where a visit only just fits" (
+  legs: Legs,
+  small_limits: [SmallLimit; 3],
+  small_wish: SmallWish,
+  delay: Room,
+  days: Days,
+  is_longest: Bool,
+) {
+  set_time_limit(120s)
+  recorded = record_of(legs + [Leg { nights: 2, to: :de, date_went_back: false, forgets: none }])
+  (goal, late) = if is_longest { (Goal.longest, 0) } else { (Goal.earliest(days), delay) }
+  wish = small_wish.wish(recorded[recorded.size - 1].first, more_room: late + days - 1)
+  arrival = wish.from.day_number() + late
+
+  var limits = limits_of(small_limits)
+  stays = plain_search.plan_for(recorded, wish, arrival, arrival + days - 1)
+  report = Trip(recorded, stays).report(limits)
+  for index, outcome in report.limits { limits[index].1.max_days = outcome.peak.max }
+
+  answer = search(recorded, limits, Itinerary(recorded, wish), goal)
+  expect answer.offer is not none
+  expect answer == plain_search.search(recorded, limits, wish, goal)
 }
