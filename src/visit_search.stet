@@ -34,6 +34,28 @@ spec fn fits_limits(recorded: [Period], stays: [PlannedStay], limits: [(Text, Li
   every entry in limits { plan_fits(recorded, stays, entry.1) }
 }
 
+// Whether a limit rules out the visit that's a day better than the offer, or with no offer, any.
+spec fn is_limiting(
+  limit: Limit,
+  recorded: [Period],
+  around: Itinerary,
+  goal: Goal,
+  offer: Offer?,
+) -> Bool {
+  any visit: PlannedStay {
+    is_next = if offer is some(best) {
+      visit.departure.day_number() - best.visit.departure.day_number()
+        == if goal == :longest { 1 } else { -1 }
+    } else {
+      true
+    }
+
+    is_next
+      and is_searched(around, goal, visit)
+      and not plan_fits(recorded, around.stays_with(visit), limit)
+  }
+}
+
 pub fn search(
   recorded: [Period],
   limits: [(Text, Limit)],
@@ -63,6 +85,11 @@ pub fn search(
     }
   }
 
+  claim if succeeds {
+    limiting = limits.filter(entry => is_limiting(entry.1, recorded, around, goal, result.offer))
+    result.limited_by.map(outcome => outcome.name) == limiting.map(entry => entry.0)
+  }
+
   visits = visits_searched(around, goal)
   plans = visits.map(visit => around.plan(visit))
   fits = many_plans.which_fit(recorded, plans, limits)
@@ -72,18 +99,27 @@ pub fn search(
   }
 
   best = if goal == :longest { fits_all.find_last_where(it => it) } else { fits_all.find(true) }
+  offer = best.map(index => Offer { visit: visits[index], stays: plans[index] })
 
   var limited_by = List<Outcome>()
   for index, (name, limit) in limits {
+    invariant limited_by.map(outcome => outcome.name)
+      == limits[..index]
+        .filter(entry => is_limiting(entry.1, recorded, around, goal, offer))
+        .map(entry => entry.0)
+
+    prove every i, visit in visits {
+      fits[index][i] == plan_fits(recorded, around.stays_with(visit), limit)
+    }
+
+    prove (plan_to_report(fits[index], best, goal) is not none)
+      == is_limiting(limit, recorded, around, goal, offer)
     if plan_to_report(fits[index], best, goal) is some(stopped) {
       limited_by.push(Trip(copy recorded, plans[stopped]).outcome(name, limit))
     }
   }
 
-  Answer {
-    offer: best.map(index => Offer { visit: visits[index], stays: plans[index] }),
-    limited_by,
-  }
+  Answer { offer, limited_by }
 }
 
 spec fn position_of(around: Itinerary, goal: Goal, visit: PlannedStay) -> Int {
