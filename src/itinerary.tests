@@ -65,7 +65,7 @@ test "the plan can't begin before her last crossing" {
 }
 
 test "unless her record ends in an open stay, she has to say where she waits" {
-  crossings = each("", "+GB:0 -GB:50")
+  crossings = each("", "+GB:0 -GB:50", "+GB:0 -GB:50 -DE:52 +DE:52")
   expect itinerary(wish, crossings) fails WhereaboutsUnknown {}
   expect itinerary(Wish { ..wish, before: [stay("TH", 90, 95)] }, crossings).summary(100, 105)
     == "TH:90-100 FR:100-105"

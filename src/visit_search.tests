@@ -31,6 +31,12 @@ fn SmallWish.wish(self, last_crossing: Int, more_room: Int = 0) -> Wish {
   }
 }
 
+fn is_rightly_refused(recorded: [Period], wish: Wish) -> Bool {
+  is_unknown = wish.before.is_empty() and recorded[recorded.size - 1].place is :gap(_)
+  if is_unknown { expect Itinerary(recorded, wish) fails WhereaboutsUnknown {} }
+  is_unknown
+}
+
 test "a search gives the answer that checking each plan by hand does" (
   legs: Legs,
   small_limits: SmallLimits,
@@ -39,12 +45,8 @@ test "a search gives the answer that checking each plan by hand does" (
 ) {
   set_time_limit(120s)
   (recorded, limits) = (record_of(legs), limits_of(small_limits))
-  current = recorded[recorded.size - 1]
-  wish = small_wish.wish(current.first)
-  if wish.before.is_empty() and current.place is :gap(_) {
-    expect Itinerary(recorded, wish) fails WhereaboutsUnknown {}
-    return
-  }
+  wish = small_wish.wish(recorded[recorded.size - 1].first)
+  if is_rightly_refused(recorded, wish) { return }
 
   for goal in [Goal.longest, :earliest(days)] {
     expect search(recorded, limits, Itinerary(recorded, wish), goal)
@@ -65,8 +67,9 @@ test "that holds where a visit only just fits" (
   recorded = record_of(legs + [Leg { nights: 2, to: :de, date_went_back: false, forgets: none }])
   (goal, late) = if is_longest { (Goal.longest, 0) } else { (Goal.earliest(days), delay) }
   wish = small_wish.wish(recorded[recorded.size - 1].first, more_room: late + days - 1)
-  arrival = wish.from.day_number() + late
+  if is_rightly_refused(recorded, wish) { return }
 
+  arrival = wish.from.day_number() + late
   var limits = limits_of(small_limits)
   stays = plain_search.plan_for(recorded, wish, arrival, arrival + days - 1)
   report = Trip(recorded, stays).report(limits)
