@@ -1,8 +1,9 @@
 # Days in Each Country
 
 An HTTP service that turns one traveler's border crossings into day counts under rolling and yearly
-limits. It rebuilds her stays, says which crossings are missing, and tests planned trips. Every
-count has a `min` and a `max`, which differ when a gap leaves her whereabouts unknown.
+limits. It rebuilds her stays, says which crossings are missing, tests planned trips and finds
+dates for them. Every count has a `min` and a `max`, which differ when a gap leaves her whereabouts
+unknown.
 
 ## Running it
 
@@ -50,6 +51,8 @@ She never posted her departure from Germany, so the trip isn't reported as fitti
 | `GET /limits` | owner, adviser | Lists them |
 | `GET /totals?on=` | owner, adviser | Each limit's count in the window that ends on a date, or today |
 | `POST /trips/check` | owner, adviser | Tests a list of planned stays, and saves nothing |
+| `POST /trips/longest` | owner, adviser | Finds the latest departure that fits, and saves nothing |
+| `POST /trips/earliest` | owner, adviser | Finds the first arrival that fits, and saves nothing |
 | `GET /years/:year` | all three | A calendar year's days so far, by country and by limit |
 | `GET /healthz` | anyone | Says whether the server is up |
 
@@ -76,6 +79,60 @@ She never posted her departure from Germany, so the trip isn't reported as fitti
 - **A year's `any_other_country`** is the total for a country that isn't listed, because she has no
   known stay there that year. Its maximum is the days that the year's gaps may cover.
 
+## Find your dates
+
+To go on with the example, how long can you stay in Portugal if you arrive on June 1?
+
+    call $OWNER POST /trips/longest '{"country": "PT", "from": "2026-06-01"}'
+
+    {"found":true,"arrival":"2026-06-01","departure":"2026-06-17","days":17,
+      "stays":[{"country":"TH","arrival":"2026-06-01","departure":"2026-06-01"},
+        {"country":"PT","arrival":"2026-06-01","departure":"2026-06-17"}],
+      "limited_by":[{"name":"schengen","peak":{"min":19,"max":91},"max_days":90,
+        "verdict":"uncertain","first_day_over":"2026-06-18"}]}
+
+And when can you first come for 30 days, if you then wait in Britain for a trip that you've booked?
+
+    call $OWNER POST /trips/earliest '{"country": "PT", "from": "2026-06-01", "days": 30,
+      "then": "GB", "after": [{"country": "US", "arrival": "2026-10-01", "departure": "2026-10-10"}]}'
+
+    {"found":true,"arrival":"2026-08-10","departure":"2026-09-08","days":30,
+      "stays":[{"country":"TH","arrival":"2026-06-01","departure":"2026-08-10"},
+        {"country":"PT","arrival":"2026-08-10","departure":"2026-09-08"},
+        {"country":"GB","arrival":"2026-09-08","departure":"2026-10-01"},
+        {"country":"US","arrival":"2026-10-01","departure":"2026-10-10"}],
+      "limited_by":[{"name":"schengen","peak":{"min":30,"max":91},"max_days":90,
+        "verdict":"uncertain","first_day_over":"2026-08-26"}]}
+
+`days` is from 1 to 731, and counts both travel dates. Both routes may take `before` and `after`,
+your booked stays on either side, and `then`. Null or an empty list means none. A visit fits just if
+`/trips/check` says that this whole plan does, which the answer gives as `stays`:
+1. The `before` stays, with the last running on until the visit begins. Without any, you wait from
+   `from` in the country where your record leaves you.
+2. The visit. If it's to the country that you're in, it tells you when you must leave.
+3. Any wait until the first `after` stay, in `then` or else where you were just before the visit.
+4. The `after` stays.
+
+The days before that plan begins are counted, but aren't tested themselves. So to test all of your
+wait for a later `from`, give a `before` stay that begins today.
+
+- **Every visit is tried** that ends within 730 days of `from`, by the first `after` stay's arrival,
+  and by 2199-12-31. A long one may fit where a shorter one doesn't.
+- **`limited_by`** has the entries that don't fit, in order of name, for the visit that's a day longer
+  (`longest`) or a day earlier (`earliest`). It's empty if that visit is outside the dates searched.
+- **If nothing fits,** the answer has only `"found": false` and `limited_by`. That lists each limit
+  that rules out any visit searched, with its entry for the earliest-ending such visit.
+
+Bad fields and stays are refused as by `/trips/check`. These refusals apply too, even when there's
+no room for a visit:
+
+| Refusal | When |
+|-|-|
+| 400, with the `field` | A list has over 100 stays or a date over 730 days from `from`, or there's `then` without `after` |
+| 409 `starts_too_early` | The plan begins before your last crossing |
+| 400 `out_of_order` | `from` is before the last `before` stay's departure, or after the first `after` stay's arrival |
+| 409 `whereabouts_unknown` | There's no `before`, and your record doesn't end in an open stay |
+
 ## Give each crossing its time
 
     {"kind": "departure", "country": "FR", "date": "2026-03-01", "time": "08:00+01:00"}
@@ -96,7 +153,8 @@ times are ignored, and it's read in the order that needs the fewest forgotten cr
 - You post the first leg of a day trip twice. It's accepted, and you're taken to have moved.
 
 Even times can't show crossings that you forgot between two that join up, such as a whole round trip,
-or after an arrival that ends your record.
+or after an arrival that ends your record. And a count can be a day out if a crossing goes back two
+dates, or the date goes back during a stay in one country (see NOTES.md).
 
 ## What's proved, and what's tested
 
@@ -112,6 +170,10 @@ Proved, for any stays and gaps:
   her latest stay or gap.
 - A trip fits if and only if each of its days that might count toward a limit is within that limit
   under the maximum count. Its peaks, verdicts and first days over are those of the same counts.
+- The dates that a search offers are the best that fit. Their plan is the one described above, and as
+  a trip it's accepted and fits. No later departure (`longest`) or earlier arrival (`earliest`) among
+  those searched would fit, and `found` is false only if none does. `limited_by` names just the
+  limits described above.
 - A year's report has those counts for each limit and for every country, either listed or as
   `any_other_country`. Two records with the same totals give the same report, so it shows the
   accountant nothing else. That proof starts after the route has chosen the year's dates, and doesn't
@@ -134,6 +196,8 @@ Only tested:
   country (see NOTES.md). Where every crossing has its time, the counts are tested with any forgotten
   that times can show. Otherwise the tests also leave out records that could be explained by
   forgetting fewer. There the counts can be wrong by months, even if a gap is shown.
+- Which searches are refused, the figures in `limited_by` and its order, and how long a search takes.
+  Whole answers are compared with a model that writes out each plan and checks it as a trip.
 - Reading a time, and refusing a duplicate crossing.
 - Which crossings a gap is said to lack, which date is today, and a year's first and last days.
 - The routes: that each passes the stored data to the proved code and sends its answer, who may read
