@@ -1,11 +1,15 @@
 # Notes
 
 ## Open questions
-None.
+- Should my accountant see tax years? For now, a `starts` other than `01-01` gets 403 for that token,
+  under rule 6. The years from April 6 and from April 7 differ by one date at each end, so by trying
+  every `starts` and subtracting, the accountant could work out where I was on each date. One or two
+  fixed starts could be allowed. That would show only my totals between them and January 1.
 
 ## Rules that must always hold
 1. A date counts at most once toward a limit, however many of its countries I was in that day.
-2. Whatever I did during a gap, my real count is between the minimum and the maximum.
+2. Whatever I did during a gap, my real count is between the minimum and the maximum. That goes for a
+   year's totals too, whichever day it starts on.
 3. If all my crossings have their true times and marks, my real count is between the minimum and the
    maximum, however many I forgot. The only exceptions are:
    - Crossings forgotten between two that join up, or after an arrival that ends my record.
@@ -19,6 +23,8 @@ None.
 9. The dates I'm offered are the best that fit. Their plan passes `/trips/check`, and no later
    departure (`longest`) or earlier arrival (`earliest`) among those searched would. I'm told that
    nothing fits only if nothing searched does.
+10. Years that start on the same month and day follow one another exactly. No date is in two of them,
+    and none is left out.
 
 ## Other rules
 The owner has decided these:
@@ -61,6 +67,8 @@ These fill in the rest:
 - Today is the date in UTC, or her latest crossing's if that's later. It counts as if she stays on.
 - A year's total for a country counts any part of a day, and only countries with a known stay that
   year are listed. Its total for a limit follows that limit's partial days, whatever its window.
+- A year's report is refused for a bad `starts` first, then for one that the caller may not use, and
+  then because the year hasn't begun. Whatever their start, only the years named 1900 to 2199 have one.
 - A trip may begin on or after the date of her last crossing, even if that's past. Each stay begins
   no more than a day before the previous one ends, and days between stays are a gap, as above.
   Its days run from its earliest arrival to its latest departure.
