@@ -29,9 +29,31 @@ pub fn date_of(day: Day) -> time.Date? {
 
 pub fn new_years_day(day: Day) -> Int { day - time.Date.from_day_number(day).day_of_year() + 1 }
 
-// The first and last days of a year.
-pub fn days_of_year(year: Year) -> (Day, Day) {
-  first = time.Date { year, month: 1, day: 1 }
-  last = time.Date { year, month: 12, day: 31 }
-  (first.day_number(), last.day_number())
+// Any year that isn't a leap year has just the days that every year has.
+const common_year = 2001
+
+// The month and day that a year starts on. It's written as 04-06.
+pub data YearStart { month: time.Month, day: time.Day }
+  where @day <= time.days_in_month(common_year, @month)
+
+pub const january_1 = YearStart { month: 1, day: 1 }
+
+pub YearStart is Shown {
+  fn text(self) -> Text { "{@month.zero_pad(2)}-{@day.zero_pad(2)}" }
+}
+
+pub YearStart is FromText {
+  misfit = "must be a month and a day that every year has, such as 04-06"
+
+  fn read(text: Str) -> YearStart? {
+    date = try time.Date.parse("{common_year}-{text}")
+    YearStart { month: date.month, day: date.day }
+  }
+}
+
+// The first and last days of the year that begins in the calendar year `year`.
+pub fn days_of_year(year: Year, starts: YearStart = january_1) -> (Day, Day) {
+  first = time.Date { year, month: starts.month, day: starts.day }
+  next_first = time.Date { ..first, year: year + 1 }
+  (first.day_number(), next_first.day_number() - 1)
 }
