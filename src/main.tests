@@ -442,6 +442,143 @@ test "this year's total for any other country stops at today" {
   })
 }
 
+// It's 2026-06-01, and she has made five moves. The scene is given the id of her departure from
+// Britain on 2024-04-20.
+fn after_five_moves(scene: fn(Str)) {
+  with_server(() => {
+    move_clock(-273 * day)
+    expect client("owner").get("/totals").text_at("on") == "2026-06-01"
+    expect put_limit("britain", britain.replace("15", "182")).status() == 201
+    expect put_limit("schengen", schengen.replace(`"FR"`, `"FR","PT"`)).status() == 201
+    post_all([
+      crossing_json("arrival", "TH", "2022-01-01"),
+      crossing_json("departure", "TH", "2024-03-20"),
+      crossing_json("arrival", "GB", "2024-03-20"),
+      crossing_json("arrival", "PT", "2024-04-20"),
+      crossing_json("departure", "PT", "2024-06-15"),
+      crossing_json("arrival", "AU", "2024-06-15"),
+      crossing_json("departure", "AU", "2025-03-30"),
+      crossing_json("arrival", "GB", "2025-03-30"),
+      crossing_json("departure", "GB", "2025-04-10"),
+      crossing_json("arrival", "TH", "2025-04-10"),
+    ])
+
+    scene(depart("GB", "2024-04-20").text_at("id"))
+  })
+}
+
+fn tax_year(year: Int, starts: Str, caller: Str = "owner") -> Reply {
+  client(caller).get("/years/{year}?starts={starts}")
+}
+
+fn count_at(reply: Reply, path: Str) -> Text {
+  (least, most) = (reply.int_at("{path}.min"), reply.int_at("{path}.max"))
+  if least == most { "{least}" } else { "{least}..{most}" }
+}
+
+// The totals for each country, for any other and for each limit.
+fn totals_in(reply: Reply) -> Text {
+  countries = List.filled_by(reply.int_at("countries.size"), i => {
+    "{reply.text_at("countries.{i}.country")} {count_at(reply, "countries.{i}.days")}"
+  })
+
+  limits = List.filled_by(reply.int_at("limits.size"), i => {
+    "{reply.text_at("limits.{i}.name")} {count_at(reply, "limits.{i}.days")}"
+  })
+
+  (countries + ["other {count_at(reply, "any_other_country")}"] + limits).join(", ")
+}
+
+test "a British or an Australian tax year is totaled, and says when it starts" {
+  after_five_moves(_ => {
+    expect tax_year(2024, "04-06").body
+      == `{"year":2024,"starts":"04-06","countries":[{"country":"AU","days":{"min":289,"max":289}},{"country":"GB","days":{"min":22,"max":22}},{"country":"PT","days":{"min":57,"max":57}}],"any_other_country":{"min":0,"max":0},"limits":[{"name":"britain","days":{"min":21,"max":21}},{"name":"schengen","days":{"min":57,"max":57}}]}`
+
+    expect totals_in(tax_year(2023, "04-06")) == "GB 17, TH 350, other 0, britain 17, schengen 0"
+    expect totals_in(tax_year(2024, "07-01"))
+      == "AU 273, GB 12, TH 82, other 0, britain 11, schengen 0"
+  })
+}
+
+test "a tax year may end on a leap day" {
+  after_five_moves(_ => {
+    expect totals_in(tax_year(2023, "03-01")) == "TH 366, other 0, britain 0, schengen 0"
+  })
+}
+
+test "a move on a tax year's first day counts in that year alone" {
+  after_five_moves(_ => {
+    expect totals_in(tax_year(2023, "04-20")) == "GB 31, TH 336, other 0, britain 31, schengen 0"
+    expect totals_in(tax_year(2024, "04-20"))
+      == "AU 289, GB 13, PT 57, TH 10, other 0, britain 11, schengen 57"
+  })
+}
+
+test "being in a country when a tax year turns isn't an arrival or a departure" {
+  after_five_moves(_ => {
+    for partial_days in ["both", "arrival", "departure", "neither"] {
+      _ = put_limit("thailand", limit_json("TH", 182, partial_days))
+      expect count_at(tax_year(2022, "04-06"), "limits.2.days") == "365"
+    }
+  })
+}
+
+test "a tax year is counted up to today, once it has begun" {
+  after_five_moves(_ => {
+    expect totals_in(tax_year(2025, "07-01")) == "TH 336, other 0, britain 0, schengen 0"
+    expect totals_in(tax_year(2026, "06-01")) == "TH 1, other 0, britain 0, schengen 0"
+    expect tax_year(2026, "06-02").status() == 404
+    expect tax_year(2199, "12-31").status() == 404
+  })
+}
+
+test "a year from January 1 is the calendar year, and shows its start only if that was given" {
+  after_five_moves(_ => {
+    january = tax_year(2024, "01-01")
+    expect totals_in(january) == "AU 200, GB 32, PT 57, TH 80, other 0, britain 31, schengen 57"
+    expect january.text_at("starts") == "01-01"
+
+    plain = client("owner").get("/years/2024")
+    expect plain.body == january.body.replace(`"starts":"01-01",`, "")
+    expect tax_year(2024, "").body == plain.body
+  })
+}
+
+test "a start that isn't a day of every year, as MM-DD, is refused" {
+  with_server(() => {
+    for starts in ["02-29", "04-31", "13-01", "00-10", "4-6", "2024-04-06", "%20", "04-06%20"] {
+      for caller in ["owner", "accountant"] {
+        reply = tax_year(2024, starts, caller)
+        expect reply.status() == 400 and reply.text_at("field") == "starts"
+      }
+    }
+  })
+}
+
+test "a gap over a tax year's end adds to the maximum of both years" {
+  after_five_moves(departure => {
+    expect client("owner").delete("/crossings/{departure}").status() == 204
+    expect totals_in(tax_year(2023, "04-06"))
+      == "GB 1..18, TH 350..366, other 0..18, britain 0..18, schengen 0..18"
+    expect totals_in(tax_year(2024, "04-06"))
+      == "AU 289..305, GB 7..23, PT 57..71, other 0..16, britain 7..22, schengen 57..71"
+  })
+}
+
+test "the accountant sees only years that start on January 1" {
+  after_five_moves(_ => {
+    for starts in ["", "01-01"] {
+      expect tax_year(2024, starts, "accountant").body == tax_year(2024, starts).body
+      expect tax_year(2024, starts, "guest").status() == 403
+    }
+
+    for starts in ["01-02", "04-06", "07-01", "12-31"] {
+      expect tax_year(2024, starts, "accountant").status() == 403
+      expect tax_year(2026, starts, "accountant").status() == 403  // whether or not it has begun
+    }
+  })
+}
+
 fn trip_json(country: Str, arrival: Str, departure: Str) -> Text {
   stay = json.object().put("country", country).put("arrival", arrival).put("departure", departure)
   "\{\"stays\":[{stay.finish()}]}"
@@ -692,6 +829,8 @@ fn every_route(id: Str) -> List<(Text, Text, Text, Text)> {
     ("POST", "/trips/longest", `{"country":"FR","from":"2027-04-01"}`, "owner adviser"),
     ("POST", "/trips/earliest", `{"country":"FR","from":"2027-04-01","days":5}`, "owner adviser"),
     ("GET", "/years/2027", "", "owner adviser accountant"),
+    ("GET", "/years/2027?starts=01-01", "", "owner adviser accountant"),
+    ("GET", "/years/2026?starts=01-10", "", "owner adviser"),  // It ends amid `post_absences`.
   ]
 }
 

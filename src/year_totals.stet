@@ -1,6 +1,6 @@
-// A calendar year's totals. They're all that the accountant sees, so they have no dates.
+// A year's totals. They're all that the accountant sees, so they have none of her dates.
 import json { Json }
-import ./calendar { Day, Year }
+import ./calendar { Day, Year, YearStart }
 import ./counting { Bound, Count, Rule }
 import ./counting_spec { days_counted }
 import ./country { Country }
@@ -12,6 +12,7 @@ data LimitTotal { name: Text, days: Count }
 
 pub data YearTotals is Json {
   year: Year,
+  starts: YearStart?,  // if the caller gave one
   countries: List<CountryTotal>,
   any_other_country: Count,
   limits: List<LimitTotal>,
@@ -22,11 +23,12 @@ pub fn YearTotals.new(
   periods: [Period],
   limits: [(Text, Limit)],
   year: Year,
+  starts: YearStart?,
   first: Day,
   last: Day,
 ) -> YearTotals {
   require first <= last
-  claim result.year == year
+  claim result.year == year and result.starts == starts
   claim result.countries.map(total => total.country) == visited(periods, first, last)
   claim every total in result.countries {
     is_count(total.days, periods, any_time_in(total.country), first, last)
@@ -45,6 +47,7 @@ pub fn YearTotals.new(
   proof only_gaps_count_elsewhere(periods, first, last)
   YearTotals {
     year,
+    starts,
     countries: visited(periods, first, last).map(country => {
       CountryTotal { country, days: counting.count(periods, any_time_in(country), first, last) }
     }),
@@ -137,6 +140,7 @@ pub proof fn shows_only_totals(
   other: [Period],
   limits: [(Text, Limit)],
   year: Year,
+  starts: YearStart?,
   first: Day,
   last: Day,
 ) {
@@ -147,7 +151,8 @@ pub proof fn shows_only_totals(
   // If she stayed in every country on Earth, the total for any other is one more to compare.
   require (any country: Country { not has_stay(one, country, first, last) })
     or count_alike(one, other, gaps_only(), first, last)
-  claim YearTotals(one, limits, year, first, last) == YearTotals(other, limits, year, first, last)
+  claim YearTotals(one, limits, year, starts, first, last)
+    == YearTotals(other, limits, year, starts, first, last)
 
   // Each record lists just the countries whose minimum is above 0, so both list the same ones.
   prove every country: Country {

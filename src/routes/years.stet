@@ -1,23 +1,32 @@
-// The route for a calendar year's totals. The accountant sees its reply, so put any new logic in
+// The route for a year's totals. The accountant sees its reply, so put any new logic in
 // year_totals.stet, where it's proved to give away nothing else.
 import error
 import server/http { Request, SignedIn }
 import server/verbs { Verbs }
 import /src/access { Role }
-import /src/calendar { Year }
+import /src/calendar { Year, YearStart, january_1 }
 import /src/state { database }
 import /src/year_totals { YearTotals }
 
 pub fn add_routes(edit router: http.Router<Text>) { router.read("GET /years/:year", show) }
 
-fn show(caller: SignedIn<Text>, request: Request, year: Year) -> YearTotals {
-  access.require_role(caller.id, Role.all)
+data Wanted is http.Query { starts: YearStart? }
+
+// Years that start a day apart differ by one date at each end. So an accountant who could choose
+// the start could subtract their totals, and learn where she was on each date.
+fn roles_that_see(starts: YearStart) -> List<Role> {
+  if starts == january_1 { Role.all } else { [:owner, :adviser] }
+}
+
+fn show(caller: SignedIn<Text>, request: Request, year: Year, wanted: Wanted) -> YearTotals {
+  starts = wanted.starts else january_1
+  access.require_role(caller.id, roles_that_see(starts))
   now = Clock.now()
   database.read(request, state => {
-    (first, year_end) = calendar.days_of_year(year)
+    (first, year_end) = calendar.days_of_year(year, starts)
     last = min(year_end, state.today(now).day_number())
     if last < first { fail error.not_found("That year hasn't begun.") }
 
-    YearTotals(state.periods(), state.limits.all().to_list(), year, first, last)
+    YearTotals(state.periods(), state.limits.all().to_list(), year, wanted.starts, first, last)
   })
 }
