@@ -53,7 +53,27 @@ pub YearStart is FromText {
 
 // The first and last days of the year that begins in the calendar year `year`.
 pub fn days_of_year(year: Year, starts: YearStart = january_1) -> (Day, Day) {
+  claim result.0 == time.Date { year, month: starts.month, day: starts.day }.day_number()
+  claim result.1 + 1
+    == time.Date { year: year + 1, month: starts.month, day: starts.day }.day_number()
+  claim 365 <= result.1 - result.0 + 1 <= 366
+
   first = time.Date { year, month: starts.month, day: starts.day }
   next_first = time.Date { ..first, year: year + 1 }
   (first.day_number(), next_first.day_number() - 1)
+}
+
+spec fn is_in_year(day: Int, year: Year, starts: YearStart) -> Bool {
+  (first, last) = days_of_year(year, starts)
+  first <= day <= last
+}
+
+pub proof fn no_date_is_in_two_years(day: Day, starts: YearStart, one: Year, other: Year) {
+  require one != other
+  claim not (is_in_year(day, one, starts) and is_in_year(day, other, starts))
+}
+
+pub proof fn no_date_is_left_out(date: LocalDate, starts: YearStart) {
+  require date >= time.Date { year: 1900, month: starts.month, day: starts.day }
+  claim any year: Year { is_in_year(date.day_number(), year, starts) }
 }

@@ -1,6 +1,7 @@
 // The route for a year's totals. The accountant sees its reply, so put any new logic in
 // year_totals.stet, where it's proved to give away nothing else.
 import error
+import time
 import server/http { Request, SignedIn }
 import server/verbs { Verbs }
 import /src/access { Role }
@@ -19,6 +20,11 @@ fn roles_that_see(starts: YearStart) -> List<Role> {
 }
 
 fn show(caller: SignedIn<Text>, request: Request, year: Year, wanted: Wanted) -> YearTotals {
+  // The accountant is only given totals that begin on January 1.
+  claim before YearTotals.new(_, _, _, _, first, _) {
+    caller.id != Role.accountant.name or first == time.Date { year, month: 1, day: 1 }.day_number()
+  }
+
   starts = wanted.starts else january_1
   access.require_role(caller.id, roles_that_see(starts))
   now = Clock.now()
