@@ -4,6 +4,7 @@ import json
 import tasks
 import time
 import ./access { Role }
+import ./calendar { YearStart }
 import ./crossing { Kind }
 import server/scenarios {
   Reply, TestClient, anonymous, as_user, day, kill, move_clock, power_loss, start, wait,
@@ -562,6 +563,27 @@ test "a gap over a tax year's end adds to the maximum of both years" {
       == "GB 1..18, TH 350..366, other 0..18, britain 0..18, schengen 0..18"
     expect totals_in(tax_year(2024, "04-06"))
       == "AU 289..305, GB 7..23, PT 57..71, other 0..16, britain 7..22, schengen 57..71"
+  })
+}
+
+test "whatever day years start on, they share out her days, and bound them despite a gap" (
+  starts: YearStart,
+) {
+  after_five_moves(departure => {
+    years = [2023, 2024, 2025]
+    real = years.map(year => tax_year(year, "{starts}"))
+    expect real.sum(reply => reply.int_at("limits.0.days.min")) == 31 + 11  // nights in Britain
+    expect real.sum(reply => reply.int_at("limits.1.days.min")) == 57       // days in Portugal
+
+    expect client("owner").delete("/crossings/{departure}").status() == 204
+    for index, year in years {
+      reply = tax_year(year, "{starts}")
+      for days in ["limits.0.days", "limits.1.days"] {
+        expect reply.int_at("{days}.min")
+          <= real[index].int_at("{days}.min")
+          <= reply.int_at("{days}.max")
+      }
+    }
   })
 }
 

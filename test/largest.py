@@ -166,6 +166,8 @@ def check_day_trips(stops, countries, with_times=False, with_searches=False):
 
         year = timed("accountant", "GET", "/years/1900")
         assert year["limits"][0]["days"] == {"min": 365, "max": 365}
+        leap_year = timed("owner", "GET", "/years/1903?starts=04-06")
+        assert [total["days"] for total in leap_year["limits"]] == [{"min": 366, "max": 366}] * 200
 
         last_crossing = str(START + timedelta(trips))
         stay = {"country": "FI", "arrival": last_crossing, "departure": "2199-12-31"}
