@@ -54,6 +54,7 @@ She never posted her departure from Germany, so the trip isn't reported as fitti
 | `POST /trips/longest` | owner, adviser | Finds the latest departure that fits, and saves nothing |
 | `POST /trips/earliest` | owner, adviser | Finds the first arrival that fits, and saves nothing |
 | `GET /years/:year` | all three | A calendar year's days so far, by country and by limit |
+| `GET /years/:year?starts=` | owner, adviser | The same for a tax year that starts on another day |
 | `GET /healthz` | anyone | Says whether the server is up |
 
 - **Countries** are ISO 3166 codes, with `XK` for Kosovo. Post a journey of two nights or more, such
@@ -78,6 +79,27 @@ She never posted her departure from Germany, so the trip isn't reported as fitti
   days that count, or 0 if none does.
 - **A year's `any_other_country`** is the total for a country that isn't listed, because she has no
   known stay there that year. Its maximum is the days that the year's gaps may cover.
+
+## Tax years
+
+For a year that doesn't start in January, give its first month and day as `starts`. To go on with the
+example, this is the British tax year from 2025-04-06 to 2026-04-05:
+
+    call $OWNER GET '/years/2025?starts=04-06'
+
+    {"year":2025,"starts":"04-06",
+      "countries":[{"country":"DE","days":{"min":1,"max":37}},
+        {"country":"GB","days":{"min":330,"max":365}}],
+      "any_other_country":{"min":0,"max":37},
+      "limits":[{"name":"schengen","days":{"min":1,"max":37}}]}
+
+- **A year is named for the calendar year that it begins in,** and ends on the day before the next
+  one starts. It's counted up to today, and gets 404 if it hasn't begun. Being in a country when the
+  year turns isn't an arrival or a departure.
+- **`starts` is `MM-DD`,** and a day that every year has. Anything else, including `02-29`, gets 400.
+  If it's left out or empty, the report is for the calendar year, and has no `starts`.
+- **The accountant gets 403 for any start but `01-01`.** Subtracting the totals of years that start a
+  day apart would show where you were on each date. So fetch the report yourself, and send it on.
 
 ## Find your dates
 
@@ -174,10 +196,13 @@ Proved, for any stays and gaps:
   a trip it's accepted and fits. No later departure (`longest`) or earlier arrival (`earliest`) among
   those searched would fit, and `found` is false only if none does. `limited_by` names just the
   limits described above.
+- A year runs from its start to the day before the next one's. Of the years with the same start, no
+  date is in two, and every date from that start in 1900 to the end of 2199 is in one.
 - A year's report has those counts for each limit and for every country, either listed or as
   `any_other_country`. Two records with the same totals give the same report, so it shows the
   accountant nothing else. That proof starts after the route has chosen the year's dates, and doesn't
   cover timing.
+- The totals in a report for the accountant are always counted from January 1.
 
 Proved, for any crossings:
 - The stays and gaps don't depend on the order of posting.
@@ -198,8 +223,9 @@ Only tested:
   forgetting fewer. There the counts can be wrong by months, even if a gap is shown.
 - Which searches are refused, the figures in `limited_by` and its order, and how long a search takes.
   Whole answers are compared with a model that writes out each plan and checks it as a trip.
-- Reading a time, and refusing a duplicate crossing.
-- Which crossings a gap is said to lack, which date is today, and a year's first and last days.
+- Reading a time or a year's start, and refusing a duplicate crossing.
+- Which crossings a gap is said to lack, and which date is today. That a report covers the year
+  that was asked for, up to today.
 - The routes: that each passes the stored data to the proved code and sends its answer, who may read
   each, and that no reply lets the accountant tell apart two records with the same yearly totals.
 - That accepted crossings, limits and removals survive crashes, power cuts and disk faults.
