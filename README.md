@@ -180,6 +180,11 @@ dates, or the date goes back during a stay in one country (see NOTES.md).
 
 ## What's proved, and what's tested
 
+The service puts her crossings in order, turns them into stays and gaps, and counts those. **The
+counting is proved, but that the stays and gaps match her real travels is only tested.** Where they
+don't, a count or a trip's verdict can be wrong by months, even if a gap is shown. That can come of a
+missing time, a missing `date_went_back`, or forgotten crossings that leave no gap.
+
 Proved, for any stays and gaps:
 - A count is exactly the number of dates in its range that count under the partial-day rule, so no
   date counts twice.
@@ -189,7 +194,7 @@ Proved, for any stays and gaps:
   the count in that window, with the verdict described above.
 - A trip is her record up to its start, then the planned stays, with a gap for any days that the
   plan leaves open. It's refused just if it's empty or out of order, or its first stay begins before
-  her latest stay or gap.
+  her latest stay or gap does.
 - A trip fits if and only if each of its days that might count toward a limit is within that limit
   under the maximum count. Its peaks, verdicts and first days over are those of the same counts.
 - The dates that a search offers are the best that fit. Their plan is the one described above, and as
@@ -198,34 +203,38 @@ Proved, for any stays and gaps:
   limits described above.
 - A year runs from its start to the day before the next one's. Of the years with the same start, no
   date is in two, and every date from that start in 1900 to the end of 2199 is in one.
-- A year's report has those counts for each limit and for every country, either listed or as
-  `any_other_country`. Two records with the same totals give the same report, so it shows the
-  accountant nothing else. That proof starts after the route has chosen the year's dates, and doesn't
-  cover timing.
-- The totals in a report for the accountant are always counted from January 1.
+- A year's report has the count for each limit and for every country, either listed or as
+  `any_other_country`.
+- The accountant's report is always counted from January 1, and shows only totals: two records with
+  the same totals over the same dates give the same report. But an accountant who fetches this year's
+  report every day can tell where she is from what changes.
 
 Proved, for any crossings:
 - The stays and gaps don't depend on the order of posting.
-- Once the crossings are in order, with the doubtful nights marked, the time between two of them is
-  a gap unless they join up as a stay or a night's journey, and every stay is one that they show.
+- No stay is made up. Once the crossings are in order, a stay runs from an arrival to the departure
+  that follows it, is still open, or is just the date of a crossing in that country.
+- No time is left out. Between two crossings there's a stay or a gap, unless they're a departure and
+  then an arrival by the next date.
 
 Proved for every route, trusting the store's own code, and checked again on every write: only the
-owner changes crossings, and only the adviser changes limits. The quotas are only checked on each
-write.
+owner changes crossings, and only the adviser changes limits. The caps on how many are stored are
+only checked on each write.
 
 Only tested:
-- **Putting the crossings in order, and marking the doubtful nights.** The bounds on her real count,
-  and so a trip's verdict, depend on this step. The order is compared with a model that tries every
-  one. The counts and the trips are compared with a diary of invented travels, which has day trips,
-  time zones and forgotten crossings. Its clocks are at most 24 hours apart, with one for each
-  country (see NOTES.md). Where every crossing has its time, the counts are tested with any forgotten
-  that times can show. Otherwise the tests also leave out records that could be explained by
-  forgetting fewer. There the counts can be wrong by months, even if a gap is shown.
+- **Putting the crossings in order.** It's compared with a model that tries every order.
+- **Where the gaps go.** Crossings that join up leave none. There is one if she leaves a country and
+  next arrives in the same one, or if a date without times leaves it open where she spent a night.
+- **That her real count is between the minimum and the maximum.** Counts and trips are compared with
+  a diary of invented travels, which has day trips, time zones and forgotten crossings. Each country
+  has one clock, no two are over 24 hours apart, and every posted crossing that came after one with a
+  later date is marked. The tests leave out forgotten crossings that even times can't show. Without
+  times, they also leave out records that could be explained by forgetting fewer.
 - Which searches are refused, the figures in `limited_by` and its order, and how long a search takes.
   Whole answers are compared with a model that writes out each plan and checks it as a trip.
 - Reading a time or a year's start, and refusing a duplicate crossing.
 - Which crossings a gap is said to lack, and which date is today. That a report covers the year
   that was asked for, up to today.
-- The routes: that each passes the stored data to the proved code and sends its answer, who may read
-  each, and that no reply lets the accountant tell apart two records with the same yearly totals.
+- The routes: that each passes the stored data to the proved code and sends its answer, which role a
+  token has, who may read each route, and that no reply lets the accountant tell apart two records
+  with the same yearly totals.
 - That accepted crossings, limits and removals survive crashes, power cuts and disk faults.
