@@ -1192,3 +1192,108 @@ test "a search is refused if its plan is out of order, too early, or begins nowh
     expect visit_in(longest("FR", [march_in_thailand])) == "2026-04-01 to 2026-04-27, 27 days"
   })
 }
+
+fn marked(crossing: Str) -> Text { crossing.replace("}", `,"date_went_back":true}`) }
+fn year_2026() -> Reply { client("owner").get("/years/2026") }
+
+// The verdict, the peak and the first day over, under the first limit.
+fn outcome_in(reply: Reply) -> Text {
+  over = reply.json_at("limits.0.first_day_over").replace(`"`, "")
+  "{reply.text_at("limits.0.verdict")} {count_at(reply, "limits.0.peak")} from {over}"
+}
+
+const leaving_tokyo = timed_json("departure", "JP", "2026-03-02", "00:30+09:00")
+const landing_in_los_angeles = timed_json("arrival", "US", "2026-03-01", "17:30-08:00")
+
+// She has lived in `home`, and changes planes in Los Angeles for Vancouver after these crossings.
+fn after_connection(home: Str, earlier: [Text], scene: fn()) {
+  with_server(() => {
+    expect put_limit("canada", limit_json("CA", 182, "both")).status() == 201
+    post_all(
+      [crossing_json("arrival", home, "2025-06-01")] + earlier + [
+        timed_json("departure", "US", "2026-03-01", "20:30-08:00"),
+        timed_json("arrival", "CA", "2026-03-01", "23:20-08:00"),
+      ]
+    )
+
+    scene()
+  })
+}
+
+fn expect_in_canada() {
+  expect later_gaps().is_empty()
+  expect client("owner").get("/stays").json_at("stays")
+    == `[{"country":"JP","from":"2025-06-01","to":"2026-03-02"},{"country":"US","from":"2026-03-01","to":"2026-03-01"},{"country":"CA","from":"2026-03-01","to":null}]`
+  expect totals_in(year_2026()) == "CA 306, JP 61, US 1, other 0, canada 306"
+  expect outcome_in(check_trip("CA", "2026-08-01", "2026-10-31")) == "exceeds 245 from 2026-08-30"
+  expect longest("CA", from: "2026-08-01").text_at("departure") == "2026-08-29"
+}
+
+// The kind and country of each crossing that's listed with a mark.
+fn listed_marks() -> List<Text> {
+  reply = client("owner").get("/crossings")
+  paths = List.filled_by(reply.int_at("crossings.size"), i => "crossings.{i}")
+  paths
+    .filter(path => reply.json_at("{path}.date_went_back") == "true")
+    .map(path => "{reply.text_at("{path}.kind")} {reply.text_at("{path}.country")}")
+}
+
+test "a timed connection over the date line needs no marks, and is listed as it was posted" {
+  has_mark = each(true, false)
+  landing = if has_mark { marked(landing_in_los_angeles) } else { landing_in_los_angeles }
+  after_connection("JP", [leaving_tokyo, landing], () => {
+    for _ in 0..2 {
+      expect_in_canada()
+      expect listed_marks().join(", ") == if has_mark { "arrival US" } else { "" }
+      restart_after_power_loss()
+    }
+  })
+}
+
+test "one mark is enough for a timed connection, even if the flight's departure was forgotten" {
+  after_connection("JP", [marked(landing_in_los_angeles)], () => {
+    expect later_gaps()
+      == [`{"from":"2025-06-01","to":"2026-03-02","missing":[{"kind":"departure","country":"JP"}]}`]
+
+    expect count_at(year_2026(), "limits.0.days") == "306..365"
+    expect outcome_in(check_trip("CA", "2026-08-01", "2026-10-31")).starts_with("exceeds 245..304")
+  })
+}
+
+test "a date's crossings from before it went back stay where they are" {
+  earlier: List<Text> = [
+    timed_json("departure", "KR", "2026-03-01", "09:00+09:00"),
+    timed_json("arrival", "JP", "2026-03-01", "11:20+09:00"),
+    leaving_tokyo,
+    marked(landing_in_los_angeles),
+  ]
+
+  after_connection("KR", earlier, () => {
+    expect later_gaps().is_empty()
+    expect totals_in(year_2026()) == "CA 306, JP 2, KR 60, US 1, other 0, canada 306"
+  })
+}
+
+// The limits are named for their partial days, so they're listed as arrival, both, departure and
+// neither.
+fn put_each_way(countries: [Text], max_days: Int) {
+  for partial_days in ["both", "arrival", "departure", "neither"] {
+    limit = limit_json(countries.join(`","`), max_days, partial_days)
+    expect put_limit(partial_days, limit).status() == 201
+  }
+}
+
+test "driving west into the date before needs no mark" {
+  with_server(() => {
+    put_each_way(["PL", "LT"], 90)
+    post_all([
+      crossing_json("arrival", "LT", "2025-06-01"),
+      timed_json("departure", "LT", "2026-02-02", "00:30+02:00"),
+      timed_json("arrival", "PL", "2026-02-01", "23:30+01:00"),
+    ])
+
+    expect later_gaps().is_empty()
+    expect totals_in(year_2026())
+      == "LT 33, PL 334, other 0, arrival 365, both 365, departure 365, neither 365"
+  })
+}
