@@ -320,6 +320,15 @@ test "that holds for every way to make three timed moves, and forget any of thei
   }
 }
 
+test "with times, a full record gives the real count whichever marks are left out" (
+  moves: Moves,
+  zones: Zones,
+  forgets: Forgetting,
+) {
+  travels = Travels(moves, zones).with_times()
+  travels.unmarked(index => forgets[index % forgets.size]).expect_exact_counts()
+}
+
 type Positions = List<Size> where it.size <= 6
 
 test "with some times left out, a full record is exact, and lapses that leave a trace are bounded" (

@@ -153,6 +153,16 @@ pub fn Travels.unaware_of(self, forgotten: [Int]) -> Travels {
   travels
 }
 
+// The same travels, with no mark on the crossings at some positions.
+pub fn Travels.unmarked(self, is_left_out: fn(Int) -> Bool) -> Travels {
+  var travels = copy self
+  for index in 0..@crossings.size {
+    if is_left_out(index) { travels.crossings[index].date_went_back = false }
+  }
+
+  travels
+}
+
 // The latest date that she has seen.
 pub fn Travels.today(self) -> Int { @diary.size - 1 }
 

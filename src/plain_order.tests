@@ -52,6 +52,18 @@ fn is_earlier(one: Crossing, other: Crossing) -> Bool {
     or (moment_of(one) == moment_of(other) and one.kind == :departure and other.kind == :arrival)
 }
 
+// The crossings with the marks that their times supply.
+pub fn as_read(posted: [Crossing]) -> List<Crossing> {
+  posted.map(crossing => {
+    same_date = posted.filter(it => it.date == crossing.date)
+    next_date = posted.filter(it => it.date.day_number() == crossing.date.day_number() + 1)
+    signs = same_date.filter(it => it.date_went_back) + next_date.filter(it => it.time is not none)
+    is_supplied =
+      same_date.all(it => it.time is not none) and signs.any(it => is_earlier(it, crossing))
+    Crossing { ..crossing, date_went_back: crossing.date_went_back or is_supplied }
+  })
+}
+
 // Of the orders that the times allow, every one that has the fewest missing.
 pub fn best_orders(crossings: [Crossing]) -> List<List<Crossing>> {
   for allowed in 0..=3 * crossings.size + 1 {

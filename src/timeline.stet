@@ -3,6 +3,7 @@ import json { Json }
 import ./calendar { Day, distant_future, distant_past }
 import ./country { Country }
 import ./crossing { Crossing, Kind }
+import ./marks
 import ./timeline_spec { accounts_for, is_shown_by }
 import ./travel_order { Step }
 
@@ -40,6 +41,11 @@ pub proof fn order_of_posting_is_ignored(one: [Crossing], other: [Crossing]) {
   claim rebuild(one) == rebuild(other)
 
   travel_order.steps_ignore_order_of_posting(one, other)
+}
+
+pub proof fn supplied_marks_can_be_left_out(fewer: [Crossing], all: [Crossing]) {
+  require marks.lacks_only_supplied_marks(fewer, all)
+  claim rebuild(fewer) == rebuild(all)
 }
 
 fn periods_of(steps: [Step]) -> List<Period> {

@@ -2,7 +2,7 @@ import time
 import ./crossing { Kind }
 import ./local_time { LocalTime }
 import ./notation { crossings_of }
-import ./plain_order { are_duplicates, best_orders, is_on_timed_day, missing_in }
+import ./plain_order { are_duplicates, as_read, best_orders, is_on_timed_day, missing_in }
 
 // Where she is after an order's last crossing on each day, or "?" if one is missing there.
 fn nights_of(order: [Crossing]) -> List<Text> {
@@ -35,7 +35,7 @@ fn joins_up(day: [Step]) -> Bool {
 
 fn expect_same_as_trying_every_order(crossings: [Crossing]) {
   steps = steps_of(crossings)
-  best = best_orders(crossings)
+  best = best_orders(as_read(crossings))
   expect best.has(steps.map(step => step.crossing))
 
   days = steps.chunks_by(step => step.crossing.travel_day())
@@ -114,8 +114,8 @@ test "with times, the best orders are chosen from those that the times allow" (
 }
 
 test "neighbors on timed days are believed just if they join up" (drawn: DrawnWithTimes) {
-  crossings = crossings_from(drawn)
-  steps = steps_of(crossings)
+  crossings = as_read(crossings_from(drawn))
+  steps = steps_of(crossings_from(drawn))
   for index in 1..steps.size {
     (before, after) = (steps[index - 1].crossing, steps[index].crossing)
     if is_on_timed_day(before, crossings) and is_on_timed_day(after, crossings) {
@@ -125,8 +125,8 @@ test "neighbors on timed days are believed just if they join up" (drawn: DrawnWi
 }
 
 test "a day that lacks one time is read as if it had none" (drawn: DrawnWithTimes) {
-  crossings = crossings_from(drawn)
-  var steps = steps_of(crossings)
+  crossings = as_read(crossings_from(drawn))
+  var steps = steps_of(crossings_from(drawn))
   for edit step in steps {
     if not is_on_timed_day(step.crossing, crossings) { step.crossing.time = none }
   }
