@@ -25,6 +25,7 @@
    nothing fits only if nothing searched does.
 10. Years that start on the same month and day follow one another exactly. No date is in two of them,
     and none is left out.
+11. Leaving out a mark that my times supply changes no stay, gap or count.
 
 ## Other rules
 The owner has decided these:

@@ -62,8 +62,8 @@ She never posted her departure from Germany, so the trip isn't reported as fitti
 - **Date a land crossing by when you passed the border,** and not by your ticket. A night's journey
   is spent in no country, even between two of one group, so a night train's dates would lose a night.
 - **If a crossing came after one that's dated a day later,** as on a flight east over the date line,
-  post it with `"date_went_back": true`, even if it has a time. It's put in order with the next
-  date's crossings.
+  post it with `"date_went_back": true`, unless times show that (see "When the date goes back").
+  It's put in order with the next date's crossings.
 - **A gap is counted from the day before it begins to the day after it ends,** since a forgotten
   crossing may have gone back a date. The time before her first crossing is a gap too.
 - **A plan counts only the stays that it lists.** If she leaves her current country on another date
@@ -178,6 +178,25 @@ Even times can't show crossings that you forgot between two that join up, such a
 or after an arrival that ends your record. And a count can be a day out if a crossing goes back two
 dates, or the date goes back during a stay in one country (see NOTES.md).
 
+## When the date goes back
+
+You fly from Tokyo to Vancouver, and change planes in Los Angeles:
+
+| `kind` | `country` | `date` | `time` | `date_went_back` |
+|-|-|-|-|-|
+| departure | JP | 2026-03-02 | `00:30+09:00` | |
+| arrival | US | 2026-03-01 | `17:30-08:00` | true |
+| departure | US | 2026-03-01 | `20:30-08:00` | |
+| arrival | CA | 2026-03-01 | `23:20-08:00` | |
+
+Where all the crossings that carry one date have times, one of them is read as marked if it comes
+after a marked one of that date, or after a timed one of the next. So here all three on March 1 are,
+and would be with no mark at all. `/crossings` still lists them as you posted them.
+
+**If any crossing of that date lacks a time, mark all three.** Otherwise the last two are read as
+coming before you left Japan. You're shown as still in the US, the months that follow don't count
+toward Canada, and a trip can wrongly fit. The gaps that you're shown end by March 2.
+
 ## What's proved, and what's tested
 
 The service puts her crossings in order, turns them into stays and gaps, and counts those. **The
@@ -211,6 +230,7 @@ Proved, for any stays and gaps:
 
 Proved, for any crossings:
 - The stays and gaps don't depend on the order of posting.
+- Times supply just the marks described above, and leaving out any of those changes no stay or gap.
 - No stay is made up. Once the crossings are in order, a stay runs from an arrival to the departure
   that follows it, is still open, or is just the date of a crossing in that country.
 - No time is left out. Between two crossings there's a stay or a gap, unless they're a departure and
@@ -227,7 +247,7 @@ Only tested:
 - **That her real count is between the minimum and the maximum.** Counts and trips are compared with
   a diary of invented travels, which has day trips, time zones and forgotten crossings. Each country
   has one clock, no two are over 24 hours apart, and every posted crossing that came after one with a
-  later date is marked. The tests leave out forgotten crossings that even times can't show. Without
+  later date is marked, unless the record is complete and fully timed. The tests leave out forgotten crossings that even times can't show. Without
   times, they also leave out records that could be explained by forgetting fewer.
 - Which searches are refused, the figures in `limited_by` and its order, and how long a search takes.
   Whole answers are compared with a model that writes out each plan and checks it as a trip.

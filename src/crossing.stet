@@ -27,6 +27,11 @@ pub fn Crossing.moment(self) -> Moment? {
   @date.start_of_day() + elapsed
 }
 
+// Sorts timed crossings by their moments, with a departure before an arrival at the same one.
+pub type TimeKey = (Moment, Bool)
+
+pub fn Crossing.time_key(self) -> TimeKey? { (try @moment(), @kind == :arrival) }
+
 pub fn Kind.opposite(self) -> Kind {
   match self {
     :arrival => :departure

@@ -1260,6 +1260,23 @@ test "one mark is enough for a timed connection, even if the flight's departure 
   })
 }
 
+test "if a connection's date lacks a time, each of its crossings needs its own mark" {
+  marks_all = each(true, false)
+  onward: List<Text> = [
+    crossing_json("departure", "US", "2026-03-01"),
+    timed_json("arrival", "CA", "2026-03-01", "23:20-08:00"),
+  ]
+
+  living_in("JP", () => {
+    post_all([leaving_tokyo, marked(landing_in_los_angeles)])
+    post_all(if marks_all { onward.map(it => marked(it)) } else { onward })
+    stays = client("owner").get("/stays")
+    latest = "stays.{stays.int_at("stays.size") - 1}"
+    expect stays.text_at("{latest}.country") == if marks_all { "CA" } else { "US" }
+    expect stays.json_at("{latest}.to") == "null"
+  })
+}
+
 test "a date's crossings from before it went back stay where they are" {
   earlier: List<Text> = [
     timed_json("departure", "KR", "2026-03-01", "09:00+09:00"),

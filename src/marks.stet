@@ -1,5 +1,45 @@
 // Where times show that a crossing's date went back, she needn't mark it herself.
-import ./crossing { Crossing }
+import ./crossing { Crossing, TimeKey }
+
+// The crossings, each with the mark that she gave it or that the times supply.
+pub fn supplied(crossings: [Crossing]) -> List<Crossing> {
+  claim result == crossings.map(crossing => as_read(crossing, crossings))
+
+  var untimed = Set<Int>()
+  var earliest_signs = Map<Int, TimeKey>()  // by day, the first crossing that shows it had ended
+  for done, crossing in crossings {
+    invariant every day: Int { untimed.has(day) == not is_timed(day, crossings[..done]) }
+    invariant every day: Int {
+      every key: TimeKey {
+        (earliest_signs.get(day) is some(sign) and sign < key) == any other in crossings[..done] {
+          shows_end_of(other, day) and other.time_key() is some(sign) and sign < key
+        }
+      }
+    }
+
+    day = crossing.date.day_number()
+    if crossing.time_key() is some(key) {
+      keep_earliest(edit earliest_signs, day - 1, key)
+      if crossing.date_went_back { keep_earliest(edit earliest_signs, day, key) }
+    } else {
+      untimed.add(day)
+    }
+  }
+
+  crossings.map(crossing => {
+    day = crossing.date.day_number()
+    is_supplied = not untimed.has(day)
+      and earliest_signs.get(day) is some(sign)
+      and crossing.time_key() is some(key)
+      and sign < key
+    Crossing { ..crossing, date_went_back: crossing.date_went_back or is_supplied }
+  })
+}
+
+fn keep_earliest(edit keys: Map<Int, TimeKey>, day: Int, key: TimeKey) {
+  if keys.get(day) is some(kept) and kept < key { return }
+  keys[day] = key
+}
 
 // At the same moment, a departure comes before an arrival.
 spec fn comes_after(crossing: Crossing, other: Crossing) -> Bool {
@@ -8,16 +48,29 @@ spec fn comes_after(crossing: Crossing, other: Crossing) -> Bool {
   others < own or (others == own and other.kind == :departure and crossing.kind == :arrival)
 }
 
-// Whether all of its date's crossings have times, and it comes after a marked one of that date, or
-// after one of the next.
-pub spec fn is_mark_supplied(crossing: Crossing, all: [Crossing]) -> Bool {
+spec fn is_timed(day: Int, all: [Crossing]) -> Bool {
+  every crossing in all {
+    crossing.date.day_number() != day or crossing.moment() is not none
+  }
+}
+
+// Whether a crossing shows that she has already seen the date after `day`.
+spec fn shows_end_of(crossing: Crossing, day: Int) -> Bool {
+  own = crossing.date.day_number()
+  own == day + 1 or (own == day and crossing.date_went_back)
+}
+
+spec fn is_mark_supplied(crossing: Crossing, all: [Crossing]) -> Bool {
   day = crossing.date.day_number()
-  (every other in all { other.date.day_number() != day or other.moment() is not none })
-    and any other in all {
-      comes_after(crossing, other)
-        and (other.date.day_number() == day + 1
-          or (other.date.day_number() == day and other.date_went_back))
-    }
+  is_timed(day, all)
+    and any other in all { shows_end_of(other, day) and comes_after(crossing, other) }
+}
+
+spec fn as_read(crossing: Crossing, all: [Crossing]) -> Crossing {
+  Crossing {
+    ..crossing,
+    date_went_back: crossing.date_went_back or is_mark_supplied(crossing, all),
+  }
 }
 
 // Whether `fewer` is `all`, but for some marks that its times supply.
@@ -27,4 +80,17 @@ pub spec fn lacks_only_supplied_marks(fewer: [Crossing], all: [Crossing]) -> Boo
       or (all[i] == Crossing { ..crossing, date_went_back: true }
         and is_mark_supplied(crossing, fewer))
   }
+}
+
+pub proof fn can_be_left_out(fewer: [Crossing], all: [Crossing]) {
+  require lacks_only_supplied_marks(fewer, all)
+  claim supplied(fewer) == supplied(all)
+}
+
+pub proof fn ignore_order_of_posting(one: [Crossing], other: [Crossing]) {
+  require is_permutation(one, other)
+  claim is_permutation(supplied(one), supplied(other))
+
+  map_same(other, crossing => as_read(crossing, one), crossing => as_read(crossing, other))
+  permutation_map(one, other, crossing => as_read(crossing, one))
 }

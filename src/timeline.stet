@@ -38,14 +38,16 @@ pub fn rebuild(crossings: [Crossing]) -> List<Period> {
 
 pub proof fn order_of_posting_is_ignored(one: [Crossing], other: [Crossing]) {
   require is_permutation(one, other)
-  claim rebuild(one) == rebuild(other)
+  claim if rebuild(one) returns periods and rebuild(other) returns others { periods == others }
 
   travel_order.steps_ignore_order_of_posting(one, other)
 }
 
 pub proof fn supplied_marks_can_be_left_out(fewer: [Crossing], all: [Crossing]) {
   require marks.lacks_only_supplied_marks(fewer, all)
-  claim rebuild(fewer) == rebuild(all)
+  claim if rebuild(fewer) returns periods and rebuild(all) returns others { periods == others }
+
+  marks.can_be_left_out(fewer, all)
 }
 
 fn periods_of(steps: [Step]) -> List<Period> {

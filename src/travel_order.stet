@@ -7,6 +7,7 @@
 // A gap may hide more than the fewest, so next to one it also has to be plain from the day itself.
 import ./country { Country }
 import ./crossing { Crossing, Kind, fewest_missing }
+import ./marks
 import ./travel_day { TravelDay }
 
 // A step that a night follows is in doubt if a crossing is missing there, or if another order may
@@ -20,7 +21,9 @@ pub fn Step.location(self) -> Country? {
   if @crossing.kind == :arrival and not @is_in_doubt { @crossing.country } else { none }
 }
 
-pub fn steps_of(crossings: [Crossing]) -> List<Step> { steps_of_sorted(by_day(crossings)) }
+pub fn steps_of(crossings: [Crossing]) -> List<Step> {
+  steps_of_sorted(by_day(marks.supplied(crossings)))
+}
 
 // The key covers every field, so that the order of posting can't matter.
 fn by_day(crossings: [Crossing]) -> List<Crossing> {
@@ -31,8 +34,15 @@ fn by_day(crossings: [Crossing]) -> List<Crossing> {
 
 pub proof fn steps_ignore_order_of_posting(one: [Crossing], other: [Crossing]) {
   require is_permutation(one, other)
+  claim if steps_of(one) returns steps and steps_of(other) returns others { steps == others }
+
+  marks.ignore_order_of_posting(one, other)
+  days_ignore_order(marks.supplied(one), marks.supplied(other))
+}
+
+proof fn days_ignore_order(one: [Crossing], other: [Crossing]) {
+  require is_permutation(one, other)
   claim by_day(one) == by_day(other)
-  claim steps_of(one) == steps_of(other)
 
   prove every crossing in one { crossing.time != "" }  // So the key tells a time from none.
 }
@@ -52,7 +62,7 @@ fn is_timed(same_day: [Crossing]) -> Bool { same_day.all(crossing => crossing.ti
 // The positions of a day's crossings in the order of their times, or none if the day isn't timed.
 fn order_by_time(same_day: [Crossing]) -> List<Int>? {
   if not is_timed(same_day) { return none }
-  keys = same_day.map(it => (it.moment() else panic("the day is timed"), it.kind == :arrival))
+  keys = same_day.map(it => it.time_key() else panic("the day is timed"))
   List.filled_by(same_day.size, position => position).sorted_by(position => keys[position])
 }
 
