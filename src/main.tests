@@ -1314,3 +1314,38 @@ test "driving west into the date before needs no mark" {
       == "LT 33, PL 334, other 0, arrival 365, both 365, departure 365, neither 365"
   })
 }
+
+fn unknown_name_in(reply: Reply) -> Text {
+  expect refusal_in(reply) == "400 unknown_name"
+  reply.text_at("field")
+}
+
+test "a misspelled query is refused, and isn't answered with another report" {
+  with_server(() => {
+    post_all([
+      crossing_json("arrival", "TH", "2022-01-01"),
+      crossing_json("departure", "TH", "2025-09-01"),
+      crossing_json("arrival", "GB", "2025-09-01"),
+      crossing_json("departure", "GB", "2026-03-20"),
+      crossing_json("arrival", "TH", "2026-03-20"),
+    ])
+
+    (owner, accountant) = (client("owner"), client("accountant"))
+    expect totals_in(owner.get("/years/2025?starts=04-06")).starts_with("GB 201,")
+    expect totals_in(owner.get("/years/2025?")).starts_with("GB 122,")
+    for path in ["/years/2025?start=04-06", "/years/2025?start"] {
+      expect unknown_name_in(owner.get(path)) == "start"
+      expect unknown_name_in(accountant.get(path)) == "start"
+    }
+
+    expect unknown_name_in(owner.get("/totals?date=2026-03-19")) == "date"
+    expect accountant.get("/totals?date=2026-03-19").status() == 403
+    expect unknown_name_in(owner.get("/stays?country=GB")) == "country"
+
+    departure = crossing_json("departure", "TH", "2026-04-01")
+    expect unknown_name_in(owner.post("/crossings?date_went_back=true", departure))
+      == "date_went_back"
+    expect crossing_count() == 5
+    expect anonymous().get("/healthz?x=1").status() == 200
+  })
+}
