@@ -1349,3 +1349,45 @@ test "a misspelled query is refused, and isn't answered with another report" {
     expect anonymous().get("/healthz?x=1").status() == 200
   })
 }
+
+fn names_taken_by(method: Str, path: Str) -> List<Text> {
+  if method != "GET" { return [] }
+  if path == "/crossings" { return ["from", "limit"] }
+  if path == "/totals" { return ["on"] }
+  if path.starts_with("/years/") { ["starts"] } else { [] }
+}
+
+fn all_that_is_stored() -> List<Text> {
+  ["/crossings", "/limits"].map(path => client("owner").get(path).body)
+}
+
+test "every route refuses each query name that it doesn't take, once it has admitted the caller" {
+  name = each("from", "limit", "on", "starts", "Starts", "year", "id", "name", "two words", "é")
+  value = each("", "=", "=1")
+  with_server(() => {
+    expect put_limit("britain", britain.replace("15", "45")).status() == 201
+    id = arrive("EE", "2027-01-01").text_at("id")
+    stored = all_that_is_stored()
+    for (method, path, body, listed_roles) in every_route(id) {
+      if names_taken_by(method, path).has(name) { continue }
+      target = "{path}{if path.contains("?") { "&" } else { "?" }}{name.percent_encode()}{value}"
+      roles = if path.starts_with("/years/") {
+        "owner adviser accountant"
+      } else {
+        listed_roles[..]
+      }
+
+      expect anonymous().call(method, target, body).status() == 401
+      for caller in ["guest", "accountant", "adviser", "owner"] {
+        reply = client(caller).call(method, target, body)
+        expect if roles.contains(caller) {
+          unknown_name_in(reply) == name
+        } else {
+          reply.status() == 403
+        }
+      }
+    }
+
+    expect all_that_is_stored() == stored
+  })
+}
