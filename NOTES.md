@@ -68,8 +68,11 @@ These fill in the rest:
 - Today is the date in UTC, or her latest crossing's if that's later. It counts as if she stays on.
 - A year's total for a country counts any part of a day, and only countries with a known stay that
   year are listed. Its total for a limit follows that limit's partial days, whatever its window.
-- A year's report is refused for a bad `starts` first, then for one that the caller may not use, and
-  then because the year hasn't begun. Whatever their start, only the years named 1900 to 2199 have one.
+- A caller who may not use a route is refused first, and that includes a token with no role. A query's
+  first unknown name comes next, ahead of anything else that's wrong with the path, query or body.
+- After those, a year's report is refused for a bad `starts`, then for one that the caller may not
+  use, and then because the year hasn't begun. Whatever their start, only the years named 1900 to 2199
+  have one.
 - A trip may begin on or after the date of her last crossing, even if that's past. Each stay begins
   no more than a day before the previous one ends, and days between stays are a gap, as above.
   Its days run from its earliest arrival to its latest departure.

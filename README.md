@@ -57,6 +57,8 @@ She never posted her departure from Germany, so the trip isn't reported as fitti
 | `GET /years/:year?starts=` | owner, adviser | The same for a tax year that starts on another day |
 | `GET /healthz` | anyone | Says whether the server is up |
 
+- **A query name that a route doesn't take** gets 400 `unknown_name`, with that name as its `field`,
+  and nothing is saved. Only `/healthz` ignores its query.
 - **Countries** are ISO 3166 codes, with `XK` for Kosovo. Post a journey of two nights or more, such
   as a cruise, as a stay in `XZ` (international waters and airspace), or it will be a gap.
 - **Date a land crossing by when you passed the border,** and not by your ticket. A night's journey
@@ -255,6 +257,6 @@ Only tested:
 - Which crossings a gap is said to lack, and which date is today. That a report covers the year
   that was asked for, up to today.
 - The routes: that each passes the stored data to the proved code and sends its answer, which role a
-  token has, who may read each route, and that no reply lets the accountant tell apart two records
-  with the same yearly totals.
+  token has, who may read each route, which query names it refuses, and that no reply lets the
+  accountant tell apart two records with the same yearly totals.
 - That accepted crossings, limits and removals survive crashes, power cuts and disk faults.

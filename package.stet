@@ -6,7 +6,8 @@ limits src/main.stet
   may read $BACKUP_SENT
   // `including` lets an operator link a subfolder to another disk, which they name in MORE_DATA.
   may edit ($DATA or data) including $MORE_DATA
-  // Every other route has to name its roles, so that a new one isn't open to the accountant.
-  only src/routes/years may use http.SignedIn.admit, http.Anyone.admit
+  // Every route has to name its roles, so that a new one isn't open to the accountant, and refuses
+  // a query's unknown names.
+  nobody may use http.SignedIn.admit, http.Anyone.admit
   // No change is let off the proofs in State.rules.
   nobody may use saved_state.Tx.skip_proof

@@ -1332,6 +1332,7 @@ test "a misspelled query is refused, and isn't answered with another report" {
 
     (owner, accountant) = (client("owner"), client("accountant"))
     expect totals_in(owner.get("/years/2025?starts=04-06")).starts_with("GB 201,")
+    expect totals_in(owner.get("/years/2025?st%61rts=04-06&")).starts_with("GB 201,")
     expect totals_in(owner.get("/years/2025?")).starts_with("GB 122,")
     for path in ["/years/2025?start=04-06", "/years/2025?start"] {
       expect unknown_name_in(owner.get(path)) == "start"

@@ -3,8 +3,8 @@
 import error
 import time
 import server/http { Request, SignedIn }
-import server/verbs { Verbs }
-import /src/access { Role }
+import server/verbs { NoDatabase, Verbs }
+import /src/access { Asked, Role }
 import /src/calendar { Year, YearStart, january_1 }
 import /src/state { database }
 import /src/year_totals { YearTotals }
@@ -13,13 +13,25 @@ pub fn add_routes(edit router: http.Router<Text>) { router.read("GET /years/:yea
 
 data Wanted is http.Query { starts: YearStart? }
 
+// This is private, so that no other route can be opened to the accountant with it.
+check AnyRole { id: Text }
+
+AnyRole is verbs.Caller<Text> {
+  checks = ["has a role"]
+
+  fn admit(take by: SignedIn<Text>, given: Asked, edit _tx: NoDatabase) -> AnyRole {
+    access.admit_to<Wanted>(by, Role.all, given)
+    AnyRole { id: by.id }
+  }
+}
+
 // Years that start a day apart differ by one date at each end. So an accountant who could choose
 // the start could subtract their totals, and learn where she was on each date.
 fn roles_that_see(starts: YearStart) -> List<Role> {
   if starts == january_1 { Role.all } else { [:owner, :adviser] }
 }
 
-fn show(caller: SignedIn<Text>, request: Request, year: Year, wanted: Wanted) -> YearTotals {
+fn show(caller: AnyRole, request: Request, year: Year, wanted: Wanted) -> YearTotals {
   // The accountant is only given totals that begin on January 1.
   claim before YearTotals.new(_, _, _, _, first, _) {
     caller.id != Role.accountant.name or first == time.Date { year, month: 1, day: 1 }.day_number()
