@@ -1392,3 +1392,49 @@ test "every route refuses each query name that it doesn't take, once it has admi
     expect all_that_is_stored() == stored
   })
 }
+
+// She has lived in Poland, and leaves at 23:30 for Lithuania, where it's an hour later.
+fn after_driving_east(arriving_at: Str, scene: fn()) {
+  with_server(() => {
+    put_each_way(["PL", "LT"], 90)
+    post_all([
+      crossing_json("arrival", "PL", "2025-06-01"),
+      timed_json("departure", "PL", "2026-02-01", "23:30+01:00"),
+      timed_json("arrival", "LT", "2026-02-02", arriving_at),
+    ])
+
+    scene()
+  })
+}
+
+test "driving east into the next date loses no day in a group that has both countries" {
+  after_driving_east("00:30+02:00", () => {
+    expect totals_in(year_2026())
+      == "LT 333, PL 32, other 0, arrival 365, both 365, departure 365, neither 365"
+    expect later_gaps().is_empty()
+    expect client("owner").get("/stays").json_at("stays")
+      == `[{"country":"PL","from":"2025-06-01","to":"2026-02-01"},{"country":"LT","from":"2026-02-02","to":null}]`
+
+    for name in ["both", "departure", "neither"] {
+      expect client("adviser").delete("/limits/{name}").status() == 204
+    }
+
+    expect outcome_in(check_trip("LT", "2026-03-01", "2026-04-02")) == "exceeds 91 from 2026-04-01"
+    expect longest("LT", from: "2026-03-01").text_at("departure") == "2026-04-01"
+  })
+}
+
+test "a limit on just one of those countries has that drive's dates as travel days" {
+  after_driving_east("00:30+02:00", () => {
+    _ = put_limit("arrival", limit_json("PL", 90, "arrival"))
+    _ = put_limit("departure", limit_json("LT", 90, "departure"))
+    expect totals_in(year_2026()).contains("arrival 31, both 365, departure 332")
+  })
+}
+
+test "a journey that takes any time is still spent in no country" {
+  arriving_at = each("06:30+02:00", "00:31+02:00")
+  after_driving_east(arriving_at, () => {
+    expect totals_in(year_2026()).ends_with("arrival 364, both 365, departure 364, neither 363")
+  })
+}
