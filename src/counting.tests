@@ -71,8 +71,9 @@ test "a gap before a date that went back also covers a crossing that's missing l
 
 fn Travels.expect_exact_counts(self) {
   periods = timeline.rebuild(@crossings)
+  travels = @as_read(_ => false)
   for partial_days in PartialDays.all {
-    real = @real_count(partial_days, 2, @today())
+    real = travels.real_count(partial_days, 2, @today())
     expect count(periods, baltic(partial_days), 2, @today()) == Count { min: real, max: real }
   }
 }
@@ -90,11 +91,12 @@ fn Travels.posted(self, is_forgotten: fn(Int) -> Bool) -> List<Crossing> {
 // This looks at each date, since in a total, a day to spare would hide one that's left out.
 fn Travels.expect_within_bounds(self, is_forgotten: fn(Int) -> Bool) {
   periods = timeline.rebuild(@posted(is_forgotten))
+  travels = @as_read(is_forgotten)
   for partial_days in PartialDays.all {
     lowest = running_totals(periods, baltic(partial_days), :minimum, 1, @today())
     highest = running_totals(periods, baltic(partial_days), :maximum, 1, @today())
     for day in 1..=@today() {
-      real = @real_count(partial_days, day, day)
+      real = travels.real_count(partial_days, day, day)
       expect lowest[day] - lowest[day - 1] <= real <= highest[day] - highest[day - 1]
     }
   }

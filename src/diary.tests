@@ -2,6 +2,7 @@
 import time
 import ./counting { PartialDays }
 import ./crossing { Crossing, Kind }
+import ./plain_order
 
 const world = ["EE", "LV", "GB", "US"]
 
@@ -31,6 +32,9 @@ type Page {
   began_in: List<Text> = [],
   ended_in: List<Text> = [],
   spent_in: List<Text> = [],  // from its beginning to its end, without a crossing
+
+  // Where she stepped over a border into the next date, as the positions of those departures.
+  ended_by: List<Int> = [],
 }
 
 pub type Travels {
@@ -109,6 +113,7 @@ fn Travels.cross(edit self, hop: Hop, half_days: Int) {
   @now += half_days
   @here = (@here + hop) % world.size
   @arrived_on = @date()
+  if half_days == 0 and @arrived_on > left_on { @diary[left_on].ended_by.push(@crossings.size - 1) }
   if @arrived_on > left_on + 1 {  // README.md asks for a longer journey to be posted like this.
     @note(:arrival, "XZ", left_at)
     @note(:departure, "XZ", @clock())
@@ -163,23 +168,41 @@ pub fn Travels.unmarked(self, is_left_out: fn(Int) -> Bool) -> Travels {
   travels
 }
 
+// The same travels, with the crossings that she remembers as they're meant to be read.
+pub fn Travels.as_read(self, is_forgotten: fn(Int) -> Bool) -> Travels {
+  var travels = copy self
+  kept = List.filled_by(@crossings.size, index => index).filter(index => not is_forgotten(index))
+  for position, crossing in plain_order.as_read(kept.map(index => @crossings[index])) {
+    travels.crossings[kept[position]] = crossing
+  }
+
+  travels
+}
+
 // The latest date that she has seen.
 pub fn Travels.today(self) -> Int { @diary.size - 1 }
 
 fn is_baltic(place: Str) -> Bool { place == "EE" or place == "LV" }
 fn has_baltic(places: [Text]) -> Bool { places.any(place => is_baltic(place)) }
 
+// Without times, a step from one of them into the other is taken for a night's journey.
+fn Travels.ends_on_baltic_border(self, day: Int) -> Bool {
+  @diary[day].ended_by.any(index => {
+    @crossings[index..index + 2].all(it => is_baltic(it.country) and it.time is not none)
+  })
+}
+
 // Whether a day counts as spent in Estonia or Latvia.
 pub fn Travels.counts(self, day: Int, partial_days: PartialDays) -> Bool {
   page = @diary[day]
+  began_there = has_baltic(page.began_in) or (day > 0 and @ends_on_baltic_border(day - 1))
+  ended_there = has_baltic(page.ended_in) or @ends_on_baltic_border(day)
   match partial_days {
     :both => has_baltic(page.places)
-    :arrival => has_baltic(page.ended_in)
-    :departure => has_baltic(page.began_in)
+    :arrival => ended_there
+    :departure => began_there
     :neither => has_baltic(page.spent_in)
-      or (has_baltic(page.began_in)
-        and has_baltic(page.ended_in)
-        and page.places.all(it => is_baltic(it)))
+      or (began_there and ended_there and page.places.all(it => is_baltic(it)))
   }
 }
 

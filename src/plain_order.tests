@@ -52,8 +52,17 @@ fn is_earlier(one: Crossing, other: Crossing) -> Bool {
     or (moment_of(one) == moment_of(other) and one.kind == :departure and other.kind == :arrival)
 }
 
-// The crossings with the marks that their times supply.
+// The crossings with the marks that their times supply, and with no times on a day that lacks one.
 pub fn as_read(posted: [Crossing]) -> List<Crossing> {
+  if posted.all(it => it.time is none) { return copy posted }  // This saves the largest tests time.
+  marked = with_supplied_marks(posted)
+  marked.map(it => Crossing {
+    ..it,
+    time: if is_on_timed_day(it, marked) { it.time } else { none },
+  })
+}
+
+fn with_supplied_marks(posted: [Crossing]) -> List<Crossing> {
   posted.map(crossing => {
     same_date = posted.filter(it => it.date == crossing.date)
     next_date = posted.filter(it => it.date.day_number() == crossing.date.day_number() + 1)
