@@ -40,7 +40,8 @@ The owner has decided these:
   date. After the trip she's nowhere that counts. A plan may be dated in the past.
 - A day of a trip is tested against each limit that it might count toward, and no others. So a limit
   that's already exceeded doesn't stop a trip to somewhere else.
-- A night's journey is spent in no country, even between two of one group.
+- A night's journey is spent in no country, even between two of one group. A timed one that takes no
+  time has no night.
 - The adviser sees all that the owner sees.
 - The accountant sees the current year, though one who asks every day can tell where she is.
 - A date goes back by one at most, which is all that the mark and a gap's extra day allow for. Two
@@ -61,6 +62,8 @@ These fill in the rest:
   next to a gap, if a stop or a day trip on such a date leaves it open where she spent it, even if
   the date on the night's other side is fully timed. One forgotten move can thus make several gaps,
   and some of the crossings that they list never happened.
+- A date is fully timed if all the crossings that are put in order on it have times, so one whose date
+  went back belongs to the next. Only the marks that times supply go by the date that a crossing carries.
 - A crossing whose date went back has to follow one on the next date, or there's a gap before it.
 - A crossing with no time may be posted twice, since she can cross a border twice in a day.
 - A crossing, or the date of a total, is refused until that date has begun somewhere on Earth. A

@@ -63,6 +63,11 @@ She never posted her departure from Germany, so the trip isn't reported as fitti
   as a cruise, as a stay in `XZ` (international waters and airspace), or it will be a gap.
 - **Date a land crossing by when you passed the border,** and not by your ticket. A night's journey
   is spent in no country, even between two of one group, so a night train's dates would lose a night.
+- **Give both sides of a land border the same moment,** such as leaving PL at `23:30+01:00` and
+  entering LT on the next date at `00:30+02:00`. If both dates are fully timed, a limit that has both
+  countries then has you in its group when the first date ends and when the second begins. If the
+  times are even a minute apart, or missing, it's a night's journey. A plan has no times, so the same
+  goes for its stays.
 - **If a crossing came after one that's dated a day later,** as on a flight east over the date line,
   post it with `"date_went_back": true`, unless times show that (see "When the date goes back").
   It's put in order with the next date's crossings.
@@ -236,7 +241,8 @@ Proved, for any crossings:
 - No stay is made up. Once the crossings are in order, a stay runs from an arrival to the departure
   that follows it, is still open, or is just the date of a crossing in that country.
 - No time is left out. Between two crossings there's a stay or a gap, unless they're a departure and
-  then an arrival by the next date.
+  then an arrival by the next date. Where that journey takes no time and ends on the next date, its
+  midnight is in a gap, or on a border between just those two countries. No other border is made up.
 
 Proved for every route, trusting the store's own code, and checked again on every write: only the
 owner changes crossings, and only the adviser changes limits. The caps on how many are stored are

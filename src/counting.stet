@@ -86,7 +86,7 @@ pub fn MarkedDays.running_totals_with(self, added: [Period]) -> List<Int> {
       describes(presence, @periods + added[..done], @rule, @bound, @first + i)
     }
 
-    mark(edit days, @first, period, @rule.includes(period.place, @bound))
+    mark(edit days, @first, period, @rule.side_of(period.place, @bound))
   }
 
   totals_of(days, @rule.partial_days)
@@ -150,19 +150,19 @@ fn presence_by_day(
       describes(presence, periods[..done], rule, bound, first + i)
     }
 
-    mark(edit days, first, period, rule.includes(period.place, bound))
+    mark(edit days, first, period, rule.side_of(period.place, bound))
   }
 
   days
 }
 
 // Adds a period to the days that it touches. `days[0]` is the day `first`.
-fn mark(edit days: List<Presence>, first: Int, period: Period, is_inside: Bool) {
+fn mark(edit days: List<Presence>, first: Int, period: Period, side: Side) {
   claim days.size == (old days).size
   claim every i, before in old days {
     days[i]
       == if period.earliest_day() <= first + i <= period.latest_day() {
-        before.with_period(period, is_inside, first + i)
+        before.with_period(period, side, first + i)
       } else {
         before
       }
@@ -171,25 +171,32 @@ fn mark(edit days: List<Presence>, first: Int, period: Period, is_inside: Bool) 
   start = max(period.earliest_day() - first, 0)
   end = min(period.latest_day() - first + 1, days.size)
   for index in start..end {
-    days[index] = days[index].with_period(period, is_inside, first + index)
+    days[index] = days[index].with_period(period, side, first + index)
   }
 }
 
-fn Presence.with_period(self, period: Period, is_inside: Bool, day: Int) -> Presence {
-  if not is_inside { return Presence { ..self, also_elsewhere: true } }
-
-  Presence {
-    ..self,
-    at_all: true,
-    at_start: @at_start or period.earliest_day() < day,
-    at_end: @at_end or day < period.latest_day(),
-    without_crossing: @without_crossing or period.earliest_day() < day < period.latest_day(),
+fn Presence.with_period(self, period: Period, side: Side, day: Int) -> Presence {
+  match side {
+    :inside => Presence {
+      ..self,
+      at_all: true,
+      at_start: @at_start or period.earliest_day() < day,
+      at_end: @at_end or day < period.latest_day(),
+      without_crossing: @without_crossing or period.earliest_day() < day < period.latest_day(),
+    }
+    :outside => Presence { ..self, also_elsewhere: true }
+    :edge => self
   }
 }
 
-fn Rule.includes(self, place: Place, bound: Bound) -> Bool {
+// Where a period is, as seen from a rule's countries. A border that isn't between two of them is
+// only an edge, since she spends no time there.
+type Side = inside | outside | edge
+
+fn Rule.side_of(self, place: Place, bound: Bound) -> Side {
   match place {
-    :stay(country) => @countries.has(country)
-    :gap(_) => bound == :maximum
+    :stay(country) => if @countries.has(country) { :inside } else { :outside }
+    :border(it) => if @countries.has(it.from) and @countries.has(it.to) { :inside } else { :edge }
+    :gap(_) => if bound == :maximum { :inside } else { :outside }
   }
 }

@@ -35,6 +35,12 @@ test "a night on a journey is in no country" {
   expect counts_of("+EE:-1 -EE:10 +LV:11") == "30 29 29 28"
 }
 
+test "a border into the next date is in the group only if both of its countries are" {
+  expect counts_of("+EE:-1 -EE:10@23:30+01:00 +LV:11@00:30+02:00") == "30 30 30 30"
+  expect counts_of("+EE:-1 -EE:10@23:30+01:00 +FI:11@00:30+02:00") == "10 9 10 9"
+  expect counts_of("+FI:-1 -FI:10@23:30+01:00 +LV:11@00:30+02:00") == "20 20 19 19"
+}
+
 test "a date that she lived through twice counts once" {
   expect counts_of("+EE:-1 -EE:10 +LV<9") == "30 30 30 30"
   expect counts_of("+EE:-1 -EE:10 +US<9") == "10 9 10 9"
@@ -157,7 +163,7 @@ test "with many crossings forgotten, the real count is within the bounds" (visit
 // Forgotten crossings leave no trace if those on each side of them join up, or if the rest have an
 // order with fewer missing than the real one. No service could tell that from forgetting less.
 fn Travels.leaves_a_trace(self, forgotten: [Int]) -> Bool {
-  posted = @posted(index => forgotten.has(index))
+  posted = plain_order.as_read(@posted(index => forgotten.has(index)))
   for index in forgotten {
     next = index - Set.of(forgotten).count(other => other < index)
     if next > 0 and missing_between(posted[next - 1], posted.get(next)) == 0 { return false }

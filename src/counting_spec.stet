@@ -3,17 +3,26 @@ import ./counting { Bound, Rule }
 import ./timeline { Period }
 
 pub spec fn is_inside(period: Period, rule: Rule, bound: Bound) -> Bool {
-  if period.place is :stay(country) { rule.countries.has(country) } else { bound == :maximum }
+  match period.place {
+    :stay(country) => rule.countries.has(country)
+    :border(border) => rule.countries.has(border.from) and rule.countries.has(border.to)
+    :gap(_) => bound == :maximum
+  }
+}
+
+// A border takes no time, so she isn't anywhere else while she's on one.
+spec fn is_outside(period: Period, rule: Rule, bound: Bound) -> Bool {
+  period.place is not :border(_) and not is_inside(period, rule, bound)
 }
 
 // In a gap, a crossing may have taken her back to the date before.
 spec fn begins(period: Period) -> Int {
-  if period.place is :stay(_) { period.first } else { period.first - 1 }
+  if period.place is :gap(_) { period.first - 1 } else { period.first }
 }
 
 // Or it may have brought her back from the date after.
 spec fn ends(period: Period) -> Int {
-  if period.place is :stay(_) { period.last } else { period.last + 1 }
+  if period.place is :gap(_) { period.last + 1 } else { period.last }
 }
 
 // Whether one period in the rule's countries reaches from `first` to `last`.
@@ -25,7 +34,7 @@ pub spec fn spans(periods: [Period], rule: Rule, bound: Bound, first: Int, last:
 
 pub spec fn was_elsewhere(periods: [Period], rule: Rule, bound: Bound, day: Int) -> Bool {
   any period in periods {
-    not is_inside(period, rule, bound) and begins(period) <= day <= ends(period)
+    is_outside(period, rule, bound) and begins(period) <= day <= ends(period)
   }
 }
 

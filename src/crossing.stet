@@ -27,6 +27,9 @@ pub fn Crossing.moment(self) -> Moment? {
   @date.start_of_day() + elapsed
 }
 
+// It's none unless both have times.
+pub fn Crossing.time_until(self, next: Crossing) -> Duration? { try next.moment() - try @moment() }
+
 // Sorts timed crossings by their moments, with a departure before an arrival at the same one.
 pub type TimeKey = (Moment, Bool)
 

@@ -1,6 +1,6 @@
 // A short way for tests to write crossings. "+EE:1 -EE:5" is an arrival in Estonia on day 1, and a
 // departure from it on day 5. In "+US<4", the date has gone back to day 4. "+EE:1@08" is at 08:00
-// in UTC.
+// in UTC, and "+EE:1@08:30+02:00" has its whole time.
 import time
 import ./calendar { Day }
 import ./country { Country }
@@ -14,7 +14,7 @@ pub fn crossings_of(text: Str) -> List<Crossing> {
       kind: if word.starts_with("+") { :arrival } else { :departure },
       country: word[1..3],
       date: time.Date.from_day_number(day.to_int() else panic("a crossing needs a day")),
-      time: hour.map(it => "{it}:00+00:00"),
+      time: hour.map(it => if it.size == 2 { "{it}:00+00:00" } else { "{it}" }),
       date_went_back: word[3] == '<',
     }
   })

@@ -11,11 +11,15 @@ import ./travel_order { Step }
 pub data Missing { kind: Kind, country: Country? }
 pub Missing is Json { writes_null = true }
 
+// She stepped from one country into another where it was already the next date.
+pub data Border { from: Country, to: Country } where from != to
+
 // In a gap she may have been anywhere.
-pub type Place = stay(Country) | gap(List<Missing>)
+pub type Place = stay(Country) | border(Border) | gap(List<Missing>)
 
 // A period begins partway through its first day and ends partway through its last, so neighbors
-// usually share a date. A journey between two countries belongs to no period.
+// usually share a date. A journey between two countries belongs to no period, unless it takes no
+// time and ends on the next date. That's a border, and it holds the midnight between the two.
 pub data Period { place: Place, first: Day, last: Day }
 
 // A forgotten crossing may have taken her back a date, so a gap can reach a day beyond each end.
@@ -86,9 +90,17 @@ fn periods_between(before: Step?, after: Crossing?) -> List<Period> {
   is_joined = if after is some(next) { step.leads_to(next) } else { step.location() is not none }
   if not is_joined { return gap_between(step.crossing, after) }
 
-  country = step.location() else return []  // She was on a journey.
+  from = step.crossing
+  if from.kind == :departure and after is some(arrival) { return journey_between(from, arrival) }
+
   last = after?.date.day_number() else distant_future
-  [Period.between(:stay(country), step.crossing.date.day_number(), last)]
+  [Period.between(:stay(from.country), from.date.day_number(), last)]
+}
+
+fn journey_between(departure: Crossing, arrival: Crossing) -> List<Period> {
+  (first, last) = (departure.date.day_number(), arrival.date.day_number())
+  if last != first + 1 or departure.time_until(arrival) != 0s { return [] }
+  [Period { place: :border(Border { from: departure.country, to: arrival.country }), first, last }]
 }
 
 // A crossing that has lost its partner still shows where she was on its own date, so the gap comes

@@ -2,10 +2,12 @@ import random
 import time
 import ./notation { crossings_of }
 
-// Writes a stay as "EE:1..5", and a gap as "(-EE +??):5..9", with the crossings that it lacks.
+// Writes a stay as "EE:1..5", a border as "EE>LV:5..6", and a gap as "(-EE +??):5..9", with the
+// crossings that it lacks.
 fn describe(period: Period) -> Text {
   place = match period.place {
     :stay(country) => "{country}"
+    :border(border) => "{border.from}>{border.to}"
     :gap(missing) => "({missing.map(describe_missing).join(" ")})"
   }
 
@@ -152,6 +154,22 @@ test "a gap within a timed day casts no doubt on the nights beside it" {
 test "a day without times still casts doubt on the night that it shares with a timed one" {
   expect rebuilt("+GB:0@08 +GB:5 -GB:5 +EE:5").starts_with("():..0 GB:0..0 (-GB +GB):0..5")
   expect rebuilt("+EE:0 +GB:2 -GB:2 +LV:3@08").ends_with("GB:2..2 (+?? -??):2..3 LV:3..")
+}
+
+const leaving_poland = "+PL:0 -PL:5@23:30+01:00"
+
+test "a border holds the midnight between two dates only if their times are at one moment" {
+  expect rebuilt("{leaving_poland} +LT:6@00:30+02:00") == "():..0 PL:0..5 PL>LT:5..6 LT:6.."
+  for arrival in [
+    "+LT:6@00:31+02:00",
+    "+LT:6",
+    "+LT:6@00:30+02:00 -LT:6 +LV:6",
+    "+LT:6@00:30+02:00 -PL:5 +DE:5 -DE:5 +PL:5",
+    "+DE:5@23:30+01:00",
+    "+PL:6@00:30+02:00",
+  ] {
+    expect not rebuilt("{leaving_poland} {arrival}").contains(">")
+  }
 }
 
 // With few countries and days, these often share both.

@@ -6,13 +6,15 @@ import ./timeline { Period }
 import ./travel_order { Step }
 
 // The time from one crossing to the next is all in a gap, unless they join up beyond doubt as a
-// stay or a night's journey. That goes for the time before the first and after the last too.
+// stay, a border or a night's journey. That goes for the time before the first and after the last
+// too.
 pub spec fn accounts_for(periods: [Period], before: Step?, after: Crossing?) -> Bool {
   first = before?.crossing.date.day_number() else distant_past
   last = after?.date.day_number() else distant_future
-  is_journey(before, after) or any period in periods {
+  (is_journey(before, after) and not skips_a_night(before, after)) or any period in periods {
     is_explained = match period.place {
       :stay(country) => is_stay(before, after) and before?.crossing.country == country
+      :border(_) => is_border(period, before, after)
       :gap(_) => true
     }
 
@@ -40,6 +42,23 @@ spec fn is_journey(before: Step?, after: Crossing?) -> Bool {
     and next.date.day_number() <= step.crossing.date.day_number() + 1
 }
 
+// Whether they're at the same moment, though the second is on the next date.
+spec fn skips_a_night(before: Step?, after: Crossing?) -> Bool {
+  from = before?.crossing else return false
+  to = after else return false
+  from.moment() is not none
+    and to.moment() == from.moment()
+    and to.date.day_number() == from.date.day_number() + 1
+}
+
+spec fn is_border(period: Period, before: Step?, after: Crossing?) -> Bool {
+  :border(border) = period.place else return false
+  is_journey(before, after)
+    and skips_a_night(before, after)
+    and (before?.crossing.country == border.from and after?.country == border.to)
+    and (before?.crossing.date.day_number() == period.first and period.last == period.first + 1)
+}
+
 spec fn runs_between(period: Period, arrival: Crossing?, departure: Crossing?) -> Bool {
   from = arrival else return false
   (one, other) = (from.date.day_number(), departure?.date.day_number() else distant_future)
@@ -50,10 +69,11 @@ spec fn is_date_of(period: Period, crossing: Crossing?) -> Bool {
   runs_between(period, crossing, crossing)
 }
 
-// Whether a period is a gap, or a stay that these crossings show. That runs from its arrival to its
-// departure, or is just one crossing's date.
+// Whether a period is a gap, or a border or a stay that these crossings show. A stay runs from its
+// arrival to its departure, or is just one crossing's date.
 pub spec fn is_shown_by(period: Period, before: Step?, after: Crossing?) -> Bool {
   period.place is :gap(_)
+    or is_border(period, before, after)
     or (is_stay(before, after) and runs_between(period, before?.crossing, after))
     or is_date_of(period, before?.crossing)
     or is_date_of(period, after)

@@ -59,6 +59,11 @@ fn steps_of_sorted(sorted: [Crossing]) -> List<Step> {
 
 fn is_timed(same_day: [Crossing]) -> Bool { same_day.all(crossing => crossing.time is not none) }
 
+// A day that lacks one time is read as if it had none.
+fn with_usable_times(same_day: [Crossing]) -> List<Crossing> {
+  if is_timed(same_day) { copy same_day } else { same_day.map(it => Crossing { ..it, time: none }) }
+}
+
 // The positions of a day's crossings in the order of their times, or none if the day isn't timed.
 fn order_by_time(same_day: [Crossing]) -> List<Int>? {
   if not is_timed(same_day) { return none }
@@ -201,7 +206,8 @@ fn can_be_first(first: Crossing, same_day: [Crossing]) -> Bool {
 
 fn outlooks_of(sorted: [Crossing]) -> List<Outlook> {
   var outlooks = List<Outlook>()
-  for same_day in reverse sorted.chunks_by(it => it.travel_day()) {
+  for posted in reverse sorted.chunks_by(it => it.travel_day()) {
+    same_day = with_usable_times(posted)
     if_last = same_day.map(last => match outlooks.last() {
       some(next) => least(next.missing_by_first(last))
       none => fewest_missing(last, none)
