@@ -1438,3 +1438,39 @@ test "a journey that takes any time is still spent in no country" {
     expect totals_in(year_2026()).ends_with("arrival 364, both 365, departure 364, neither 363")
   })
 }
+
+// She has lived in the US, and leaves at 22:30 on March 1 for Australia.
+fn after_flying_west(landing: Str, scene: fn()) {
+  with_server(() => {
+    expect put_limit("france", schengen.replace(`"DE",`, "")).status() == 201
+    post_all([
+      crossing_json("arrival", "US", "2025-01-01"),
+      timed_json("departure", "US", "2026-03-01", "22:30-08:00"),
+      landing,
+    ])
+
+    scene()
+  })
+}
+
+test "a timed flight of up to 24 hours joins up, though it lands two dates later" {
+  landing = timed_json("arrival", "AU", "2026-03-03", each("08:30+11:00", "17:30+11:00"))
+  after_flying_west(landing, () => {
+    expect later_gaps().is_empty()
+    expect totals_in(year_2026()) == "AU 304, US 60, other 0, france 0"
+    expect visit_in(longest("FR")) == "2026-04-01 to 2026-06-29, 90 days"
+  })
+}
+
+test "a longer flight, or one without a time, is still a gap" {
+  landing = each(
+    timed_json("arrival", "AU", "2026-03-03", "17:31+11:00"),
+    crossing_json("arrival", "AU", "2026-03-03"),
+  )
+
+  after_flying_west(landing, () => {
+    expect later_gaps().size == 1
+    expect later_gaps()[0].starts_with(`{"from":"2026-03-01","to":"2026-03-03",`)
+    expect longest("FR").int_at("days") == 85
+  })
+}
