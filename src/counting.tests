@@ -306,9 +306,10 @@ type Forgetting = List<Bool> where it.size >= 1
 test "with times, the real count is within the bounds however many crossings are forgotten" (
   moves: Moves,
   zones: Zones,
+  posts_xz: Bool,
   forgets: Forgetting,
 ) {
-  travels = Travels(moves, zones).with_times()
+  travels = Travels(moves, zones, posts_xz).with_times()
   travels.expect_exact_counts()
   travels.expect_within_bounds_unless_hidden(index => forgets[index % forgets.size])
 }
@@ -331,9 +332,10 @@ test "that holds for every way to make three timed moves, and forget any of thei
 test "with times, a full record gives the real count whichever marks are left out" (
   moves: Moves,
   zones: Zones,
+  posts_xz: Bool,
   forgets: Forgetting,
 ) {
-  travels = Travels(moves, zones).with_times()
+  travels = Travels(moves, zones, posts_xz).with_times()
   travels.unmarked(index => forgets[index % forgets.size]).expect_exact_counts()
 }
 

@@ -39,6 +39,7 @@ type Page {
 
 pub type Travels {
   zones: Zones,
+  posts_xz: Bool,  // for a night's journey that ends two dates later
   now: Int,
   here: Int = 0,
   arrived_on: Int = 0,
@@ -48,15 +49,15 @@ pub type Travels {
 }
 
 // She arrives in Estonia on day 0. The gap before that reaches day 1, so her moves begin on day 2.
-fn Travels.begin(moves: [Move], zones: Zones) -> Travels {
-  var travels = Travels { zones, now: zones[0] }
+fn Travels.begin(moves: [Move], zones: Zones, posts_xz: Bool = true) -> Travels {
+  var travels = Travels { zones, posts_xz, now: zones[0] }
   travels.note(:arrival, world[0], travels.clock())
   for move in [Move.sleep, :sleep] + moves { travels.make(move) }
   travels
 }
 
-pub fn Travels.new(moves: [Move], zones: Zones = [0; 4]) -> Travels {
-  var travels = Travels.begin(moves, zones)
+pub fn Travels.new(moves: [Move], zones: Zones = [0; 4], posts_xz: Bool = true) -> Travels {
+  var travels = Travels.begin(moves, zones, posts_xz)
   travels.stay_on()
   travels
 }
@@ -114,7 +115,7 @@ fn Travels.cross(edit self, hop: Hop, half_days: Int) {
   @here = (@here + hop) % world.size
   @arrived_on = @date()
   if half_days == 0 and @arrived_on > left_on { @diary[left_on].ended_by.push(@crossings.size - 1) }
-  if @arrived_on > left_on + 1 {  // README.md asks for a longer journey to be posted like this.
+  if @posts_xz and @arrived_on > left_on + 1 {  // Without times, README.md asks for this.
     @note(:arrival, "XZ", left_at)
     @note(:departure, "XZ", @clock())
     for edit page in @diary[left_on + 1..@arrived_on] { page.places.push("XZ") }

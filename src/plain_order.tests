@@ -20,7 +20,8 @@ pub fn missing_between(before: read Crossing?, after: read Crossing?) -> Int {
     }
     (some(:departure), some(:arrival)) => {
       nights = (after?.date.day_number() else 0) - (before?.date.day_number() else 0)
-      if is_same_country or nights > 1 or lacks_later_date { 2 } else { 0 }
+      is_too_long = nights > 2 or (nights == 2 and not is_within_24_hours(before, after))
+      if is_same_country or is_too_long or lacks_later_date { 2 } else { 0 }
     }
     else => if is_same_country { 3 } else { 1 }
   }
@@ -40,6 +41,12 @@ pub fn is_on_timed_day(crossing: Crossing, all: [Crossing]) -> Bool {
 fn moment_of(crossing: Crossing) -> Moment {
   at = crossing.time else panic("it has a time")
   time.parse("{crossing.date}T{at[..5]}:00{at[5..]}") else panic("that's RFC 3339")
+}
+
+fn is_within_24_hours(before: read Crossing?, after: read Crossing?) -> Bool {
+  (before is some(from) and from.time is not none)
+    and (after is some(to) and to.time is not none)
+    and moment_of(from) <= moment_of(to) <= moment_of(from) + 24h
 }
 
 pub fn are_duplicates(one: Crossing, other: Crossing) -> Bool {
