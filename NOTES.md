@@ -52,8 +52,9 @@ The owner has decided these:
   allowed takes under ten.
 
 These fill in the rest:
-- A departure and an arrival elsewhere on the same or the next date are one journey. A longer one,
-  or one that ends in the country it left, is a gap.
+- A departure and an arrival elsewhere on the same or the next date are one journey. So are two
+  on fully timed dates that are two apart, if the arrival is 0 to 24 hours later. A longer one, or one
+  that ends in the country it left, is a gap.
 - A gap runs from the date of the crossing before it to the date of the one after it, or the next
   if that one's date went back. A record that ends in a departure ends in a gap.
   An open end of a stay or a gap is shown as null.

@@ -61,6 +61,9 @@ She never posted her departure from Germany, so the trip isn't reported as fitti
   and nothing is saved. Only `/healthz` ignores its query.
 - **Countries** are ISO 3166 codes, with `XK` for Kosovo. Post a journey of two nights or more, such
   as a cruise, as a stay in `XZ` (international waters and airspace), or it will be a gap.
+- **A flight that lands two dates later,** as from the US to Australia, joins up if both dates are
+  fully timed and it takes at most 24 hours. The date between is spent in no country. Without times,
+  or in a plan, it needs `XZ` too.
 - **Date a land crossing by when you passed the border,** and not by your ticket. A night's journey
   is spent in no country, even between two of one group, so a night train's dates would lose a night.
 - **Give both sides of a land border the same moment,** such as leaving PL at `23:30+01:00` and
@@ -241,8 +244,9 @@ Proved, for any crossings:
 - No stay is made up. Once the crossings are in order, a stay runs from an arrival to the departure
   that follows it, is still open, or is just the date of a crossing in that country.
 - No time is left out. Between two crossings there's a stay or a gap, unless they're a departure and
-  then an arrival by the next date. Where that journey takes no time and ends on the next date, its
-  midnight is in a gap, or on a border between just those two countries. No other border is made up.
+  then an arrival by the next date, or on the one after and within 24 hours. Where that journey takes
+  no time and ends on the next date, its midnight is in a gap, or on a border between just those two
+  countries. No other border is made up.
 
 Proved for every route, trusting the store's own code, and checked again on every write: only the
 owner changes crossings, and only the adviser changes limits. The caps on how many are stored are

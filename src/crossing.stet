@@ -50,12 +50,23 @@ pub fn Crossing.leads_to(self, next: Crossing) -> Bool {
   match @kind {
     :arrival => next.kind == :departure and next.country == @country
     :departure => next.kind == :arrival
-      and is_one_journey(@country, @date.day_number(), next.country, next.date.day_number())
+      and (is_one_journey(@country, @date.day_number(), next.country, next.date.day_number())
+        or @skips_a_date_to(next))
   }
 }
 
-// Whether a departure and the next arrival are the two ends of one journey. It may run overnight,
-// but a longer one could hide a visit, and so could one that comes back to where it began.
+// Whether times show a single night's journey that ends two dates later, as one west over the date
+// line can.
+fn Crossing.skips_a_date_to(self, arrival: Crossing) -> Bool {
+  arrival.country != @country
+    and arrival.date.day_number() == @date.day_number() + 2
+    and @time_until(arrival) is some(elapsed)
+    and 0s <= elapsed <= 24h
+}
+
+// Whether their dates make a departure and the next arrival the ends of one journey. It may run
+// overnight, but a longer one could hide a visit, and so could one that comes back to where it
+// began.
 pub fn is_one_journey(origin: Str, left: Day, destination: Str, arrived: Day) -> Bool {
   origin != destination and arrived <= left + 1
 }

@@ -156,6 +156,25 @@ test "a day without times still casts doubt on the night that it shares with a t
   expect rebuilt("+EE:0 +GB:2 -GB:2 +LV:3@08").ends_with("GB:2..2 (+?? -??):2..3 LV:3..")
 }
 
+test "a journey that skips a date needs both dates fully timed, and has to go somewhere else" {
+  left = "+US:0 -US:5@22:30-08:00"
+  expect rebuilt("{left} +AU:7@08:30+11:00") == "():..0 US:0..5 AU:7.."
+  for rest in [
+    "+US:7@08:30+10:00",
+    "+AU:7@08:30+11:00 -AU:7 +NZ:7",
+    "+AU:7@08:30+11:00 -US:5 +MX:5 -MX:5 +US:5",
+    "+AU<7@08:30+11:00",
+  ] {
+    expect rebuilt("{left} {rest}").contains("(+?? -??):5..")
+  }
+}
+
+test "nor can it end before it began, or three dates later" {
+  expect rebuilt("+AS:0 -AS:5@23:30-11:00 +KI:7@00:30+14:00") == "():..0 AS:0..5 KI:7.."
+  expect rebuilt("+AS:0 -AS:5@23:30-11:00 +KI:7@00:29+14:00").contains("(+?? -??):5..7")
+  expect rebuilt("+AS:0 -AS:5@23:30-11:00 +KI:8@00:29+14:00").contains("(+?? -??):5..8")
+}
+
 const leaving_poland = "+PL:0 -PL:5@23:30+01:00"
 
 test "a border holds the midnight between two dates only if their times are at one moment" {

@@ -36,10 +36,14 @@ spec fn is_stay(before: Step?, after: Crossing?) -> Bool {
 spec fn is_journey(before: Step?, after: Crossing?) -> Bool {
   step = before else return false
   next = after else return false
+  dates_apart = next.date.day_number() - step.crossing.date.day_number()
+  is_within_24_hours = step.crossing.moment() is some(left)
+    and next.moment() is some(arrived)
+    and left <= arrived <= left + 24h
   not step.is_in_doubt
     and step.crossing.kind == :departure
     and next.kind == :arrival
-    and next.date.day_number() <= step.crossing.date.day_number() + 1
+    and (dates_apart <= 1 or (dates_apart == 2 and is_within_24_hours))
 }
 
 // Whether they're at the same moment, though the second is on the next date.

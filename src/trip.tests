@@ -57,6 +57,10 @@ test "days that a plan leaves open may run into the date after its next stay beg
     == "uncertain 6..11 from 120"
 }
 
+test "a plan has no times, so a flight that skips a date leaves a gap" {
+  expect plan("+GB:0", [stay("US", 110, 115), stay("AU", 117, 125)]).summary() == "fits 0..5"
+}
+
 test "she stays where she is until the trip begins" {
   expect plan("+GB:0 -GB:101 +DE:101", [stay("FR", 109, 111)]).summary()
     == "exceeds 11..11 from 111"
