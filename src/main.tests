@@ -1474,3 +1474,93 @@ test "a longer flight, or one without a time, is still a gap" {
     expect longest("FR").int_at("days") == 85
   })
 }
+
+// Each stay is written as for `booked`.
+fn check_plan(stays: [Text]) -> Reply {
+  client("owner").post("/trips/check", "\{{booked("stays", stays)}}")
+}
+
+// She has lived in `home`, which allows 59 whole days a year.
+fn living_by_the_date_line(home: Str, scene: fn()) {
+  with_server(() => {
+    expect put_limit("neither", limit_json(home, 59, "neither")).status() == 201
+    expect arrive(home, "2025-06-01").status() == 201
+    scene()
+  })
+}
+
+// Each limit's count on March 1, and its verdict.
+fn totals_on_march_1() -> List<Text> {
+  reply = totals_on("2026-03-01")
+  List.filled_by(reply.int_at("limits.size"), i => {
+    "{count_at(reply, "limits.{i}.days")} {reply.text_at("limits.{i}.verdict")}"
+  })
+}
+
+// A crossing on a date in February, which has its time only if `is_timed`.
+fn in_february(kind: Str, country: Str, date: Int, at: Str, is_timed: Bool) -> Text {
+  text = "2026-02-{date.zero_pad(2)}"
+  if is_timed { timed_json(kind, country, text, at) } else { crossing_json(kind, country, text) }
+}
+
+test "a day trip into the date before isn't a whole day at home" {
+  is_timed = each(true, false)
+  living_by_the_date_line("WS", () => {
+    post_all([
+      in_february("departure", "WS", 2, "08:00+13:00", is_timed),
+      marked(in_february("arrival", "AS", 1, "08:35-11:00", is_timed)),
+      marked(in_february("departure", "AS", 1, "16:00-11:00", is_timed)),
+      in_february("arrival", "WS", 2, "16:35+13:00", is_timed),
+    ])
+
+    for partial_days in ["arrival", "both", "departure"] {
+      expect put_limit(partial_days, limit_json("WS", 59, partial_days)).status() == 201
+    }
+
+    expect put_limit("samoas", limit_json(`WS","AS`, 59, "neither")).status() == 201
+    expect totals_on_march_1()
+      == ["60 exceeds", "60 exceeds", "60 exceeds", "59 fits", "60 exceeds"]
+  })
+}
+
+test "nor is one into the date after" {
+  is_timed = each(true, false)
+  living_by_the_date_line("AS", () => {
+    post_all([
+      in_february("departure", "AS", 1, "08:00-11:00", is_timed),
+      in_february("arrival", "WS", 2, "08:35+13:00", is_timed),
+      in_february("departure", "WS", 2, "16:00+13:00", is_timed),
+      marked(in_february("arrival", "AS", 1, "16:35-11:00", is_timed)),
+    ])
+
+    expect totals_on_march_1() == ["59 fits"]
+  })
+}
+
+test "nor is one that's planned, even if she has already set out" {
+  living_by_the_date_line("WS", () => {
+    rest: List<Text> = ["AS 2026-02-01 2026-02-01", "WS 2026-02-02 2026-03-02"]
+    whole = check_plan(["WS 2026-01-20 2026-02-02"] + rest)
+    expect whole.json_at("fits") == "true" and outcome_in(whole) == "fits 59 from null"
+
+    post_all([
+      crossing_json("departure", "WS", "2026-02-02"),
+      marked(crossing_json("arrival", "AS", "2026-02-01")),
+    ])
+
+    expect outcome_in(check_plan(rest)) == "fits 59 from null"
+  })
+}
+
+test "a search leaves out the date of a booked day trip over the date line" {
+  living_by_the_date_line("WS", () => {
+    day_trip: List<Text> = [
+      "WS 2026-01-20 2026-02-02",
+      "AS 2026-02-01 2026-02-01",
+      "WS 2026-02-02 2026-02-10",
+    ]
+
+    reply = longest("WS", [booked("before", day_trip)], from: "2026-02-10")
+    expect reply.text_at("departure") == "2026-03-02"
+  })
+}
