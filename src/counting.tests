@@ -352,3 +352,18 @@ test "with some times left out, a full record is exact, and lapses that leave a 
   travels.expect_exact_counts()
   travels.expect_within_bounds_despite(lapses)
 }
+
+test "a full record gives the real count for every way to go to and fro over the date line" {
+  set_time_limit(120s)
+  choices: List<Move> = [:sleep, :cross(1), :cross(2), :cross(3)]
+  zones = each<Zones>([0, 2, 0, 2], [2, 0, 0, 2], [0, 0, 2, 1], [2, 2, 0, 1])
+  is_timed = each(false, true)
+  for moves in every_way(choices, 5) {
+    travels = Travels([Move.sleep] + moves + [Move.sleep], zones)
+    if is_timed {
+      travels.with_times().expect_exact_counts()
+    } else {
+      travels.expect_exact_counts()
+    }
+  }
+}

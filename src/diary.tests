@@ -187,10 +187,41 @@ fn is_baltic(place: Str) -> Bool { place == "EE" or place == "LV" }
 fn has_baltic(places: [Text]) -> Bool { places.any(place => is_baltic(place)) }
 
 // Without times, a step from one of them into the other is taken for a night's journey.
+fn Travels.is_baltic_border(self, departure: Int) -> Bool {
+  @diary[@day_of(departure)].ended_by.has(departure)
+    and @crossings[departure..departure + 2].all(
+      it => is_baltic(it.country) and it.time is not none
+    )
+}
+
 fn Travels.ends_on_baltic_border(self, day: Int) -> Bool {
-  @diary[day].ended_by.any(index => {
-    @crossings[index..index + 2].all(it => is_baltic(it.country) and it.time is not none)
-  })
+  @diary[day].ended_by.any(departure => @is_baltic_border(departure))
+}
+
+fn Travels.day_of(self, position: Int) -> Int { @crossings[position].date.day_number() }
+
+// The position of the first arrival after this one whose stay has the day in it.
+fn Travels.next_stay_on(self, day: Int, after: Int) -> Int? {
+  for index in after + 1..@crossings.size {
+    lasts_until_then = index + 1 == @crossings.size or @day_of(index + 1) >= day
+    if @crossings[index].kind == :arrival and @day_of(index) <= day and lasts_until_then {
+      return index
+    }
+  }
+
+  none
+}
+
+// Whether she broke off a day, and went to another country before she took it up again.
+fn Travels.goes_out_and_back(self, day: Int) -> Bool {
+  for left, crossing in @crossings {
+    if crossing.kind != :departure or @day_of(left) != day or @is_baltic_border(left) { continue }
+    back = @next_stay_on(day, left) else continue
+    if @day_of(back) != day or @is_baltic_border(back - 1) { continue }
+    if @crossings[left..back].any(it => not is_baltic(it.country)) { return true }
+  }
+
+  false
 }
 
 // Whether a day counts as spent in Estonia or Latvia.
@@ -203,7 +234,10 @@ pub fn Travels.counts(self, day: Int, partial_days: PartialDays) -> Bool {
     :arrival => ended_there
     :departure => began_there
     :neither => has_baltic(page.spent_in)
-      or (began_there and ended_there and page.places.all(it => is_baltic(it)))
+      or (began_there
+        and ended_there
+        and page.places.all(it => is_baltic(it))
+        and not @goes_out_and_back(day))
   }
 }
 

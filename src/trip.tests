@@ -159,7 +159,21 @@ test "with a full record and a full plan, a trip's report agrees with the diary"
   choice: Size,
   small: SmallLimit,
 ) {
-  travels = Travels.ending_in_departure(moves, zones)
+  expect_report_agrees(Travels.ending_in_departure(moves, zones), choice, small)
+}
+
+test "that holds for whole days, wherever the plan takes over from a trip over the date line" {
+  set_time_limit(120s)
+  choices: List<Move> = [:sleep, :cross(1), :cross(2), :cross(3)]
+  zones = each<Zones>([0, 2, 0, 2], [2, 0, 0, 2], [0, 0, 2, 1], [2, 2, 0, 1])
+  small = SmallLimit { max_days: 3, length: 8, partial_days: :neither }
+  for moves in every_way(choices, 4) {
+    travels = Travels.ending_in_departure(moves + [Move.sleep, :sleep], zones)
+    for choice in 0..travels.crossings.size / 2 { expect_report_agrees(travels, choice, small) }
+  }
+}
+
+fn expect_report_agrees(travels: Travels, choice: Size, small: SmallLimit) {
   known = split(travels, choice)
   loads = real_loads(travels, known.planned, small)
   peak = loads.map(it => it.1).max() else 0
