@@ -65,6 +65,10 @@ These fill in the rest:
   and some of the crossings that they list never happened.
 - A date is fully timed if all the crossings that are put in order on it have times, so one whose date
   went back belongs to the next. Only the marks that times supply go by the date that a crossing carries.
+- A date isn't whole if I left one of the group's countries on it, and went outside the group before I
+  next arrived in one on it, even by way of a third. If a date without times has stops both inside and
+  outside the group and its date goes back, that can depend on their order. One best order is taken,
+  so a count under `neither` can be a day out, with no gap.
 - A crossing whose date went back has to follow one on the next date, or there's a gap before it.
 - A crossing with no time may be posted twice, since she can cross a border twice in a day.
 - A crossing, or the date of a total, is refused until that date has begun somewhere on Earth. A

@@ -83,7 +83,9 @@ She never posted her departure from Germany, so the trip isn't reported as fitti
   allowed, so a rule that applies from 183 days has 182.
 - **`partial_days`** says which travel days count: `both` (any part of a day), `arrival` (she's there
   when the day ends), `departure` (she's there when it begins) or `neither` (only whole days). A day
-  that's split between two countries of the group is a whole day.
+  that's split between two countries of the group is a whole day. One on which she went outside the
+  group and came back isn't, even if it was the date before or after there. But a date that she spent
+  entirely in one stay is whole, even if she then lived it again.
 - **A `verdict`** is `fits` if the maximum count is within the limit, `exceeds` if even the minimum is
   over it, and otherwise `uncertain`. A trip's `peak` is the fullest window that ends on one of its
   days that count, or 0 if none does.

@@ -1,6 +1,8 @@
 // Counts the dates that she spent in a set of countries. Each date is marked as counting or not,
 // and the marks are added up, so no date can count twice.
-import ./counting_spec { days_counted, spans, was_elsewhere }
+import ./counting_spec {
+  broke_off, days_counted, spans, was_elsewhere, went_out, went_out_and_back,
+}
 import ./country { Country }
 import ./timeline { Period, Place }
 
@@ -108,6 +110,12 @@ type Presence {
   at_end: Bool = false,
   without_crossing: Bool = false,
   also_elsewhere: Bool = false,
+
+  // It may be another date where she goes, so a trip out and back is followed from period to
+  // period.
+  has_left: Bool = false,
+  is_out: Bool = false,
+  came_back: Bool = false,
 }
 
 fn Presence.counts(self, partial_days: PartialDays) -> Bool {
@@ -115,7 +123,8 @@ fn Presence.counts(self, partial_days: PartialDays) -> Bool {
     :both => @at_all
     :arrival => @at_end
     :departure => @at_start
-    :neither => @without_crossing or (@at_start and @at_end and not @also_elsewhere)
+    :neither =>
+      @without_crossing or (@at_start and @at_end and not @also_elsewhere and not @came_back)
   }
 }
 
@@ -131,6 +140,10 @@ spec fn describes(
     and presence.at_end == spans(periods, rule, bound, day, day + 1)
     and presence.without_crossing == spans(periods, rule, bound, day - 1, day + 1)
     and presence.also_elsewhere == was_elsewhere(periods, rule, bound, day)
+    and presence.has_left
+      == (any left in 0..periods.size { broke_off(periods, rule, bound, day, left, periods.size) })
+    and presence.is_out == went_out(periods, rule, bound, day, periods.size)
+    and presence.came_back == went_out_and_back(periods, rule, bound, day)
 }
 
 fn presence_by_day(
@@ -156,20 +169,22 @@ fn presence_by_day(
   days
 }
 
-// Adds a period to the days that it touches. `days[0]` is the day `first`.
+// Adds a period to the days that it bears on. `days[0]` is the day `first`.
 fn mark(edit days: List<Presence>, first: Int, period: Period, side: Side) {
   claim days.size == (old days).size
   claim every i, before in old days {
     days[i]
-      == if period.earliest_day() <= first + i <= period.latest_day() {
-        before.with_period(period, side, first + i)
-      } else {
-        before
-      }
+      == if period.earliest_day() - side.reach()
+          <= first + i
+          <= period.latest_day() + side.reach() {
+            before.with_period(period, side, first + i)
+          } else {
+            before
+          }
   }
 
-  start = max(period.earliest_day() - first, 0)
-  end = min(period.latest_day() - first + 1, days.size)
+  start = max(period.earliest_day() - side.reach() - first, 0)
+  end = min(period.latest_day() + side.reach() - first + 1, days.size)
   for index in start..end {
     days[index] = days[index].with_period(period, side, first + index)
   }
@@ -183,8 +198,15 @@ fn Presence.with_period(self, period: Period, side: Side, day: Int) -> Presence 
       at_start: @at_start or period.earliest_day() < day,
       at_end: @at_end or day < period.latest_day(),
       without_crossing: @without_crossing or period.earliest_day() < day < period.latest_day(),
+      has_left: period.place is :stay(_) and period.last == day,
+      is_out: false,
+      came_back: @came_back or (@is_out and period.place is :stay(_) and period.first == day),
     }
-    :outside => Presence { ..self, also_elsewhere: true }
+    :outside => Presence {
+      ..self,
+      also_elsewhere: @also_elsewhere or period.earliest_day() <= day <= period.latest_day(),
+      is_out: @has_left,
+    }
     :edge => self
   }
 }
@@ -192,6 +214,12 @@ fn Presence.with_period(self, period: Period, side: Side, day: Int) -> Presence 
 // Where a period is, as seen from a rule's countries. A border that isn't between two of them is
 // only an edge, since she spends no time there.
 type Side = inside | outside | edge
+
+// Time outside may fall within the date before its own, or the one after, in the countries she
+// left.
+fn Side.reach(self) -> Int {
+  if self == :outside { 1 } else { 0 }
+}
 
 fn Rule.side_of(self, place: Place, bound: Bound) -> Side {
   match place {

@@ -46,6 +46,25 @@ test "a date that she lived through twice counts once" {
   expect counts_of("+EE:-1 -EE:10 +US<9") == "10 9 10 9"
 }
 
+test "a date that she left and came back to isn't whole, whatever the date was elsewhere" {
+  for away in [
+    "+US<9 -US<9",
+    "+US<9 -US<9 +GB<9 -GB<9",
+    "+LV<9 -LV<9 +US<9 -US<9",
+    "+US<9 -US<9 +LV<9 -LV<9",
+  ] {
+    expect counts_of("+EE:-1 -EE:10 {away} +EE:10") == "30 30 30 29"
+  }
+
+  expect counts_of("+EE:-1 -EE:10 +US:11 -US:11 +LV<10") == "30 30 30 29"
+  expect counts_of("+EE:-1 -EE:10 +LV<9 -LV<9 +EE:10") == "30 30 30 30"
+}
+
+test "a whole date stays whole if she leaves on the next one, and lives it again" {
+  expect counts_of("+EE:-1 -EE:11 +US<10 -US<10 +EE<10") == "30 30 30 30"
+  expect counts_of("+EE:-1 -EE:10 +LV:10 -LV:11 +US:11 -US:11 +EE<10") == "30 30 30 30"
+}
+
 test "a gap parts the minimum from the maximum, wherever it is" {
   expect counts_of("+GB:-1 -GB:10 +EE:10 +GB:14") == "1..7 0..6 0..6 0..5"
   expect counts_of("+GB:-1 -GB:10 +US:14") == "0..7 0..6 0..6 0..5"
@@ -75,9 +94,13 @@ test "a gap before a date that went back also covers a crossing that's missing l
   expect count(periods, baltic(:both), 5, 5) == Count { min: 0, max: 1 }
 }
 
+fn Travels.in_proposed_order(self) -> Travels {
+  @reordered(travel_order.steps_of(@crossings).map(step => step.crossing))
+}
+
 fn Travels.expect_exact_counts(self) {
   periods = timeline.rebuild(@crossings)
-  travels = @as_read(_ => false)
+  travels = @in_proposed_order()
   for partial_days in PartialDays.all {
     real = travels.real_count(partial_days, 2, @today())
     expect count(periods, baltic(partial_days), 2, @today()) == Count { min: real, max: real }
@@ -103,7 +126,10 @@ fn Travels.expect_within_bounds(self, is_forgotten: fn(Int) -> Bool) {
     highest = running_totals(periods, baltic(partial_days), :maximum, 1, @today())
     for day in 1..=@today() {
       real = travels.real_count(partial_days, day, day)
-      expect lowest[day] - lowest[day - 1] <= real <= highest[day] - highest[day - 1]
+      (least, most) = (lowest[day] - lowest[day - 1], highest[day] - highest[day - 1])
+      expect least <= real <= most
+        or (partial_days == :neither
+          and least <= @in_proposed_order().real_count(:neither, day, day) <= most)
     }
   }
 }

@@ -38,6 +38,44 @@ pub spec fn was_elsewhere(periods: [Period], rule: Rule, bound: Bound, day: Int)
   }
 }
 
+spec fn is_there_on(period: Period, rule: Rule, bound: Bound, day: Int) -> Bool {
+  is_inside(period, rule, bound) and begins(period) <= day <= ends(period)
+}
+
+// Whether she ended the stay at position `left` on this date, and none of the periods after it and
+// before `end` has her in the rule's countries on that date.
+pub spec fn broke_off(
+  periods: [Period],
+  rule: Rule,
+  bound: Bound,
+  day: Int,
+  left: Int,
+  end: Int,
+) -> Bool {
+  0 <= left < end <= periods.size
+    and (periods[left].place is :stay(_) and periods[left].last == day)
+    and is_there_on(periods[left], rule, bound, day)
+    and every i in left + 1..end { not is_there_on(periods[i], rule, bound, day) }
+}
+
+// Whether she then went somewhere else, where it may have been the date before or the one after.
+pub spec fn went_out(periods: [Period], rule: Rule, bound: Bound, day: Int, end: Int) -> Bool {
+  any out in 0..min(end, periods.size) {
+    is_outside(periods[out], rule, bound)
+      and begins(periods[out]) - 1 <= day <= ends(periods[out]) + 1
+      and any left in 0..out { broke_off(periods, rule, bound, day, left, end) }
+  }
+}
+
+// Whether she then came back on the same date.
+pub spec fn went_out_and_back(periods: [Period], rule: Rule, bound: Bound, day: Int) -> Bool {
+  any back in 0..periods.size {
+    (periods[back].place is :stay(_) and periods[back].first == day)
+      and is_there_on(periods[back], rule, bound, day)
+      and went_out(periods, rule, bound, day, back)
+  }
+}
+
 pub spec fn is_counted(periods: [Period], rule: Rule, bound: Bound, day: Int) -> Bool {
   at_start = spans(periods, rule, bound, day - 1, day)
   at_end = spans(periods, rule, bound, day, day + 1)
@@ -46,7 +84,10 @@ pub spec fn is_counted(periods: [Period], rule: Rule, bound: Bound, day: Int) ->
     :arrival => at_end
     :departure => at_start
     :neither => spans(periods, rule, bound, day - 1, day + 1)
-      or (at_start and at_end and not was_elsewhere(periods, rule, bound, day))
+      or (at_start
+        and at_end
+        and not was_elsewhere(periods, rule, bound, day)
+        and not went_out_and_back(periods, rule, bound, day))
   }
 }
 
@@ -84,33 +125,111 @@ pub proof fn counts_add_up(
   if middle <= last { counts_add_up(periods, rule, bound, first, middle, last - 1) }
 }
 
-// Whether `real` has all the recorded stays, and anything else that it has happened during a gap.
-// Local dates can be a day apart, so that may be on the date before the gap or the one after it.
-spec fn fills_gaps(recorded: [Period], real: [Period]) -> Bool {
-  keeps_stays = every period in recorded { period.place is :gap(_) or real.has(period) }
-  keeps_stays and every period in real {
-    recorded.has(period) or any gap in recorded {
-      gap.place is :gap(_) and gap.first - 1 <= begins(period) and ends(period) <= gap.last + 1
-    }
+pub proof fn minimum_is_at_most_maximum(periods: [Period], rule: Rule, first: Int, last: Int) {
+  decreases last - first + 1
+  claim days_counted(periods, rule, :minimum, first, last)
+    <= days_counted(periods, rule, :maximum, first, last)
+
+  if first <= last {
+    minimum_day_is_in_maximum(periods, rule, last)
+    minimum_is_at_most_maximum(periods, rule, first, last - 1)
   }
+}
+
+pub proof fn minimum_day_is_in_maximum(periods: [Period], rule: Rule, day: Int) {
+  claim if is_counted(periods, rule, :minimum, day) { is_counted(periods, rule, :maximum, day) }
+
+  prove if went_out_and_back(periods, rule, :maximum, day) {
+    went_out_and_back(periods, rule, :minimum, day)
+  }
+}
+
+// Local dates can be a day apart, so she may spend a gap on the date before it or the one after.
+spec fn is_part_of(period: Period, recorded: Period) -> Bool {
+  period == recorded
+    or (recorded.place is :gap(_)
+      and recorded.first - 1 <= begins(period)
+      and ends(period) <= recorded.last + 1)
+}
+
+// Whether `real` is the record, in order, with anything at all in place of each gap. `sources` has
+// the position in the record that each real period stands for.
+spec fn fills_gaps(recorded: [Period], real: [Period], sources: [Int]) -> Bool {
+  sources.size == real.size
+    and (every i, source in sources {
+      0 <= source < recorded.size and is_part_of(real[i], recorded[source])
+    })
+    and (every j, period in recorded { period.place is :gap(_) or sources.has(j) })
+    and every i in 0..sources.size {
+      every j in i + 1..sources.size {
+        sources[i] < sources[j]
+          or (sources[i] == sources[j] and recorded[sources[i]].place is :gap(_))
+      }
+    }
 }
 
 // Wherever she went during the gaps, her real count is between the minimum and the maximum.
 pub proof fn real_count_is_within_bounds(
   recorded: [Period],
   real: [Period],
+  sources: [Int],
   rule: Rule,
   bound: Bound,
   first: Int,
   last: Int,
 ) {
-  require fills_gaps(recorded, real)
+  require fills_gaps(recorded, real, sources)
   decreases last - first + 1
   claim days_counted(recorded, rule, :minimum, first, last)
     <= days_counted(real, rule, bound, first, last)
     <= days_counted(recorded, rule, :maximum, first, last)
 
   if first <= last {
-    real_count_is_within_bounds(recorded, real, rule, bound, first, last - 1)
+    real_day_is_within_bounds(recorded, real, sources, rule, bound, last)
+    real_count_is_within_bounds(recorded, real, sources, rule, bound, first, last - 1)
+  }
+}
+
+proof fn real_day_is_within_bounds(
+  recorded: [Period],
+  real: [Period],
+  sources: [Int],
+  rule: Rule,
+  bound: Bound,
+  day: Int,
+) {
+  require fills_gaps(recorded, real, sources)
+  claim if is_counted(recorded, rule, :minimum, day) { is_counted(real, rule, bound, day) }
+  claim if is_counted(real, rule, bound, day) { is_counted(recorded, rule, :maximum, day) }
+
+  recorded_outing_is_real(recorded, real, sources, rule, bound, day)
+  real_outing_is_allowed_for(recorded, real, sources, rule, bound, day)
+}
+
+proof fn recorded_outing_is_real(
+  recorded: [Period],
+  real: [Period],
+  sources: [Int],
+  rule: Rule,
+  bound: Bound,
+  day: Int,
+) {
+  require fills_gaps(recorded, real, sources)
+  claim if went_out_and_back(recorded, rule, :maximum, day) {
+    went_out_and_back(real, rule, bound, day)
+  }
+}
+
+proof fn real_outing_is_allowed_for(
+  recorded: [Period],
+  real: [Period],
+  sources: [Int],
+  rule: Rule,
+  bound: Bound,
+  day: Int,
+) {
+  require fills_gaps(recorded, real, sources)
+  claim if went_out_and_back(real, rule, bound, day) {
+    was_elsewhere(recorded, rule, :minimum, day) or went_out_and_back(recorded, rule, :minimum, day)
   }
 }

@@ -180,6 +180,25 @@ pub fn Travels.as_read(self, is_forgotten: fn(Int) -> Bool) -> Travels {
   travels
 }
 
+// Without times, a day's stops may join up in several orders, and only some of those may break off
+// a date. No service could tell them apart. This has her first crossings in the order that one
+// proposes, which has to be the real one or just as good.
+pub fn Travels.reordered(self, proposed: [Crossing]) -> Travels {
+  real = plain_order.as_read(@crossings[..proposed.size])
+  expect plain_order.missing_in(proposed) == 0
+  var travels = copy self
+  for index, crossing in proposed {
+    if crossing != real[index] {
+      expect crossing.time is none and crossing.travel_day() == real[index].travel_day()
+      expect proposed.count(it => it == crossing) == real.count(it => it == crossing)
+    }
+
+    travels.crossings[index] = crossing
+  }
+
+  travels
+}
+
 // The latest date that she has seen.
 pub fn Travels.today(self) -> Int { @diary.size - 1 }
 

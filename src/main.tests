@@ -1198,8 +1198,9 @@ fn year_2026() -> Reply { client("owner").get("/years/2026") }
 
 // The verdict, the peak and the first day over, under the first limit.
 fn outcome_in(reply: Reply) -> Text {
-  over = reply.json_at("limits.0.first_day_over").replace(`"`, "")
-  "{reply.text_at("limits.0.verdict")} {count_at(reply, "limits.0.peak")} from {over}"
+  verdict = reply.text_at("limits.0.verdict")
+  over = if verdict == "fits" { "" } else { " from {reply.text_at("limits.0.first_day_over")}" }
+  "{verdict} {count_at(reply, "limits.0.peak")}{over}"
 }
 
 const leaving_tokyo = timed_json("departure", "JP", "2026-03-02", "00:30+09:00")
@@ -1541,14 +1542,14 @@ test "nor is one that's planned, even if she has already set out" {
   living_by_the_date_line("WS", () => {
     rest: List<Text> = ["AS 2026-02-01 2026-02-01", "WS 2026-02-02 2026-03-02"]
     whole = check_plan(["WS 2026-01-20 2026-02-02"] + rest)
-    expect whole.json_at("fits") == "true" and outcome_in(whole) == "fits 59 from null"
+    expect whole.json_at("fits") == "true" and outcome_in(whole) == "fits 59"
 
     post_all([
       crossing_json("departure", "WS", "2026-02-02"),
       marked(crossing_json("arrival", "AS", "2026-02-01")),
     ])
 
-    expect outcome_in(check_plan(rest)) == "fits 59 from null"
+    expect outcome_in(check_plan(rest)) == "fits 59"
   })
 }
 

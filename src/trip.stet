@@ -261,6 +261,18 @@ pub fn Trip.outcome(self, name: Str, limit: Limit) -> Outcome {
 
   lowest = @loads(limit, :minimum)
   highest = @loads(limit, :maximum)
+  prove every day in @first..@last + 1 {
+    @load(limit, :minimum, day) <= @load(limit, :maximum, day)
+  } by {
+    counting_spec.minimum_day_is_in_maximum(@periods, limit.rule(), day)
+    counting_spec.minimum_is_at_most_maximum(
+      @periods,
+      limit.rule(),
+      limit.window.first_day(day),
+      day,
+    )
+  }
+
   peak = Count { min: peak_of(lowest), max: peak_of(highest) }
   first_over = highest.find_where(load => load > limit.max_days)
   Outcome {

@@ -3,6 +3,7 @@ import ./crossing { Crossing }
 import ./diary { Move, Moves, Travels, Zones, every_way }
 import ./limit { DayCount, Window }
 import ./notation { crossings_of, stay }
+import ./travel_order
 
 fn plan(crossings: Str, stays: [PlannedStay]) -> Trip {
   Trip(timeline.rebuild(crossings_of(crossings)), stays)
@@ -175,7 +176,8 @@ test "that holds for whole days, wherever the plan takes over from a trip over t
 
 fn expect_report_agrees(travels: Travels, choice: Size, small: SmallLimit) {
   known = split(travels, choice)
-  loads = real_loads(travels, known.planned, small)
+  steps = travel_order.steps_of(travels.crossings[..known.posted.size - 2])
+  loads = real_loads(travels.reordered(steps.map(step => step.crossing)), known.planned, small)
   peak = loads.map(it => it.1).max() else 0
   first_over = loads.first_where(it => it.1 > small.max_days)
 

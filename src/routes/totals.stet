@@ -6,7 +6,7 @@ import server/verbs { Verbs }
 import /src/access { OwnerOrAdviser }
 import /src/calendar { Day, LocalDate }
 import /src/counting { Count }
-import /src/counting_spec { days_counted }
+import /src/counting_spec { days_counted, minimum_is_at_most_maximum }
 import /src/limit { Limit, Verdict }
 import /src/state { database }
 import /src/timeline { Period }
@@ -43,6 +43,7 @@ fn total(periods: [Period], name: Str, limit: Limit, last: Day) -> Total {
 
   first = limit.window.first_day(last)
   days = counting.count(periods, limit.rule(), first, last)
+  proof minimum_is_at_most_maximum(periods, limit.rule(), first, last)
   Total {
     name,
     from: time.Date.from_day_number(first),
