@@ -179,7 +179,40 @@ def check_day_trips(stops, countries, with_times=False, with_searches=False):
             check_largest_searches(trips, limit)
 
 
+def check_midnight_drives():
+    """Every night she drives from Poland into the next date in Lithuania, and back, with no marks."""
+    nights = 19_999 // 4
+    requests = [crossing("arrival", "PL", 0, minute=0)]
+    for night in range(nights):
+        for kind, country, day, at in [
+            ("departure", "PL", night, "23:10+01:00"),
+            ("arrival", "LT", night + 1, "00:10+02:00"),
+            ("departure", "LT", night + 1, "00:40+02:00"),
+            ("arrival", "PL", night, "23:40+01:00"),
+        ]:
+            body = {"kind": kind, "country": country, "date": date_of(day), "time": at}
+            requests.append(("owner", "POST", "/crossings", body))
+
+    for i in range(200):
+        limit = {
+            "countries": ["PL", "LT"] if i % 2 else ["PL"],
+            "max_days": 36_600,
+            "window": {"rolling_days": 36_600},
+            "partial_days": "neither",
+        }
+        requests.append(("adviser", "PUT", f"/limits/limit-{i:03}", limit))
+
+    with server("data-midnight"):
+        send_all(requests)
+        assert len(timed("owner", "GET", "/stays")["stays"]) == 1 + 2 * nights
+        assert len(timed("owner", "GET", "/gaps")["gaps"]) == 1
+        totals = [total["days"] for total in timed("accountant", "GET", "/years/1901")["limits"]]
+        assert totals == [{"min": 0, "max": 0}, {"min": 365, "max": 365}] * 100
+        search_both_ways(nights, within=10)
+
+
 check_weekly_moves()
+check_midnight_drives()
 check_day_trips(stops=1, countries=ABROAD[:7])  # the most dates
 check_day_trips(stops=49, countries=ABROAD[:7])  # the most crossings on each date
 check_day_trips(stops=49, countries=ABROAD)  # the most countries on each date
