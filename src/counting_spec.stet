@@ -138,10 +138,6 @@ pub proof fn minimum_is_at_most_maximum(periods: [Period], rule: Rule, first: In
 
 pub proof fn minimum_day_is_in_maximum(periods: [Period], rule: Rule, day: Int) {
   claim if is_counted(periods, rule, :minimum, day) { is_counted(periods, rule, :maximum, day) }
-
-  prove if went_out_and_back(periods, rule, :maximum, day) {
-    went_out_and_back(periods, rule, :minimum, day)
-  }
 }
 
 // Local dates can be a day apart, so she may spend a gap on the date before it or the one after.

@@ -92,5 +92,4 @@ pub proof fn ignore_order_of_posting(one: [Crossing], other: [Crossing]) {
   claim is_permutation(supplied(one), supplied(other))
 
   map_same(other, crossing => as_read(crossing, one), crossing => as_read(crossing, other))
-  permutation_map(one, other, crossing => as_read(crossing, one))
 }
