@@ -1,5 +1,5 @@
 // Counts the dates that she spent in a set of countries. Each date is marked as counting or not,
-// and the marks are added up, so no date can count twice.
+// and the marks are added up, so no date can count twice. Periods come in the order she lived them.
 import ./counting_spec {
   broke_off, days_counted, spans, was_elsewhere, went_out, went_out_and_back,
 }
@@ -111,8 +111,7 @@ type Presence {
   without_crossing: Bool = false,
   also_elsewhere: Bool = false,
 
-  // It may be another date where she goes, so a trip out and back is followed from period to
-  // period.
+  // The stages of a trip out and back, to a place where it may be another date.
   has_left: Bool = false,
   is_out: Bool = false,
   came_back: Bool = false,
@@ -173,14 +172,9 @@ fn presence_by_day(
 fn mark(edit days: List<Presence>, first: Int, period: Period, side: Side) {
   claim days.size == (old days).size
   claim every i, before in old days {
-    days[i]
-      == if period.earliest_day() - side.reach()
-          <= first + i
-          <= period.latest_day() + side.reach() {
-            before.with_period(period, side, first + i)
-          } else {
-            before
-          }
+    day = first + i
+    is_near = period.earliest_day() - side.reach() <= day <= period.latest_day() + side.reach()
+    days[i] == if is_near { before.with_period(period, side, day) } else { before }
   }
 
   start = max(period.earliest_day() - side.reach() - first, 0)
@@ -215,8 +209,7 @@ fn Presence.with_period(self, period: Period, side: Side, day: Int) -> Presence 
 // only an edge, since she spends no time there.
 type Side = inside | outside | edge
 
-// Time outside may fall within the date before its own, or the one after, in the countries she
-// left.
+// While she's outside, it may be the date before or after in the country that she left.
 fn Side.reach(self) -> Int {
   if self == :outside { 1 } else { 0 }
 }
