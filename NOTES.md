@@ -1,10 +1,12 @@
 # Notes
 
 ## Open questions
-- Should my accountant see tax years? For now, a `starts` other than `01-01` gets 403 for that token,
-  under rule 6. The years from April 6 and from April 7 differ by one date at each end, so by trying
-  every `starts` and subtracting, the accountant could work out where I was on each date. One or two
-  fixed starts could be allowed. That would show only my totals between them and January 1.
+- Is a date whole if I leave the group on it, come back on the date before, and then live all of it
+  again in two of the group's countries? For now it is, since I didn't come back on that date.
+- Should a date without times widen the count under `neither`, where the order of its stops decides
+  whether I left the group and came back? That takes a date that goes back, and stops on the other
+  date both inside and outside the group. For now one order is taken, so the count can be a day out,
+  with no gap.
 
 ## Rules that must always hold
 1. A date counts at most once toward a limit, however many of its countries I was in that day.
@@ -43,6 +45,8 @@ The owner has decided these:
 - A night's journey is spent in no country, even between two of one group. A timed one that takes no
   time has no night.
 - The adviser sees all that the owner sees.
+- The accountant gets no start but `01-01`. Subtracting the totals of years that start a day apart
+  would show where she was on each date.
 - The accountant sees the current year, though one who asks every day can tell where she is.
 - A date goes back by one at most, which is all that the mark and a gap's extra day allow for. Two
   would take a journey of under two hours, just after midnight, as from +14:00 to -11:00.
@@ -66,9 +70,7 @@ These fill in the rest:
 - A date is fully timed if all the crossings that are put in order on it have times, so one whose date
   went back belongs to the next. Only the marks that times supply go by the date that a crossing carries.
 - A date isn't whole if I left one of the group's countries on it, and went outside the group before I
-  next arrived in one on it, even by way of a third. If a date without times has stops both inside and
-  outside the group and its date goes back, that can depend on their order. One best order is taken,
-  so a count under `neither` can be a day out, with no gap.
+  next arrived in one on it, even by way of another of its countries.
 - A crossing whose date went back has to follow one on the next date, or there's a gap before it.
 - A crossing with no time may be posted twice, since she can cross a border twice in a day.
 - A crossing, or the date of a total, is refused until that date has begun somewhere on Earth. A

@@ -69,8 +69,8 @@ She never posted her departure from Germany, so the trip isn't reported as fitti
 - **Give both sides of a land border the same moment,** such as leaving PL at `23:30+01:00` and
   entering LT on the next date at `00:30+02:00`. If both dates are fully timed, a limit that has both
   countries then has you in its group when the first date ends and when the second begins. If the
-  times are even a minute apart, or missing, it's a night's journey. A plan has no times, so the same
-  goes for its stays.
+  times are even a minute apart, or missing, it's a night's journey. A plan has no times, so there it
+  always is.
 - **If a crossing came after one that's dated a day later,** as on a flight east over the date line,
   post it with `"date_went_back": true`, unless times show that (see "When the date goes back").
   It's put in order with the next date's crossings.
@@ -186,6 +186,8 @@ times are ignored, and it's read in the order that needs the fewest forgotten cr
 - After that move, you change planes in London and don't post that arrival. The gap is just that day.
 - You post the first leg of a day trip twice. It's accepted, and you're taken to have moved.
 
+If such a date has several stops and goes back, their order can also put whole days out by one.
+
 Even times can't show crossings that you forgot between two that join up, such as a whole round trip,
 or after an arrival that ends your record. And a count can be a day out if a crossing goes back two
 dates, or the date goes back during a stay in one country (see NOTES.md).
@@ -246,23 +248,25 @@ Proved, for any crossings:
 - No stay is made up. Once the crossings are in order, a stay runs from an arrival to the departure
   that follows it, is still open, or is just the date of a crossing in that country.
 - No time is left out. Between two crossings there's a stay or a gap, unless they're a departure and
-  then an arrival by the next date, or on the one after and within 24 hours. Where that journey takes
-  no time and ends on the next date, its midnight is in a gap, or on a border between just those two
-  countries. No other border is made up.
+  then an arrival by the next date, or on the one after and within 24 hours.
+- A journey that takes no time and ends on the next date keeps its midnight, for a limit that has both
+  of its countries, unless it's put in a gap. No other journey does.
 
 Proved for every route, trusting the store's own code, and checked again on every write: only the
 owner changes crossings, and only the adviser changes limits. The caps on how many are stored are
 only checked on each write.
 
 Only tested:
-- **Putting the crossings in order.** It's compared with a model that tries every order.
+- **Putting the crossings in order.** It's compared with a model that tries every order. That
+  includes ignoring the times of a date that lacks one.
 - **Where the gaps go.** Crossings that join up leave none. There is one if she leaves a country and
   next arrives in the same one, or if a date without times leaves it open where she spent a night.
 - **That her real count is between the minimum and the maximum.** Counts and trips are compared with
   a diary of invented travels, which has day trips, time zones and forgotten crossings. Each country
   has one clock, no two are over 24 hours apart, and every posted crossing that came after one with a
-  later date is marked, unless the record is complete and fully timed. The tests leave out forgotten crossings that even times can't show. Without
-  times, they also leave out records that could be explained by forgetting fewer.
+  later date is marked, unless the record is complete and fully timed. The tests leave out forgotten
+  crossings that even times can't show. Without times, they also leave out records that could be
+  explained by forgetting fewer, and accept any order of a date's stops that joins up.
 - Which searches are refused, the figures in `limited_by` and its order, and how long a search takes.
   Whole answers are compared with a model that writes out each plan and checks it as a trip.
 - Reading a time or a year's start, and refusing a duplicate crossing.
