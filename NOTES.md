@@ -68,7 +68,8 @@ These fill in the rest:
   the date on the night's other side is fully timed. One forgotten move can thus make several gaps,
   and some of the crossings that they list never happened.
 - A date is fully timed if all the crossings that are put in order on it have times, so one whose date
-  went back belongs to the next. Only the marks that times supply go by the date that a crossing carries.
+  went back belongs to the next. Only the marks that times supply go by the date that a crossing
+  carries.
 - A date isn't whole if I left one of the group's countries on it, and went outside the group before I
   next arrived in one on it, even by way of another of its countries.
 - A crossing whose date went back has to follow one on the next date, or there's a gap before it.

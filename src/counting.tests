@@ -117,6 +117,11 @@ fn Travels.posted(self, is_forgotten: fn(Int) -> Bool) -> List<Crossing> {
   posted
 }
 
+// The order is proposed for the full record, so that needs the marks that she was unaware of.
+fn Travels.whole_days_as_proposed(self, day: Int) -> Int {
+  @unaware_of([]).in_proposed_order().real_count(:neither, day, day)
+}
+
 // This looks at each date, since in a total, a day to spare would hide one that's left out.
 fn Travels.expect_within_bounds(self, is_forgotten: fn(Int) -> Bool) {
   periods = timeline.rebuild(@posted(is_forgotten))
@@ -128,8 +133,7 @@ fn Travels.expect_within_bounds(self, is_forgotten: fn(Int) -> Bool) {
       real = travels.real_count(partial_days, day, day)
       (least, most) = (lowest[day] - lowest[day - 1], highest[day] - highest[day - 1])
       expect least <= real <= most
-        or (partial_days == :neither
-          and least <= @in_proposed_order().real_count(:neither, day, day) <= most)
+        or (partial_days == :neither and least <= @whole_days_as_proposed(day) <= most)
     }
   }
 }
@@ -283,6 +287,11 @@ test "that holds where a day trip goes back a date, and one of its crossings is 
   for position in 0..travels.crossing_count() {
     travels.expect_within_bounds_despite([Lapse { position, is_of_two: false }])
   }
+}
+
+test "that holds where a date's stops have two orders, and she's unaware of a mark before them" {
+  travels = Travels([:cross(2), :cross(3), :day_trip(3), :cross(1), :cross(1)], [0, 1, 1, 0])
+  travels.expect_within_bounds_despite([Lapse { position: 1, is_of_two: false }])
 }
 
 test "both hold for every way to make four moves over the date line, and forget one crossing" {
