@@ -1,13 +1,5 @@
 # Notes
 
-## Open questions
-- Is a date whole if I leave the group on it, come back on the date before, and then live all of it
-  again in two of the group's countries? For now it is, since I didn't come back on that date.
-- Should a date without times widen the count under `neither`, where the order of its stops decides
-  whether I left the group and came back? That takes a date that goes back, and stops on the other
-  date both inside and outside the group. For now one order is taken, so the count can be a day out,
-  with no gap.
-
 ## Rules that must always hold
 1. A date counts at most once toward a limit, however many of its countries I was in that day.
 2. Whatever I did during a gap, my real count is between the minimum and the maximum. That goes for a
@@ -71,7 +63,10 @@ These fill in the rest:
   went back belongs to the next. Only the marks that times supply go by the date that a crossing
   carries.
 - A date isn't whole if I left one of the group's countries on it, and went outside the group before I
-  next arrived in one on it, even by way of another of its countries.
+  next arrived in one on it, even by way of another of its countries. But if I come back on the date
+  before, and live all of it again in the group's countries, it's whole.
+- A date without times is read in one order, and the count under `neither` isn't widened for the
+  others. So it can be a day out, with no gap.
 - A crossing whose date went back has to follow one on the next date, or there's a gap before it.
 - A crossing with no time may be posted twice, since she can cross a border twice in a day.
 - A crossing, or the date of a total, is refused until that date has begun somewhere on Earth. A
