@@ -6,13 +6,14 @@ import time
 import ./access { Role }
 import ./calendar { YearStart }
 import ./crossing { Kind }
+import ./scenes/requests {
+  client, crossing_json, crossing_object, post_all, post_crossing, token_of,
+}
 import server/scenarios {
   Reply, TestClient, anonymous, as_user, day, kill, move_clock, power_loss, start, wait,
 }
 
 with scenarios
-
-fn token_of(name: Str) -> Text { "token-that-belongs-to-{name}" }
 
 // "guest" has a token but no role.
 fn with_server(scene: fn()) {
@@ -21,25 +22,9 @@ fn with_server(scene: fn()) {
   scenarios.run(main, settings: ["TOKENS={tokens}"], scene)
 }
 
-fn client(name: Str) -> TestClient {
-  as_user(name).with_header("authorization", "Bearer {token_of(name)}")
-}
-
-fn crossing_json(kind: Str, country: Str, date: Str) -> Text {
-  json.object().put("kind", kind).put("country", country).put("date", date).finish()
-}
-
-fn arrive(country: Str, date: Str) -> Reply {
-  client("owner").post("/crossings", crossing_json("arrival", country, date))
-}
-
-fn depart(country: Str, date: Str) -> Reply {
-  client("owner").post("/crossings", crossing_json("departure", country, date))
-}
-
 test "only the owner posts a crossing" {
   with_server(() => {
-    body = crossing_json("arrival", "EE", "2027-01-01")
+    body = crossing_json("+EE:2027-01-01")
     reply = client("owner").post("/crossings", body)
     expect reply.status() == 201 and reply.text_at("country") == "EE"
 
@@ -54,22 +39,17 @@ test "only the owner posts a crossing" {
 
 test "a crossing needs a real country and a real date" {
   with_server(() => {
-    expect arrive("UK", "2027-01-01").text_at("field") == "country"
-    expect arrive("EE", "2027-02-29").text_at("field") == "date"
-    expect arrive("EE", "0027-01-01").text_at("field") == "date"
+    expect post_crossing("+UK:2027-01-01").text_at("field") == "country"
+    expect post_crossing("+EE:2027-02-29").text_at("field") == "date"
+    expect post_crossing("+EE:0027-01-01").text_at("field") == "date"
   })
 }
 
-fn timed_json(kind: Str, country: Str, date: Str, at: Str) -> Text {
-  json.object().put("kind", kind).put("country", country).put("date", date).put("time", at).finish()
-}
-
-fn post_crossing(body: Str) -> Reply { client("owner").post("/crossings", body) }
 fn crossing_count() -> Int { client("owner").get("/crossings").int_at("crossings.size") }
 
 // `value` is JSON.
 fn arrive_with_time(value: Str) -> Reply {
-  post_crossing(`{"kind":"arrival","country":"EE","date":"2027-01-01","time":` + value + "}")
+  client("owner").post("/crossings", crossing_object("+EE:2027-01-01").raw("time", value).finish())
 }
 
 test "a bad time is refused, and nothing is stored" {
@@ -95,7 +75,7 @@ test "a time is kept, and shown as it was posted" {
 
 test "a crossing whose time is null or left out is shown without one" {
   with_server(() => {
-    for reply in [arrive_with_time("null"), arrive("EE", "2027-01-01")] {
+    for reply in [arrive_with_time("null"), post_crossing("+EE:2027-01-01")] {
       expect reply.status() == 201 and not reply.body.contains(`"time"`)
     }
 
@@ -105,15 +85,15 @@ test "a crossing whose time is null or left out is shown without one" {
 
 test "a date is accepted once it has begun somewhere on Earth" {
   with_server(() => {
-    expect arrive("KI", "2027-03-02").text_at("error") == "future_date"
+    expect post_crossing("+KI:2027-03-02").text_at("error") == "future_date"
     wait(1h)
-    expect arrive("KI", "2027-03-02").status() == 201
+    expect post_crossing("+KI:2027-03-02").status() == 201
   })
 }
 
 test "crossings are listed by date, a page at a time, and outlast a crash" {
   with_server(() => {
-    for date in ["2027-01-03", "2027-01-01", "2027-01-02"] { _ = arrive("EE", date) }
+    for date in ["2027-01-03", "2027-01-01", "2027-01-02"] { post_all("+EE:{date}") }
     kill()
     start([])
 
@@ -127,7 +107,7 @@ test "crossings are listed by date, a page at a time, and outlast a crash" {
 
 test "when two requests remove the same crossing, only one succeeds" {
   with_server(() => {
-    path = "/crossings/{arrive("EE", "2027-01-01").text_at("id")}"
+    path = "/crossings/{post_crossing("+EE:2027-01-01").text_at("id")}"
     owner = client("owner")
     statuses = simulate(only: [], () => tasks.map_index(2, _ => owner.delete(path).status()))
     expect statuses.has(204) and statuses.has(404)
@@ -137,7 +117,7 @@ test "when two requests remove the same crossing, only one succeeds" {
 
 fn arrive_with_key(key: Int) -> Reply {
   owner = client("owner").with_header("idempotency-key", "key-{key}")
-  owner.post("/crossings", crossing_json("arrival", "EE", "2027-01-01"))
+  owner.post("/crossings", crossing_json("+EE:2027-01-01"))
 }
 
 test "whatever fails, an accepted crossing is kept and a retry doesn't save it twice" {
@@ -157,12 +137,11 @@ test "whatever fails, an accepted crossing is kept and a retry doesn't save it t
 test "a missing crossing is reported until it's posted" {
   with_server(() => {
     owner = client("owner")
-    _ = arrive("EE", "2027-01-01")
-    _ = arrive("TH", "2027-01-10")
+    post_all("+EE:2027-01-01 +TH:2027-01-10")
     expect owner.get("/gaps").json_at("gaps.1")
       == `{"from":"2027-01-01","to":"2027-01-10","missing":[{"kind":"departure","country":"EE"}]}`
 
-    _ = depart("EE", "2027-01-09")
+    post_all("-EE:2027-01-09")
     expect owner.get("/gaps").json_at("gaps") == `[{"from":null,"to":"2027-01-01","missing":[]}]`
     reply = owner.get("/stays")
     expect reply.json_at("stays.0") == `{"country":"EE","from":"2027-01-01","to":"2027-01-09"}`
@@ -173,10 +152,7 @@ test "a missing crossing is reported until it's posted" {
 test "a date that went back is stored with its crossing, and joins up the flight" {
   with_server(() => {
     owner = client("owner")
-    _ = arrive("JP", "2027-01-01")
-    _ = depart("JP", "2027-01-10")
-    landing = `{"kind":"arrival","country":"US","date":"2027-01-09","date_went_back":true}`
-    expect owner.post("/crossings", landing).status() == 201
+    post_all("+JP:2027-01-01 -JP:2027-01-10 +US<2027-01-09")
     restart_after_power_loss()
 
     expect owner.get("/stays").json_at("stays")
@@ -213,9 +189,9 @@ fn restart_after_power_loss() {
 test "whatever fails, a removal that was accepted stays done, and takes no other crossing with it" {
   with_server(() => {
     owner = client("owner")
-    ids = ["2027-01-01", "2027-01-02"].map(date => arrive("EE", date).text_at("id"))
+    ids = ["2027-01-01", "2027-01-02"].map(date => post_crossing("+EE:{date}").text_at("id"))
     removal = simulate(() => owner.delete("/crossings/{ids[0]}"))
-    later = arrive("EE", "2027-01-03").text_at("id")
+    later = post_crossing("+EE:2027-01-03").text_at("id")
     restart_after_power_loss()
 
     saved = owner.get("/crossings")
@@ -257,7 +233,7 @@ fn Model.send(edit self, role: Role, change: Change) {
   match change {
     :post(number) => {
       date = "2027-01-0{number}"
-      reply = caller.post("/crossings", crossing_json("arrival", "EE", date))
+      reply = caller.post("/crossings", crossing_json("+EE:{date}"))
       expect reply.status() == if role == :owner { 201 } else { 403 }
       if role == :owner { @dates[reply.text_at("id")] = date }
     }
@@ -345,11 +321,12 @@ test "a limit that makes no sense is refused" {
 fn post_winter() {
   _ = put_limit("britain", britain)
   _ = put_limit("schengen", schengen)
-  _ = arrive("GB", "2025-12-01")
-  borders = [("GB", "DE", "2026-12-01"), ("DE", "FR", "2027-01-10"), ("FR", "GB", "2027-01-31")]
-  for (from, to, date) in borders {
-    expect depart(from, date).status() == 201 and arrive(to, date).status() == 201
-  }
+  post_all("""
+    +GB:2025-12-01
+    -GB:2026-12-01 +DE:2026-12-01
+    -DE:2027-01-10 +FR:2027-01-10
+    -FR:2027-01-31 +GB:2027-01-31
+    """)
 }
 
 fn totals_on(date: Str) -> Reply { client("owner").get("/totals?on={date}") }
@@ -383,7 +360,7 @@ test "today is her local date if a crossing shows that it's ahead of UTC" {
   with_server(() => {
     wait(2h)
     expect client("owner").get("/totals").text_at("on") == "2027-03-01"
-    _ = arrive("NZ", "2027-03-02")
+    post_all("+NZ:2027-03-02")
     expect client("owner").get("/totals").text_at("on") == "2027-03-02"
   })
 }
@@ -409,7 +386,7 @@ test "a year has totals from its first day, even if that has only begun where sh
   with_server(() => {
     move_clock(305 * day + 2h)  // It's 11:00 UTC on December 31.
     expect client("accountant").get("/years/2028").status() == 404
-    _ = arrive("NZ", "2028-01-01")
+    post_all("+NZ:2028-01-01")
     expect client("accountant").get("/years/2028").json_at("countries")
       == `[{"country":"NZ","days":{"min":1,"max":1}}]`
   })
@@ -418,8 +395,7 @@ test "a year has totals from its first day, even if that has only begun where sh
 test "a year that's all gap shows that she may have spent it anywhere" {
   with_server(() => {
     accountant = client("accountant")
-    _ = arrive("GB", "2024-06-01")
-    _ = arrive("TH", "2026-03-01")
+    post_all("+GB:2024-06-01 +TH:2026-03-01")
     expect accountant.get("/years/2025").body
       == `{"year":2025,"countries":[],"any_other_country":{"min":0,"max":365},"limits":[]}`
 
@@ -427,7 +403,7 @@ test "a year that's all gap shows that she may have spent it anywhere" {
     expect later.json_at("countries") == `[{"country":"TH","days":{"min":306,"max":365}}]`
     expect later.json_at("any_other_country") == `{"min":0,"max":61}`
 
-    _ = depart("GB", "2026-03-01")
+    post_all("-GB:2026-03-01")
     expect accountant.get("/years/2025").json_at("countries")
       == `[{"country":"GB","days":{"min":365,"max":365}}]`
     for year in [2025, 2026] {
@@ -451,20 +427,16 @@ fn after_five_moves(scene: fn(Str)) {
     expect client("owner").get("/totals").text_at("on") == "2026-06-01"
     expect put_limit("britain", britain.replace("15", "182")).status() == 201
     expect put_limit("schengen", schengen.replace(`"FR"`, `"FR","PT"`)).status() == 201
-    post_all([
-      crossing_json("arrival", "TH", "2022-01-01"),
-      crossing_json("departure", "TH", "2024-03-20"),
-      crossing_json("arrival", "GB", "2024-03-20"),
-      crossing_json("arrival", "PT", "2024-04-20"),
-      crossing_json("departure", "PT", "2024-06-15"),
-      crossing_json("arrival", "AU", "2024-06-15"),
-      crossing_json("departure", "AU", "2025-03-30"),
-      crossing_json("arrival", "GB", "2025-03-30"),
-      crossing_json("departure", "GB", "2025-04-10"),
-      crossing_json("arrival", "TH", "2025-04-10"),
-    ])
+    post_all("""
+      +TH:2022-01-01
+      -TH:2024-03-20 +GB:2024-03-20
+      +PT:2024-04-20
+      -PT:2024-06-15 +AU:2024-06-15
+      -AU:2025-03-30 +GB:2025-03-30
+      -GB:2025-04-10 +TH:2025-04-10
+      """)
 
-    scene(depart("GB", "2024-04-20").text_at("id"))
+    scene(post_crossing("-GB:2024-04-20").text_at("id"))
   })
 }
 
@@ -631,21 +603,17 @@ const france = `{"countries":["FR"],"max_days":60,"window":"calendar_year","part
 fn living_in(country: Str, scene: fn()) {
   with_server(() => {
     expect put_limit("france", france).status() == 201
-    expect arrive(country, "2025-06-01").status() == 201
+    post_all("+{country}:2025-06-01")
     scene()
   })
 }
 
-fn post_all(bodies: [Text]) {
-  for body in bodies { expect post_crossing(body).status() == 201 }
-}
-
 fn day_trip_to_london(date: Str) -> List<Text> {
   [
-    timed_json("departure", "FR", date, "08:00+01:00"),
-    timed_json("arrival", "GB", date, "08:20+00:00"),
-    timed_json("departure", "GB", date, "18:00+00:00"),
-    timed_json("arrival", "FR", date, "20:20+01:00"),
+    "-FR:{date}@08:00+01:00",
+    "+GB:{date}@08:20+00:00",
+    "-GB:{date}@18:00+00:00",
+    "+FR:{date}@20:20+01:00",
   ]
 }
 
@@ -673,7 +641,7 @@ test "times show a move that was forgotten before a day trip back, in any order 
   while not unposted.is_empty() { order.push(unposted.remove(each(0..unposted.size))) }
 
   living_in("GB", () => {
-    post_all(order)
+    post_all(order.join(" "))
     expect_move_before_day_trip()
     restart_after_power_loss()
     expect_move_before_day_trip()
@@ -682,11 +650,7 @@ test "times show a move that was forgotten before a day trip back, in any order 
 
 test "times show a move that was forgotten before a change of planes" {
   living_in("GB", () => {
-    post_all([
-      timed_json("departure", "FR", "2026-03-01", "08:00+01:00"),
-      timed_json("departure", "GB", "2026-03-01", "12:00+00:00"),
-      timed_json("arrival", "US", "2026-03-01", "15:00-05:00"),
-    ])
+    post_all("-FR:2026-03-01@08:00+01:00 -GB:2026-03-01@12:00+00:00 +US:2026-03-01@15:00-05:00")
 
     stop = `{"from":"2026-03-01","to":"2026-03-01","missing":[{"kind":"arrival","country":"GB"}]}`
     expect later_gaps() == [forgotten_move, stop]
@@ -700,9 +664,9 @@ test "times show a move that was forgotten before a change of planes" {
 test "a leg that's posted twice is refused, whatever its country" {
   living_in("FR", () => {
     day_trip = day_trip_to_london("2026-01-10")
-    post_all(day_trip)
-    for body in day_trip[..2] + [timed_json("departure", "GB", "2026-01-10", "07:00+00:00")] {
-      reply = post_crossing(body)
+    post_all(day_trip.join(" "))
+    for crossing in day_trip[..2] + ["-GB:2026-01-10@07:00+00:00"] {
+      reply = post_crossing(crossing)
       expect reply.status() == 409 and reply.text_at("error") == "duplicate_crossing"
     }
 
@@ -730,17 +694,15 @@ data Posting { kind: Kind, country: Abroad, timing: Timing, date_went_back: Bool
 type TimedAction = post(Posting) | remove_latest | power_cut
 type TimedActions = List<TimedAction> where it.size <= 24
 
+// This spells out a time that's null and a mark that's false.
 fn Posting.send(self) -> Reply {
   timing = timings.get(@timing)
-  post_crossing(
-    json.object()
-      .put("kind", @kind.name)
-      .put("country", @country.name.upper_ascii())
-      .put("date", timing.map(it => it.0) else "2026-03-01")
-      .put("time", timing.map(it => it.1))
-      .put("date_went_back", @date_went_back)
-      .finish()
-  )
+  sign = if @kind == :arrival { "+" } else { "-" }
+  date = timing.map(it => it.0) else "2026-03-01"
+  body = crossing_object("{sign}{@country.name.upper_ascii()}:{date}")
+    .put("time", timing.map(it => it.1))
+    .put("date_went_back", @date_went_back)
+  client("owner").post("/crossings", body.finish())
 }
 
 fn Posting.repeats(self, other: Posting) -> Bool {
@@ -775,8 +737,8 @@ test "a crossing is refused just if one of its kind is stored at its moment" (
 
 test "when several requests post one timed crossing, only one succeeds" {
   with_server(() => {
-    body = timed_json("arrival", "EE", "2027-01-01", "08:00+02:00")
-    statuses = simulate(only: [], () => tasks.map_index(3, _ => post_crossing(body).status()))
+    crossing = "+EE:2027-01-01@08:00+02:00"
+    statuses = simulate(only: [], () => tasks.map_index(3, _ => post_crossing(crossing).status()))
     expect statuses.sorted() == [201, 409, 409] and crossing_count() == 1
   })
 }
@@ -784,24 +746,23 @@ test "when several requests post one timed crossing, only one succeeds" {
 test "whatever fails, a retry of a timed crossing gets its first answer, and isn't a duplicate" {
   with_server(() => {
     owner = client("owner").with_header("idempotency-key", "key")
-    body = timed_json("arrival", "EE", "2027-01-01", "08:00+02:00")
+    crossing = "+EE:2027-01-01@08:00+02:00"
+    body = crossing_json(crossing)
     first = simulate(() => owner.post("/crossings", body))
 
     retry = owner.post("/crossings", body)
     expect retry.status() == 201
     if first.end is :status(201) { expect retry.body == first.body }
-    expect post_crossing(body).status() == 409 and crossing_count() == 1
+    expect post_crossing(crossing).status() == 409 and crossing_count() == 1
   })
 }
 
 test "times are compared in UTC, and a departure comes before an arrival at the same moment" {
   living_in("EE", () => {
-    post_all([
-      timed_json("departure", "EE", "2026-03-01", "10:00+02:00"),
-      timed_json("arrival", "SE", "2026-03-01", "09:55+01:00"),
-      timed_json("departure", "SE", "2026-03-01", "17:00+01:00"),
-      timed_json("arrival", "NO", "2026-03-01", "17:00+01:00"),
-    ])
+    post_all("""
+      -EE:2026-03-01@10:00+02:00 +SE:2026-03-01@09:55+01:00
+      -SE:2026-03-01@17:00+01:00 +NO:2026-03-01@17:00+01:00
+      """)
 
     expect later_gaps().is_empty()
     expect client("owner").get("/stays").json_at("stays")
@@ -811,10 +772,7 @@ test "times are compared in UTC, and a departure comes before an arrival at the 
 
 test "a timed crossing whose date went back is put in order with the next date's" {
   living_in("JP", () => {
-    post_all([
-      timed_json("departure", "JP", "2026-03-02", "00:30+09:00"),
-      `{"kind":"arrival","country":"US","date":"2026-03-01","time":"17:30-08:00","date_went_back":true}`,
-    ])
+    post_all("-JP:2026-03-02@00:30+09:00 +US<2026-03-01@17:30-08:00")
 
     expect later_gaps().is_empty()
     expect client("owner").get("/stays").json_at("stays")
@@ -825,12 +783,12 @@ test "a timed crossing whose date went back is put in order with the next date's
 test "a date's times are used only once all of its crossings have one" {
   living_in("GB", () => {
     day_trip = day_trip_to_london("2026-03-01")
-    post_all(day_trip[..3])
-    untimed = arrive("FR", "2026-03-01").text_at("id")
+    post_all(day_trip[..3].join(" "))
+    untimed = post_crossing("+FR:2026-03-01").text_at("id")
     expect later_gaps().is_empty() and french_days() == `{"min":1,"max":1}`
 
     expect client("owner").delete("/crossings/{untimed}").status() == 204
-    post_all(day_trip[3..])
+    post_all(day_trip[3..].join(" "))
     expect_move_before_day_trip()
   })
 }
@@ -838,7 +796,7 @@ test "a date's times are used only once all of its crossings have one" {
 // Each route's method, path, body and roles. `id` is that of a crossing.
 fn every_route(id: Str) -> List<(Text, Text, Text, Text)> {
   [
-    ("POST", "/crossings", crossing_json("arrival", "FI", "2027-01-02"), "owner"),
+    ("POST", "/crossings", crossing_json("+FI:2027-01-02"), "owner"),
     ("DELETE", "/crossings/{id}", "", "owner"),
     ("PUT", "/limits/britain", britain, "adviser"),
     ("DELETE", "/limits/britain", "", "adviser"),
@@ -858,7 +816,7 @@ fn every_route(id: Str) -> List<(Text, Text, Text, Text)> {
 
 test "each route admits just its roles" {
   with_server(() => {
-    id = arrive("EE", "2027-01-01").text_at("id")
+    id = post_crossing("+EE:2027-01-01").text_at("id")
     for (method, path, body, roles) in every_route(id) {
       expect anonymous().call(method, path, body).status() == 401
       for name in ["guest", "accountant", "adviser", "owner"] {
@@ -880,17 +838,17 @@ type Spacing = Int where 3 <= it <= 7
 
 // Posts the absences with this many nights at home before each, and returns the crossings' ids.
 fn post_absences(absences: [Absence], spacing: Spacing) -> List<Text> {
-  var replies: List<Reply> = [arrive("GB", "2025-12-01")]
+  var replies: List<Reply> = [post_crossing("+GB:2025-12-01")]
   var home_on = time.Date { year: 2027, month: 1, day: 1 }.day_number()
   for absence in absences {
     left = "{time.Date.from_day_number(home_on + spacing)}"
     home_on += spacing + absence.nights
     returned = "{time.Date.from_day_number(home_on)}"
-    replies.extend([depart("GB", left), arrive("GB", returned)])
+    replies.extend([post_crossing("-GB:{left}"), post_crossing("+GB:{returned}")])
     if absence.country is some(country) {
       replies.extend([
-        arrive(country.name.upper_ascii(), left),
-        depart(country.name.upper_ascii(), returned),
+        post_crossing("+{country.name.upper_ascii()}:{left}"),
+        post_crossing("-{country.name.upper_ascii()}:{returned}"),
       ])
     }
   }
@@ -934,14 +892,9 @@ fn limit_json(country: Str, max_days: Int, partial_days: Str) -> Text {
 fn after_portugal(scene: fn(Str)) {
   with_server(() => {
     expect put_limit("schengen", schengen.replace(`"FR"`, `"FR","PT"`)).status() == 201
-    post_all([
-      crossing_json("arrival", "GB", "2025-01-01"),
-      crossing_json("departure", "GB", "2026-01-10"),
-      crossing_json("arrival", "PT", "2026-01-10"),
-      crossing_json("arrival", "GB", "2026-03-10"),
-    ])
+    post_all("+GB:2025-01-01 -GB:2026-01-10 +PT:2026-01-10 +GB:2026-03-10")
 
-    scene(depart("PT", "2026-03-10").text_at("id"))
+    scene(post_crossing("-PT:2026-03-10").text_at("id"))
   })
 }
 
@@ -1183,7 +1136,7 @@ test "a search is refused if its plan is out of order, too early, or begins nowh
     expect refusal_in(route.search("FR", [overlapping])) == "400 out_of_order"
     expect refusal_in(route.search("FR", from: "2026-03-09")) == "409 starts_too_early"
 
-    expect depart("GB", "2026-03-25").status() == 201
+    expect post_crossing("-GB:2026-03-25").status() == 201
     expect refusal_in(route.search("FR")) == "409 whereabouts_unknown"
     expect refusal_in(route.search("FR", from: "2026-03-24")) == "409 starts_too_early"
     expect refusal_in(route.search("FR", [june_in_germany], from: "2026-06-02"))
@@ -1193,7 +1146,6 @@ test "a search is refused if its plan is out of order, too early, or begins nowh
   })
 }
 
-fn marked(crossing: Str) -> Text { crossing.replace("}", `,"date_went_back":true}`) }
 fn year_2026() -> Reply { client("owner").get("/years/2026") }
 
 // The verdict, the peak and the first day over, under the first limit.
@@ -1203,20 +1155,13 @@ fn outcome_in(reply: Reply) -> Text {
   "{verdict} {count_at(reply, "limits.0.peak")}{over}"
 }
 
-const leaving_tokyo = timed_json("departure", "JP", "2026-03-02", "00:30+09:00")
-const landing_in_los_angeles = timed_json("arrival", "US", "2026-03-01", "17:30-08:00")
+const leaving_tokyo = "-JP:2026-03-02@00:30+09:00"
 
 // She has lived in `home`, and changes planes in Los Angeles for Vancouver after these crossings.
-fn after_connection(home: Str, earlier: [Text], scene: fn()) {
+fn after_connection(home: Str, earlier: Str, scene: fn()) {
   with_server(() => {
     expect put_limit("canada", limit_json("CA", 182, "both")).status() == 201
-    post_all(
-      [crossing_json("arrival", home, "2025-06-01")] + earlier + [
-        timed_json("departure", "US", "2026-03-01", "20:30-08:00"),
-        timed_json("arrival", "CA", "2026-03-01", "23:20-08:00"),
-      ]
-    )
-
+    post_all("+{home}:2025-06-01 {earlier} -US:2026-03-01@20:30-08:00 +CA:2026-03-01@23:20-08:00")
     scene()
   })
 }
@@ -1241,8 +1186,8 @@ fn listed_marks() -> List<Text> {
 
 test "a timed connection over the date line needs no marks, and is listed as it was posted" {
   has_mark = each(true, false)
-  landing = if has_mark { marked(landing_in_los_angeles) } else { landing_in_los_angeles }
-  after_connection("JP", [leaving_tokyo, landing], () => {
+  landing = if has_mark { "+US<2026-03-01@17:30-08:00" } else { "+US:2026-03-01@17:30-08:00" }
+  after_connection("JP", "{leaving_tokyo} {landing}", () => {
     for _ in 0..2 {
       expect_in_canada()
       expect listed_marks().join(", ") == if has_mark { "arrival US" } else { "" }
@@ -1252,7 +1197,7 @@ test "a timed connection over the date line needs no marks, and is listed as it 
 }
 
 test "one mark is enough for a timed connection, even if the flight's departure was forgotten" {
-  after_connection("JP", [marked(landing_in_los_angeles)], () => {
+  after_connection("JP", "+US<2026-03-01@17:30-08:00", () => {
     expect later_gaps()
       == [`{"from":"2025-06-01","to":"2026-03-02","missing":[{"kind":"departure","country":"JP"}]}`]
 
@@ -1263,14 +1208,10 @@ test "one mark is enough for a timed connection, even if the flight's departure 
 
 test "if a connection's date lacks a time, each of its crossings needs its own mark" {
   marks_all = each(true, false)
-  onward: List<Text> = [
-    crossing_json("departure", "US", "2026-03-01"),
-    timed_json("arrival", "CA", "2026-03-01", "23:20-08:00"),
-  ]
-
+  mark = if marks_all { "<" } else { ":" }
   living_in("JP", () => {
-    post_all([leaving_tokyo, marked(landing_in_los_angeles)])
-    post_all(if marks_all { onward.map(it => marked(it)) } else { onward })
+    post_all("{leaving_tokyo} +US<2026-03-01@17:30-08:00")
+    post_all("-US{mark}2026-03-01 +CA{mark}2026-03-01@23:20-08:00")
     stays = client("owner").get("/stays")
     latest = "stays.{stays.int_at("stays.size") - 1}"
     expect stays.text_at("{latest}.country") == if marks_all { "CA" } else { "US" }
@@ -1279,12 +1220,10 @@ test "if a connection's date lacks a time, each of its crossings needs its own m
 }
 
 test "a date's crossings from before it went back stay where they are" {
-  earlier: List<Text> = [
-    timed_json("departure", "KR", "2026-03-01", "09:00+09:00"),
-    timed_json("arrival", "JP", "2026-03-01", "11:20+09:00"),
-    leaving_tokyo,
-    marked(landing_in_los_angeles),
-  ]
+  earlier = """
+    -KR:2026-03-01@09:00+09:00 +JP:2026-03-01@11:20+09:00
+    {leaving_tokyo} +US<2026-03-01@17:30-08:00
+    """
 
   after_connection("KR", earlier, () => {
     expect later_gaps().is_empty()
@@ -1304,11 +1243,7 @@ fn put_each_way(countries: [Text], max_days: Int) {
 test "driving west into the date before needs no mark" {
   with_server(() => {
     put_each_way(["PL", "LT"], 90)
-    post_all([
-      crossing_json("arrival", "LT", "2025-06-01"),
-      timed_json("departure", "LT", "2026-02-02", "00:30+02:00"),
-      timed_json("arrival", "PL", "2026-02-01", "23:30+01:00"),
-    ])
+    post_all("+LT:2025-06-01 -LT:2026-02-02@00:30+02:00 +PL:2026-02-01@23:30+01:00")
 
     expect later_gaps().is_empty()
     expect totals_in(year_2026())
@@ -1323,13 +1258,7 @@ fn unknown_name_in(reply: Reply) -> Text {
 
 test "a misspelled query is refused, and isn't answered with another report" {
   with_server(() => {
-    post_all([
-      crossing_json("arrival", "TH", "2022-01-01"),
-      crossing_json("departure", "TH", "2025-09-01"),
-      crossing_json("arrival", "GB", "2025-09-01"),
-      crossing_json("departure", "GB", "2026-03-20"),
-      crossing_json("arrival", "TH", "2026-03-20"),
-    ])
+    post_all("+TH:2022-01-01 -TH:2025-09-01 +GB:2025-09-01 -GB:2026-03-20 +TH:2026-03-20")
 
     (owner, accountant) = (client("owner"), client("accountant"))
     expect totals_in(owner.get("/years/2025?starts=04-06")).starts_with("GB 201,")
@@ -1344,7 +1273,7 @@ test "a misspelled query is refused, and isn't answered with another report" {
     expect accountant.get("/totals?date=2026-03-19").status() == 403
     expect unknown_name_in(owner.get("/stays?country=GB")) == "country"
 
-    departure = crossing_json("departure", "TH", "2026-04-01")
+    departure = crossing_json("-TH:2026-04-01")
     expect unknown_name_in(owner.post("/crossings?date_went_back=true", departure))
       == "date_went_back"
     expect crossing_count() == 5
@@ -1368,7 +1297,7 @@ test "every route refuses each query name that it doesn't take, once it has admi
   value = each("", "=", "=1")
   with_server(() => {
     expect put_limit("britain", britain.replace("15", "45")).status() == 201
-    id = arrive("EE", "2027-01-01").text_at("id")
+    id = post_crossing("+EE:2027-01-01").text_at("id")
     stored = all_that_is_stored()
     for (method, path, body, listed_roles) in every_route(id) {
       if names_taken_by(method, path).has(name) { continue }
@@ -1398,11 +1327,7 @@ test "every route refuses each query name that it doesn't take, once it has admi
 fn after_driving_east(arriving_at: Str, scene: fn()) {
   with_server(() => {
     put_each_way(["PL", "LT"], 90)
-    post_all([
-      crossing_json("arrival", "PL", "2025-06-01"),
-      timed_json("departure", "PL", "2026-02-01", "23:30+01:00"),
-      timed_json("arrival", "LT", "2026-02-02", arriving_at),
-    ])
+    post_all("+PL:2025-06-01 -PL:2026-02-01@23:30+01:00 +LT:2026-02-02@{arriving_at}")
 
     scene()
   })
@@ -1444,18 +1369,14 @@ test "a journey that takes any time is still spent in no country" {
 fn after_flying_west(landing: Str, scene: fn()) {
   with_server(() => {
     expect put_limit("france", schengen.replace(`"DE",`, "")).status() == 201
-    post_all([
-      crossing_json("arrival", "US", "2025-01-01"),
-      timed_json("departure", "US", "2026-03-01", "22:30-08:00"),
-      landing,
-    ])
+    post_all("+US:2025-01-01 -US:2026-03-01@22:30-08:00 {landing}")
 
     scene()
   })
 }
 
 test "a timed flight of up to 24 hours joins up, though it lands two dates later" {
-  landing = timed_json("arrival", "AU", "2026-03-03", each("08:30+11:00", "17:30+11:00"))
+  landing = each("+AU:2026-03-03@08:30+11:00", "+AU:2026-03-03@17:30+11:00")
   after_flying_west(landing, () => {
     expect later_gaps().is_empty()
     expect totals_in(year_2026()) == "AU 304, US 60, other 0, france 0"
@@ -1464,10 +1385,7 @@ test "a timed flight of up to 24 hours joins up, though it lands two dates later
 }
 
 test "a longer flight, or one without a time, is still a gap" {
-  landing = each(
-    timed_json("arrival", "AU", "2026-03-03", "17:31+11:00"),
-    crossing_json("arrival", "AU", "2026-03-03"),
-  )
+  landing = each("+AU:2026-03-03@17:31+11:00", "+AU:2026-03-03")
 
   after_flying_west(landing, () => {
     expect later_gaps().size == 1
@@ -1485,7 +1403,7 @@ fn check_plan(stays: [Text]) -> Reply {
 fn living_by_the_date_line(home: Str, scene: fn()) {
   with_server(() => {
     expect put_limit("neither", limit_json(home, 59, "neither")).status() == 201
-    expect arrive(home, "2025-06-01").status() == 201
+    post_all("+{home}:2025-06-01")
     scene()
   })
 }
@@ -1498,21 +1416,18 @@ fn totals_on_march_1() -> List<Text> {
   })
 }
 
-// A crossing on a date in February, which has its time only if `is_timed`.
-fn in_february(kind: Str, country: Str, date: Int, at: Str, is_timed: Bool) -> Text {
-  text = "2026-02-{date.zero_pad(2)}"
-  if is_timed { timed_json(kind, country, text, at) } else { crossing_json(kind, country, text) }
+fn without_times(crossings: Str) -> Text {
+  crossings.words().map(crossing => crossing.cut('@').0).join(" ")
 }
 
 test "a day trip into the date before isn't a whole day at home" {
-  is_timed = each(true, false)
+  day_trip = """
+    -WS:2026-02-02@08:00+13:00 +AS<2026-02-01@08:35-11:00
+    -AS<2026-02-01@16:00-11:00 +WS:2026-02-02@16:35+13:00
+    """
+  posted = each(day_trip, without_times(day_trip))
   living_by_the_date_line("WS", () => {
-    post_all([
-      in_february("departure", "WS", 2, "08:00+13:00", is_timed),
-      marked(in_february("arrival", "AS", 1, "08:35-11:00", is_timed)),
-      marked(in_february("departure", "AS", 1, "16:00-11:00", is_timed)),
-      in_february("arrival", "WS", 2, "16:35+13:00", is_timed),
-    ])
+    post_all(posted)
 
     for partial_days in ["arrival", "both", "departure"] {
       expect put_limit(partial_days, limit_json("WS", 59, partial_days)).status() == 201
@@ -1525,14 +1440,13 @@ test "a day trip into the date before isn't a whole day at home" {
 }
 
 test "nor is one into the date after" {
-  is_timed = each(true, false)
+  day_trip = """
+    -AS:2026-02-01@08:00-11:00 +WS:2026-02-02@08:35+13:00
+    -WS:2026-02-02@16:00+13:00 +AS<2026-02-01@16:35-11:00
+    """
+  posted = each(day_trip, without_times(day_trip))
   living_by_the_date_line("AS", () => {
-    post_all([
-      in_february("departure", "AS", 1, "08:00-11:00", is_timed),
-      in_february("arrival", "WS", 2, "08:35+13:00", is_timed),
-      in_february("departure", "WS", 2, "16:00+13:00", is_timed),
-      marked(in_february("arrival", "AS", 1, "16:35-11:00", is_timed)),
-    ])
+    post_all(posted)
 
     expect totals_on_march_1() == ["59 fits"]
   })
@@ -1544,10 +1458,7 @@ test "nor is one that's planned, even if she has already set out" {
     whole = check_plan(["WS 2026-01-20 2026-02-02"] + rest)
     expect whole.json_at("fits") == "true" and outcome_in(whole) == "fits 59"
 
-    post_all([
-      crossing_json("departure", "WS", "2026-02-02"),
-      marked(crossing_json("arrival", "AS", "2026-02-01")),
-    ])
+    post_all("-WS:2026-02-02 +AS<2026-02-01")
 
     expect outcome_in(check_plan(rest)) == "fits 59"
   })
