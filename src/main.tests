@@ -7,7 +7,8 @@ import ./access { Role }
 import ./calendar { YearStart }
 import ./crossing { Kind }
 import ./scenes/requests {
-  client, crossing_json, crossing_object, post_all, post_crossing, token_of,
+  LimitBody, booked, britain, check_trip, plan_json, put_limit, rolling, schengen, yearly, client,
+  crossing_json, crossing_object, post_all, post_crossing, token_of,
 }
 import server/scenarios {
   Reply, TestClient, anonymous, as_user, day, kill, move_clock, power_loss, start, wait,
@@ -160,19 +161,11 @@ test "a date that went back is stored with its crossing, and joins up the flight
   })
 }
 
-const schengen =
-  `{"countries":["DE","FR"],"max_days":90,"window":{"rolling_days":180},"partial_days":"both"}`
-
-const britain =
-  `{"countries":["GB"],"max_days":15,"window":"calendar_year","partial_days":"arrival"}`
-
-fn put_limit(name: Str, body: Str) -> Reply { client("adviser").put("/limits/{name}", body) }
-
 test "the adviser adds, replaces and removes a limit" {
   with_server(() => {
     expect put_limit("schengen", schengen).status() == 201
     expect put_limit("britain", britain).status() == 201
-    expect put_limit("britain", britain.replace("15", "45")).status() == 200
+    expect put_limit("britain", LimitBody { ..britain, max_days: 45 }).status() == 200
     expect client("owner").get("/limits").int_at("limits.0.max_days") == 45
 
     expect client("adviser").delete("/limits/britain").status() == 204
@@ -204,7 +197,7 @@ test "whatever fails, a limit that was added, replaced or removed stays so" {
   with_server(() => {
     for name in ["a-replaced", "c-removed"] { expect put_limit(name, britain).status() == 201 }
     replies = simulate(() => tasks.map_index(3, index => match index {
-      0 => put_limit("a-replaced", britain.replace("15", "45"))
+      0 => put_limit("a-replaced", LimitBody { ..britain, max_days: 45 })
       1 => put_limit("b-added", schengen)
       else => client("adviser").delete("/limits/c-removed")
     }))
@@ -251,7 +244,8 @@ fn Model.send(edit self, role: Role, change: Change) {
     }
     :put(name, days) => {
       expected = if role != :adviser { 403 } else if @max_days.has("{name}") { 200 } else { 201 }
-      expect caller.put("/limits/{name}", britain.replace("15", "{days}")).status() == expected
+      body = json.encode(LimitBody { ..britain, max_days: days })
+      expect caller.put("/limits/{name}", body).status() == expected
       if role == :adviser { @max_days["{name}"] = days }
     }
     :remove_limit(name) => {
@@ -310,10 +304,10 @@ test "through crashes, the server holds just what the owner and the adviser chan
 test "a limit that makes no sense is refused" {
   with_server(() => {
     expect put_limit("Schengen", schengen).text_at("error") == "invalid_name"
-    expect put_limit("britain", britain.replace("GB", "UK")).status() == 400
-    expect put_limit("britain", britain.replace(`"GB"`, "")).status() == 400
-    expect put_limit("britain", britain.replace("15", "-1")).status() == 400
-    expect put_limit("schengen", schengen.replace("180", "0")).status() == 400
+    expect put_limit("britain", LimitBody { ..britain, countries: ["UK"] }).status() == 400
+    expect put_limit("britain", LimitBody { ..britain, countries: [] }).status() == 400
+    expect put_limit("britain", LimitBody { ..britain, max_days: -1 }).status() == 400
+    expect put_limit("schengen", LimitBody { ..schengen, window: :rolling_days(0) }).status() == 400
   })
 }
 
@@ -425,8 +419,8 @@ fn after_five_moves(scene: fn(Str)) {
   with_server(() => {
     move_clock(-273 * day)
     expect client("owner").get("/totals").text_at("on") == "2026-06-01"
-    expect put_limit("britain", britain.replace("15", "182")).status() == 201
-    expect put_limit("schengen", schengen.replace(`"FR"`, `"FR","PT"`)).status() == 201
+    expect put_limit("britain", LimitBody { ..britain, max_days: 182 }).status() == 201
+    expect put_limit("schengen", schengen).status() == 201
     post_all("""
       +TH:2022-01-01
       -TH:2024-03-20 +GB:2024-03-20
@@ -490,7 +484,7 @@ test "a move on a tax year's first day counts in that year alone" {
 test "being in a country when a tax year turns isn't an arrival or a departure" {
   after_five_moves(_ => {
     for partial_days in ["both", "arrival", "departure", "neither"] {
-      _ = put_limit("thailand", limit_json("TH", 182, partial_days))
+      _ = put_limit("thailand", yearly(["TH"], 182, partial_days))
       expect count_at(tax_year(2022, "04-06"), "limits.2.days") == "365"
     }
   })
@@ -573,31 +567,22 @@ test "the accountant sees only years that start on January 1" {
   })
 }
 
-fn trip_json(country: Str, arrival: Str, departure: Str) -> Text {
-  stay = json.object().put("country", country).put("arrival", arrival).put("departure", departure)
-  "\{\"stays\":[{stay.finish()}]}"
-}
-
-fn check_trip(country: Str, arrival: Str, departure: Str) -> Reply {
-  client("owner").post("/trips/check", trip_json(country, arrival, departure))
-}
-
 test "a planned trip is tested against every limit" {
   with_server(() => {
     post_winter()
-    expect check_trip("FR", "2027-03-10", "2027-04-06").json_at("fits") == "true"
+    expect check_trip(["FR 2027-03-10 2027-04-06"]).json_at("fits") == "true"
 
-    reply = check_trip("FR", "2027-03-10", "2027-04-07")
+    reply = check_trip(["FR 2027-03-10 2027-04-07"])
     expect reply.json_at("fits") == "false" and reply.text_at("limits.0.verdict") == "fits"
     expect reply.json_at("limits.1")
       == `{"name":"schengen","peak":{"min":91,"max":91},"max_days":90,"verdict":"exceeds","first_day_over":"2027-04-07"}`
 
-    expect check_trip("FR", "2027-03-10", "2027-03-09").status() == 400
-    expect check_trip("FR", "2027-01-30", "2027-03-09").text_at("error") == "starts_too_early"
+    expect check_trip(["FR 2027-03-10 2027-03-09"]).status() == 400
+    expect check_trip(["FR 2027-01-30 2027-03-09"]).text_at("error") == "starts_too_early"
   })
 }
 
-const france = `{"countries":["FR"],"max_days":60,"window":"calendar_year","partial_days":"both"}`
+const france = yearly(["FR"], 60)
 
 // Starts with a limit on France, and an arrival on 2025-06-01 that has no time.
 fn living_in(country: Str, scene: fn()) {
@@ -630,7 +615,7 @@ const forgotten_move = `{"from":"2025-06-01","to":"2026-03-01","missing":[{"kind
 fn expect_move_before_day_trip() {
   expect later_gaps() == [forgotten_move]
   expect french_days() == `{"min":10,"max":69}`
-  trip = check_trip("FR", "2026-03-10", "2026-03-20")
+  trip = check_trip(["FR 2026-03-10 2026-03-20"])
   expect trip.json_at("fits") == "false"
   expect trip.json_at("limits.0")
     == `{"name":"france","peak":{"min":20,"max":79},"max_days":60,"verdict":"uncertain","first_day_over":"2026-03-10"}`
@@ -655,7 +640,7 @@ test "times show a move that was forgotten before a change of planes" {
     stop = `{"from":"2026-03-01","to":"2026-03-01","missing":[{"kind":"arrival","country":"GB"}]}`
     expect later_gaps() == [forgotten_move, stop]
     expect french_days() == `{"min":1,"max":61}`
-    trip = check_trip("FR", "2026-03-10", "2026-03-20")
+    trip = check_trip(["FR 2026-03-10 2026-03-20"])
     expect trip.text_at("limits.0.verdict") == "uncertain"
     expect trip.json_at("limits.0.peak") == `{"min":12,"max":72}`
   })
@@ -798,14 +783,14 @@ fn every_route(id: Str) -> List<(Text, Text, Text, Text)> {
   [
     ("POST", "/crossings", crossing_json("+FI:2027-01-02"), "owner"),
     ("DELETE", "/crossings/{id}", "", "owner"),
-    ("PUT", "/limits/britain", britain, "adviser"),
+    ("PUT", "/limits/britain", json.encode(britain), "adviser"),
     ("DELETE", "/limits/britain", "", "adviser"),
     ("GET", "/crossings", "", "owner adviser"),
     ("GET", "/stays", "", "owner adviser"),
     ("GET", "/gaps", "", "owner adviser"),
     ("GET", "/limits", "", "owner adviser"),
     ("GET", "/totals", "", "owner adviser"),
-    ("POST", "/trips/check", trip_json("FR", "2027-04-01", "2027-04-02"), "owner adviser"),
+    ("POST", "/trips/check", plan_json(["FR 2027-04-01 2027-04-02"]), "owner adviser"),
     ("POST", "/trips/longest", `{"country":"FR","from":"2027-04-01"}`, "owner adviser"),
     ("POST", "/trips/earliest", `{"country":"FR","from":"2027-04-01","days":5}`, "owner adviser"),
     ("GET", "/years/2027", "", "owner adviser accountant"),
@@ -883,15 +868,11 @@ test "two records with the same yearly totals look the same to the accountant" (
   })
 }
 
-fn limit_json(country: Str, max_days: Int, partial_days: Str) -> Text {
-  britain.replace("GB", country).replace("15", "{max_days}").replace("arrival", partial_days)
-}
-
 // Starts with 60 of Schengen's 90 days used, and her back in Britain since 2026-03-10. The scene is
 // given the id of her departure from Portugal.
 fn after_portugal(scene: fn(Str)) {
   with_server(() => {
-    expect put_limit("schengen", schengen.replace(`"FR"`, `"FR","PT"`)).status() == 201
+    expect put_limit("schengen", schengen).status() == 201
     post_all("+GB:2025-01-01 -GB:2026-01-10 +PT:2026-01-10 +GB:2026-03-10")
 
     scene(post_crossing("-PT:2026-03-10").text_at("id"))
@@ -910,18 +891,6 @@ fn longest(country: Str, more: [Text] = [], from: Str = "2026-04-01") -> Reply {
 
 fn earliest(country: Str, days: Int, more: [Text] = [], from: Str = "2026-04-01") -> Reply {
   search("earliest", country, from, more + ["\"days\":{days}"])
-}
-
-// A member for a search's body. Each stay is written as "TH 2026-03-25 2026-03-28".
-fn booked(field: Str, stays: [Text]) -> Text {
-  objects = stays.map(
-    stay => json.object()
-      .put("country", stay[..2])
-      .put("arrival", stay[3..13])
-      .put("departure", stay[14..])
-      .finish()
-  )
-  "{json.quote(field)}:[{objects.join(",")}]"
 }
 
 fn visit_in(reply: Reply) -> Text {
@@ -1031,7 +1000,7 @@ test "with a gap, a visit has to fit under the maximum" {
 
 test "nothing is found if she can't wait where she is" {
   after_portugal(_ => {
-    expect put_limit("britain", limit_json("GB", 90, "arrival")).status() == 201
+    expect put_limit("britain", yearly(["GB"], 90, "arrival")).status() == 201
     reply = earliest("FR", 45)
     expect visit_in(reply) == "nothing"
     expect limits_in(reply)
@@ -1043,7 +1012,7 @@ test "nothing is found if she can't wait where she is" {
 
 test "a visit over New Year uses each year's whole days" {
   after_portugal(_ => {
-    expect put_limit("thailand", limit_json("TH", 20, "neither")).status() == 201
+    expect put_limit("thailand", yearly(["TH"], 20, "neither")).status() == 201
     expect visit_in(longest("TH", from: "2026-12-10")) == "2026-12-10 to 2026-12-31, 22 days"
     expect visit_in(longest("TH", from: "2026-12-11")) == "2026-12-11 to 2027-01-21, 42 days"
     expect visit_in(earliest("TH", 30)) == "2026-12-11 to 2027-01-09, 30 days"
@@ -1052,8 +1021,8 @@ test "a visit over New Year uses each year's whole days" {
 
 test "a long visit is found though the shorter ones don't fit" {
   after_portugal(_ => {
-    expect put_limit("britain", limit_json("GB", 90, "arrival")).status() == 201
-    expect put_limit("usa", limit_json("US", 70, "both")).status() == 201
+    expect put_limit("britain", yearly(["GB"], 90, "arrival")).status() == 201
+    expect put_limit("usa", yearly(["US"], 70)).status() == 201
     reply = longest("US", [booked("after", ["DE 2026-08-01 2026-08-10"])])
     expect visit_in(reply) == "2026-04-01 to 2026-06-09, 70 days"
     expect limits_in(reply) == ["usa 71..71 from 2026-06-10"]
@@ -1062,7 +1031,7 @@ test "a long visit is found though the shorter ones don't fit" {
 
 test "a visit to the country that she's in says when she must leave" {
   after_portugal(_ => {
-    expect put_limit("britain", limit_json("GB", 90, "arrival")).status() == 201
+    expect put_limit("britain", yearly(["GB"], 90, "arrival")).status() == 201
     expect visit_in(longest("GB")) == "2026-04-01 to 2026-05-30, 60 days"
     expect limits_in(longest("GB")) == ["britain 91..91 from 2026-05-30"]
   })
@@ -1160,7 +1129,7 @@ const leaving_tokyo = "-JP:2026-03-02@00:30+09:00"
 // She has lived in `home`, and changes planes in Los Angeles for Vancouver after these crossings.
 fn after_connection(home: Str, earlier: Str, scene: fn()) {
   with_server(() => {
-    expect put_limit("canada", limit_json("CA", 182, "both")).status() == 201
+    expect put_limit("canada", yearly(["CA"], 182)).status() == 201
     post_all("+{home}:2025-06-01 {earlier} -US:2026-03-01@20:30-08:00 +CA:2026-03-01@23:20-08:00")
     scene()
   })
@@ -1171,7 +1140,7 @@ fn expect_in_canada() {
   expect client("owner").get("/stays").json_at("stays")
     == `[{"country":"JP","from":"2025-06-01","to":"2026-03-02"},{"country":"US","from":"2026-03-01","to":"2026-03-01"},{"country":"CA","from":"2026-03-01","to":null}]`
   expect totals_in(year_2026()) == "CA 306, JP 61, US 1, other 0, canada 306"
-  expect outcome_in(check_trip("CA", "2026-08-01", "2026-10-31")) == "exceeds 245 from 2026-08-30"
+  expect outcome_in(check_trip(["CA 2026-08-01 2026-10-31"])) == "exceeds 245 from 2026-08-30"
   expect longest("CA", from: "2026-08-01").text_at("departure") == "2026-08-29"
 }
 
@@ -1202,7 +1171,7 @@ test "one mark is enough for a timed connection, even if the flight's departure 
       == [`{"from":"2025-06-01","to":"2026-03-02","missing":[{"kind":"departure","country":"JP"}]}`]
 
     expect count_at(year_2026(), "limits.0.days") == "306..365"
-    expect outcome_in(check_trip("CA", "2026-08-01", "2026-10-31")).starts_with("exceeds 245..304")
+    expect outcome_in(check_trip(["CA 2026-08-01 2026-10-31"])).starts_with("exceeds 245..304")
   })
 }
 
@@ -1235,7 +1204,7 @@ test "a date's crossings from before it went back stay where they are" {
 // neither.
 fn put_each_way(countries: [Text], max_days: Int) {
   for partial_days in ["both", "arrival", "departure", "neither"] {
-    limit = limit_json(countries.join(`","`), max_days, partial_days)
+    limit = yearly(countries, max_days, partial_days)
     expect put_limit(partial_days, limit).status() == 201
   }
 }
@@ -1296,7 +1265,7 @@ test "every route refuses each query name that it doesn't take, once it has admi
   name = each("from", "limit", "on", "starts", "Starts", "year", "id", "name", "two words", "é")
   value = each("", "=", "=1")
   with_server(() => {
-    expect put_limit("britain", britain.replace("15", "45")).status() == 201
+    expect put_limit("britain", LimitBody { ..britain, max_days: 45 }).status() == 201
     id = post_crossing("+EE:2027-01-01").text_at("id")
     stored = all_that_is_stored()
     for (method, path, body, listed_roles) in every_route(id) {
@@ -1345,15 +1314,15 @@ test "driving east into the next date loses no day in a group that has both coun
       expect client("adviser").delete("/limits/{name}").status() == 204
     }
 
-    expect outcome_in(check_trip("LT", "2026-03-01", "2026-04-02")) == "exceeds 91 from 2026-04-01"
+    expect outcome_in(check_trip(["LT 2026-03-01 2026-04-02"])) == "exceeds 91 from 2026-04-01"
     expect longest("LT", from: "2026-03-01").text_at("departure") == "2026-04-01"
   })
 }
 
 test "a limit on just one of those countries has that drive's dates as travel days" {
   after_driving_east("00:30+02:00", () => {
-    _ = put_limit("arrival", limit_json("PL", 90, "arrival"))
-    _ = put_limit("departure", limit_json("LT", 90, "departure"))
+    _ = put_limit("arrival", yearly(["PL"], 90, "arrival"))
+    _ = put_limit("departure", yearly(["LT"], 90, "departure"))
     expect totals_in(year_2026()).contains("arrival 31, both 365, departure 332")
   })
 }
@@ -1368,7 +1337,7 @@ test "a journey that takes any time is still spent in no country" {
 // She has lived in the US, and leaves at 22:30 on March 1 for Australia.
 fn after_flying_west(landing: Str, scene: fn()) {
   with_server(() => {
-    expect put_limit("france", schengen.replace(`"DE",`, "")).status() == 201
+    expect put_limit("france", rolling(["FR"], 90, 180)).status() == 201
     post_all("+US:2025-01-01 -US:2026-03-01@22:30-08:00 {landing}")
 
     scene()
@@ -1394,15 +1363,10 @@ test "a longer flight, or one without a time, is still a gap" {
   })
 }
 
-// Each stay is written as for `booked`.
-fn check_plan(stays: [Text]) -> Reply {
-  client("owner").post("/trips/check", "\{{booked("stays", stays)}}")
-}
-
 // She has lived in `home`, which allows 59 whole days a year.
 fn living_by_the_date_line(home: Str, scene: fn()) {
   with_server(() => {
-    expect put_limit("neither", limit_json(home, 59, "neither")).status() == 201
+    expect put_limit("neither", yearly([home], 59, "neither")).status() == 201
     post_all("+{home}:2025-06-01")
     scene()
   })
@@ -1430,10 +1394,10 @@ test "a day trip into the date before isn't a whole day at home" {
     post_all(posted)
 
     for partial_days in ["arrival", "both", "departure"] {
-      expect put_limit(partial_days, limit_json("WS", 59, partial_days)).status() == 201
+      expect put_limit(partial_days, yearly(["WS"], 59, partial_days)).status() == 201
     }
 
-    expect put_limit("samoas", limit_json(`WS","AS`, 59, "neither")).status() == 201
+    expect put_limit("samoas", yearly(["WS", "AS"], 59, "neither")).status() == 201
     expect totals_on_march_1()
       == ["60 exceeds", "60 exceeds", "60 exceeds", "59 fits", "60 exceeds"]
   })
@@ -1455,12 +1419,12 @@ test "nor is one into the date after" {
 test "nor is one that's planned, even if she has already set out" {
   living_by_the_date_line("WS", () => {
     rest: List<Text> = ["AS 2026-02-01 2026-02-01", "WS 2026-02-02 2026-03-02"]
-    whole = check_plan(["WS 2026-01-20 2026-02-02"] + rest)
+    whole = check_trip(["WS 2026-01-20 2026-02-02"] + rest)
     expect whole.json_at("fits") == "true" and outcome_in(whole) == "fits 59"
 
     post_all("-WS:2026-02-02 +AS<2026-02-01")
 
-    expect outcome_in(check_plan(rest)) == "fits 59"
+    expect outcome_in(check_trip(rest)) == "fits 59"
   })
 }
 

@@ -33,3 +33,48 @@ pub fn post_crossing(crossing: Str) -> Reply {
 pub fn post_all(crossings: Str) {
   for crossing in crossings.words() { expect post_crossing(crossing).status() == 201 }
 }
+
+pub type Window = calendar_year | rolling_days(Int)
+
+pub data LimitBody is json.Json {
+  countries: List<Text>,
+  max_days: Int,
+  window: Window,
+  partial_days: Text,
+}
+
+pub fn yearly(take countries: List<Text>, max_days: Int, partial_days: Str = "both") -> LimitBody {
+  LimitBody { countries, max_days, window: :calendar_year, partial_days }
+}
+
+pub fn rolling(take countries: List<Text>, max_days: Int, length: Int) -> LimitBody {
+  LimitBody { countries, max_days, window: :rolling_days(length), partial_days: "both" }
+}
+
+pub const britain = yearly(["GB"], 15, "arrival")
+pub const schengen = rolling(["DE", "FR", "PT"], 90, 180)
+
+expect json.encode(britain)
+  == `{"countries":["GB"],"max_days":15,"window":"calendar_year","partial_days":"arrival"}`
+
+expect json.encode(schengen).contains(`"window":{"rolling_days":180}`)
+
+pub fn put_limit(name: Str, limit: LimitBody) -> Reply {
+  client("adviser").put("/limits/{name}", json.encode(limit))
+}
+
+// A member of a body, which lists stays. Each is written as "TH 2026-03-25 2026-03-28".
+pub fn booked(field: Str, stays: [Text]) -> Text {
+  objects = stays.map(
+    stay => json.object()
+      .put("country", stay[..2])
+      .put("arrival", stay[3..13])
+      .put("departure", stay[14..])
+      .finish()
+  )
+  "{json.quote(field)}:[{objects.join(",")}]"
+}
+
+pub fn plan_json(stays: [Text]) -> Text { "\{{booked("stays", stays)}}" }
+
+pub fn check_trip(stays: [Text]) -> Reply { client("owner").post("/trips/check", plan_json(stays)) }
