@@ -23,6 +23,15 @@ fn with_server(scene: fn()) {
   scenarios.run(main, settings: ["TOKENS={tokens}"], scene)
 }
 
+// Starts the server with these limits, by name, and these crossings.
+fn with_record(limits: [(Text, LimitBody)], crossings: Str, scene: fn()) {
+  with_server(() => {
+    for (name, limit) in limits { expect put_limit(name, limit).status() == 201 }
+    post_all(crossings)
+    scene()
+  })
+}
+
 test "only the owner posts a crossing" {
   with_server(() => {
     body = crossing_json("+EE:2027-01-01")
@@ -312,22 +321,20 @@ test "a limit that makes no sense is refused" {
 }
 
 // Germany and France for the 62 days from December 1 to January 31, and Britain on both sides.
-fn post_winter() {
-  _ = put_limit("britain", britain)
-  _ = put_limit("schengen", schengen)
-  post_all("""
+fn after_winter(scene: fn()) {
+  record = """
     +GB:2025-12-01
     -GB:2026-12-01 +DE:2026-12-01
     -DE:2027-01-10 +FR:2027-01-10
     -FR:2027-01-31 +GB:2027-01-31
-    """)
+    """
+  with_record([("britain", britain), ("schengen", schengen)], record, scene)
 }
 
 fn totals_on(date: Str) -> Reply { client("owner").get("/totals?on={date}") }
 
 test "a day leaves a rolling window after exactly its length" {
-  with_server(() => {
-    post_winter()
+  after_winter(() => {
     expect client("adviser").get("/totals").json_at("limits.1")
       == `{"name":"schengen","from":"2026-09-03","days":{"min":62,"max":62},"max_days":90,"verdict":"fits"}`
 
@@ -339,8 +346,7 @@ test "a day leaves a rolling window after exactly its length" {
 }
 
 test "a yearly limit starts again on January 1, and may be used to its last day" {
-  with_server(() => {
-    post_winter()
+  after_winter(() => {
     expect totals_on("2026-12-31").int_at("limits.0.days.max") == 334
     expect totals_on("2027-01-01").int_at("limits.0.days.max") == 0
     expect totals_on("2027-02-14").text_at("limits.0.verdict") == "fits"
@@ -360,8 +366,7 @@ test "today is her local date if a crossing shows that it's ahead of UTC" {
 }
 
 test "a year is totaled by country and by limit, up to today" {
-  with_server(() => {
-    post_winter()
+  after_winter(() => {
     reply = client("accountant").get("/years/2027")
     expect reply.json_at("countries.0") == `{"country":"DE","days":{"min":10,"max":10}}`
     expect reply.json_at("countries.1") == `{"country":"FR","days":{"min":22,"max":22}}`
@@ -568,8 +573,7 @@ test "the accountant sees only years that start on January 1" {
 }
 
 test "a planned trip is tested against every limit" {
-  with_server(() => {
-    post_winter()
+  after_winter(() => {
     expect check_trip(["FR 2027-03-10 2027-04-06"]).json_at("fits") == "true"
 
     reply = check_trip(["FR 2027-03-10 2027-04-07"])
@@ -583,15 +587,6 @@ test "a planned trip is tested against every limit" {
 }
 
 const france = yearly(["FR"], 60)
-
-// Starts with a limit on France, and an arrival on 2025-06-01 that has no time.
-fn living_in(country: Str, scene: fn()) {
-  with_server(() => {
-    expect put_limit("france", france).status() == 201
-    post_all("+{country}:2025-06-01")
-    scene()
-  })
-}
 
 fn day_trip_to_london(date: Str) -> List<Text> {
   [
@@ -625,7 +620,7 @@ test "times show a move that was forgotten before a day trip back, in any order 
   var unposted = day_trip_to_london("2026-03-01"), order = List<Text>()
   while not unposted.is_empty() { order.push(unposted.remove(each(0..unposted.size))) }
 
-  living_in("GB", () => {
+  with_record([("france", france)], "+GB:2025-06-01", () => {
     post_all(order.join(" "))
     expect_move_before_day_trip()
     restart_after_power_loss()
@@ -634,7 +629,7 @@ test "times show a move that was forgotten before a day trip back, in any order 
 }
 
 test "times show a move that was forgotten before a change of planes" {
-  living_in("GB", () => {
+  with_record([("france", france)], "+GB:2025-06-01", () => {
     post_all("-FR:2026-03-01@08:00+01:00 -GB:2026-03-01@12:00+00:00 +US:2026-03-01@15:00-05:00")
 
     stop = `{"from":"2026-03-01","to":"2026-03-01","missing":[{"kind":"arrival","country":"GB"}]}`
@@ -647,7 +642,7 @@ test "times show a move that was forgotten before a change of planes" {
 }
 
 test "a leg that's posted twice is refused, whatever its country" {
-  living_in("FR", () => {
+  with_record([("france", france)], "+FR:2025-06-01", () => {
     day_trip = day_trip_to_london("2026-01-10")
     post_all(day_trip.join(" "))
     for crossing in day_trip[..2] + ["-GB:2026-01-10@07:00+00:00"] {
@@ -743,7 +738,7 @@ test "whatever fails, a retry of a timed crossing gets its first answer, and isn
 }
 
 test "times are compared in UTC, and a departure comes before an arrival at the same moment" {
-  living_in("EE", () => {
+  with_record([("france", france)], "+EE:2025-06-01", () => {
     post_all("""
       -EE:2026-03-01@10:00+02:00 +SE:2026-03-01@09:55+01:00
       -SE:2026-03-01@17:00+01:00 +NO:2026-03-01@17:00+01:00
@@ -756,7 +751,7 @@ test "times are compared in UTC, and a departure comes before an arrival at the 
 }
 
 test "a timed crossing whose date went back is put in order with the next date's" {
-  living_in("JP", () => {
+  with_record([("france", france)], "+JP:2025-06-01", () => {
     post_all("-JP:2026-03-02@00:30+09:00 +US<2026-03-01@17:30-08:00")
 
     expect later_gaps().is_empty()
@@ -766,7 +761,7 @@ test "a timed crossing whose date went back is put in order with the next date's
 }
 
 test "a date's times are used only once all of its crossings have one" {
-  living_in("GB", () => {
+  with_record([("france", france)], "+GB:2025-06-01", () => {
     day_trip = day_trip_to_london("2026-03-01")
     post_all(day_trip[..3].join(" "))
     untimed = post_crossing("+FR:2026-03-01").text_at("id")
@@ -871,10 +866,8 @@ test "two records with the same yearly totals look the same to the accountant" (
 // Starts with 60 of Schengen's 90 days used, and her back in Britain since 2026-03-10. The scene is
 // given the id of her departure from Portugal.
 fn after_portugal(scene: fn(Str)) {
-  with_server(() => {
-    expect put_limit("schengen", schengen).status() == 201
-    post_all("+GB:2025-01-01 -GB:2026-01-10 +PT:2026-01-10 +GB:2026-03-10")
-
+  record = "+GB:2025-01-01 -GB:2026-01-10 +PT:2026-01-10 +GB:2026-03-10"
+  with_record([("schengen", schengen)], record, () => {
     scene(post_crossing("-PT:2026-03-10").text_at("id"))
   })
 }
@@ -1124,16 +1117,11 @@ fn outcome_in(reply: Reply) -> Text {
   "{verdict} {count_at(reply, "limits.0.peak")}{over}"
 }
 
+// She flies from Tokyo to Vancouver, and changes planes in Los Angeles.
 const leaving_tokyo = "-JP:2026-03-02@00:30+09:00"
-
-// She has lived in `home`, and changes planes in Los Angeles for Vancouver after these crossings.
-fn after_connection(home: Str, earlier: Str, scene: fn()) {
-  with_server(() => {
-    expect put_limit("canada", yearly(["CA"], 182)).status() == 201
-    post_all("+{home}:2025-06-01 {earlier} -US:2026-03-01@20:30-08:00 +CA:2026-03-01@23:20-08:00")
-    scene()
-  })
-}
+const marked_landing = "+US<2026-03-01@17:30-08:00"
+const on_to_vancouver = "-US:2026-03-01@20:30-08:00 +CA:2026-03-01@23:20-08:00"
+const canada = yearly(["CA"], 182)
 
 fn expect_in_canada() {
   expect later_gaps().is_empty()
@@ -1155,8 +1143,9 @@ fn listed_marks() -> List<Text> {
 
 test "a timed connection over the date line needs no marks, and is listed as it was posted" {
   has_mark = each(true, false)
-  landing = if has_mark { "+US<2026-03-01@17:30-08:00" } else { "+US:2026-03-01@17:30-08:00" }
-  after_connection("JP", "{leaving_tokyo} {landing}", () => {
+  landing = if has_mark { marked_landing } else { "+US:2026-03-01@17:30-08:00" }
+  record = "+JP:2025-06-01 {leaving_tokyo} {landing} {on_to_vancouver}"
+  with_record([("canada", canada)], record, () => {
     for _ in 0..2 {
       expect_in_canada()
       expect listed_marks().join(", ") == if has_mark { "arrival US" } else { "" }
@@ -1166,7 +1155,7 @@ test "a timed connection over the date line needs no marks, and is listed as it 
 }
 
 test "one mark is enough for a timed connection, even if the flight's departure was forgotten" {
-  after_connection("JP", "+US<2026-03-01@17:30-08:00", () => {
+  with_record([("canada", canada)], "+JP:2025-06-01 {marked_landing} {on_to_vancouver}", () => {
     expect later_gaps()
       == [`{"from":"2025-06-01","to":"2026-03-02","missing":[{"kind":"departure","country":"JP"}]}`]
 
@@ -1178,8 +1167,8 @@ test "one mark is enough for a timed connection, even if the flight's departure 
 test "if a connection's date lacks a time, each of its crossings needs its own mark" {
   marks_all = each(true, false)
   mark = if marks_all { "<" } else { ":" }
-  living_in("JP", () => {
-    post_all("{leaving_tokyo} +US<2026-03-01@17:30-08:00")
+  with_record([("france", france)], "+JP:2025-06-01", () => {
+    post_all("{leaving_tokyo} {marked_landing}")
     post_all("-US{mark}2026-03-01 +CA{mark}2026-03-01@23:20-08:00")
     stays = client("owner").get("/stays")
     latest = "stays.{stays.int_at("stays.size") - 1}"
@@ -1189,31 +1178,27 @@ test "if a connection's date lacks a time, each of its crossings needs its own m
 }
 
 test "a date's crossings from before it went back stay where they are" {
-  earlier = """
+  record = """
+    +KR:2025-06-01
     -KR:2026-03-01@09:00+09:00 +JP:2026-03-01@11:20+09:00
-    {leaving_tokyo} +US<2026-03-01@17:30-08:00
+    {leaving_tokyo} {marked_landing} {on_to_vancouver}
     """
 
-  after_connection("KR", earlier, () => {
+  with_record([("canada", canada)], record, () => {
     expect later_gaps().is_empty()
     expect totals_in(year_2026()) == "CA 306, JP 2, KR 60, US 1, other 0, canada 306"
   })
 }
 
-// The limits are named for their partial days, so they're listed as arrival, both, departure and
-// neither.
-fn put_each_way(countries: [Text], max_days: Int) {
-  for partial_days in ["both", "arrival", "departure", "neither"] {
-    limit = yearly(countries, max_days, partial_days)
-    expect put_limit(partial_days, limit).status() == 201
-  }
+// A limit on Poland and Lithuania for each way to count partial days, and named for it.
+fn poland_and_lithuania() -> List<(Text, LimitBody)> {
+  ways = ["both", "arrival", "departure", "neither"]
+  ways.map(partial_days => ("{partial_days}", yearly(["PL", "LT"], 90, partial_days)))
 }
 
 test "driving west into the date before needs no mark" {
-  with_server(() => {
-    put_each_way(["PL", "LT"], 90)
-    post_all("+LT:2025-06-01 -LT:2026-02-02@00:30+02:00 +PL:2026-02-01@23:30+01:00")
-
+  record = "+LT:2025-06-01 -LT:2026-02-02@00:30+02:00 +PL:2026-02-01@23:30+01:00"
+  with_record(poland_and_lithuania(), record, () => {
     expect later_gaps().is_empty()
     expect totals_in(year_2026())
       == "LT 33, PL 334, other 0, arrival 365, both 365, departure 365, neither 365"
@@ -1293,17 +1278,10 @@ test "every route refuses each query name that it doesn't take, once it has admi
 }
 
 // She has lived in Poland, and leaves at 23:30 for Lithuania, where it's an hour later.
-fn after_driving_east(arriving_at: Str, scene: fn()) {
-  with_server(() => {
-    put_each_way(["PL", "LT"], 90)
-    post_all("+PL:2025-06-01 -PL:2026-02-01@23:30+01:00 +LT:2026-02-02@{arriving_at}")
-
-    scene()
-  })
-}
+const leaving_poland = "+PL:2025-06-01 -PL:2026-02-01@23:30+01:00"
 
 test "driving east into the next date loses no day in a group that has both countries" {
-  after_driving_east("00:30+02:00", () => {
+  with_record(poland_and_lithuania(), "{leaving_poland} +LT:2026-02-02@00:30+02:00", () => {
     expect totals_in(year_2026())
       == "LT 333, PL 32, other 0, arrival 365, both 365, departure 365, neither 365"
     expect later_gaps().is_empty()
@@ -1319,57 +1297,46 @@ test "driving east into the next date loses no day in a group that has both coun
   })
 }
 
-test "a limit on just one of those countries has that drive's dates as travel days" {
-  after_driving_east("00:30+02:00", () => {
+test "driving east into the next date makes travel days for a limit on just one of the countries" {
+  with_record(poland_and_lithuania(), "{leaving_poland} +LT:2026-02-02@00:30+02:00", () => {
     _ = put_limit("arrival", yearly(["PL"], 90, "arrival"))
     _ = put_limit("departure", yearly(["LT"], 90, "departure"))
     expect totals_in(year_2026()).contains("arrival 31, both 365, departure 332")
   })
 }
 
-test "a journey that takes any time is still spent in no country" {
+test "a drive into the next date that takes any time is a night in no country" {
   arriving_at = each("06:30+02:00", "00:31+02:00")
-  after_driving_east(arriving_at, () => {
+  with_record(poland_and_lithuania(), "{leaving_poland} +LT:2026-02-02@{arriving_at}", () => {
     expect totals_in(year_2026()).ends_with("arrival 364, both 365, departure 364, neither 363")
   })
 }
 
 // She has lived in the US, and leaves at 22:30 on March 1 for Australia.
-fn after_flying_west(landing: Str, scene: fn()) {
-  with_server(() => {
-    expect put_limit("france", rolling(["FR"], 90, 180)).status() == 201
-    post_all("+US:2025-01-01 -US:2026-03-01@22:30-08:00 {landing}")
-
-    scene()
-  })
-}
+const leaving_america = "+US:2025-01-01 -US:2026-03-01@22:30-08:00"
 
 test "a timed flight of up to 24 hours joins up, though it lands two dates later" {
   landing = each("+AU:2026-03-03@08:30+11:00", "+AU:2026-03-03@17:30+11:00")
-  after_flying_west(landing, () => {
+  with_record([("france", rolling(["FR"], 90, 180))], "{leaving_america} {landing}", () => {
     expect later_gaps().is_empty()
     expect totals_in(year_2026()) == "AU 304, US 60, other 0, france 0"
     expect visit_in(longest("FR")) == "2026-04-01 to 2026-06-29, 90 days"
   })
 }
 
-test "a longer flight, or one without a time, is still a gap" {
+test "a flight that lands two dates later is a gap if it takes over 24 hours, or lacks a time" {
   landing = each("+AU:2026-03-03@17:31+11:00", "+AU:2026-03-03")
 
-  after_flying_west(landing, () => {
+  with_record([("france", rolling(["FR"], 90, 180))], "{leaving_america} {landing}", () => {
     expect later_gaps().size == 1
     expect later_gaps()[0].starts_with(`{"from":"2026-03-01","to":"2026-03-03",`)
     expect longest("FR").int_at("days") == 85
   })
 }
 
-// She has lived in `home`, which allows 59 whole days a year.
-fn living_by_the_date_line(home: Str, scene: fn()) {
-  with_server(() => {
-    expect put_limit("neither", yearly([home], 59, "neither")).status() == 201
-    post_all("+{home}:2025-06-01")
-    scene()
-  })
+// This allows 59 whole days a year, which is one fewer than there are by March 1.
+fn whole_days_in(take countries: List<Text>) -> (Text, LimitBody) {
+  ("neither", yearly(countries, 59, "neither"))
 }
 
 // Each limit's count on March 1, and its verdict.
@@ -1390,7 +1357,7 @@ test "a day trip into the date before isn't a whole day at home" {
     -AS<2026-02-01@16:00-11:00 +WS:2026-02-02@16:35+13:00
     """
   posted = each(day_trip, without_times(day_trip))
-  living_by_the_date_line("WS", () => {
+  with_record([whole_days_in(["WS"])], "+WS:2025-06-01", () => {
     post_all(posted)
 
     for partial_days in ["arrival", "both", "departure"] {
@@ -1403,21 +1370,21 @@ test "a day trip into the date before isn't a whole day at home" {
   })
 }
 
-test "nor is one into the date after" {
+test "a day trip into the date after isn't a whole day at home" {
   day_trip = """
     -AS:2026-02-01@08:00-11:00 +WS:2026-02-02@08:35+13:00
     -WS:2026-02-02@16:00+13:00 +AS<2026-02-01@16:35-11:00
     """
   posted = each(day_trip, without_times(day_trip))
-  living_by_the_date_line("AS", () => {
+  with_record([whole_days_in(["AS"])], "+AS:2025-06-01", () => {
     post_all(posted)
 
     expect totals_on_march_1() == ["59 fits"]
   })
 }
 
-test "nor is one that's planned, even if she has already set out" {
-  living_by_the_date_line("WS", () => {
+test "a planned day trip over the date line isn't a whole day, even if she has already set out" {
+  with_record([whole_days_in(["WS"])], "+WS:2025-06-01", () => {
     rest: List<Text> = ["AS 2026-02-01 2026-02-01", "WS 2026-02-02 2026-03-02"]
     whole = check_trip(["WS 2026-01-20 2026-02-02"] + rest)
     expect whole.json_at("fits") == "true" and outcome_in(whole) == "fits 59"
@@ -1429,7 +1396,7 @@ test "nor is one that's planned, even if she has already set out" {
 }
 
 test "a search leaves out the date of a booked day trip over the date line" {
-  living_by_the_date_line("WS", () => {
+  with_record([whole_days_in(["WS"])], "+WS:2025-06-01", () => {
     day_trip: List<Text> = [
       "WS 2026-01-20 2026-02-02",
       "AS 2026-02-01 2026-02-01",
