@@ -3,33 +3,52 @@
 import json
 import tasks
 import time
+import server/scenarios { Reply, anonymous, day, kill, move_clock, power_loss, start, wait }
 import ./access { Role }
 import ./calendar { YearStart }
 import ./crossing { Kind }
-import ./scenes/requests {
-  LimitBody, booked, britain, check_trip, plan_json, put_limit, rolling, schengen, yearly, client,
-  crossing_json, crossing_object, post_all, post_crossing, token_of,
+import ./scenes/replies {
+  count_at, crossing_count, later_gaps, limits_in, outcome_in, refusal_in, stays_in, totals_in,
+  visit_in,
 }
-import server/scenarios {
-  Reply, TestClient, anonymous, as_user, day, kill, move_clock, power_loss, start, wait,
+import ./scenes/requests {
+  LimitBody, booked, britain, check_trip, client, crossing_json, crossing_object, earliest, longest,
+  plan_json, post_all, post_crossing, put_limit, rolling, schengen, search, token_of, totals_on,
+  year_2026, yearly,
 }
 
 with scenarios
 
 // "guest" has a token but no role.
-fn with_server(scene: fn()) {
+pub fn with_server(scene: fn()) {
   names = ["owner", "adviser", "accountant", "guest"]
   tokens = names.map(name => "{name}:{token_of(name)}").join(",")
   scenarios.run(main, settings: ["TOKENS={tokens}"], scene)
 }
 
 // Starts the server with these limits, by name, and these crossings.
-fn with_record(limits: [(Text, LimitBody)], crossings: Str, scene: fn()) {
+pub fn with_record(limits: [(Text, LimitBody)], crossings: Str, scene: fn()) {
   with_server(() => {
     for (name, limit) in limits { expect put_limit(name, limit).status() == 201 }
     post_all(crossings)
     scene()
   })
+}
+
+// Germany and France for the 62 days from December 1 to January 31, and Britain on both sides.
+pub fn after_winter(scene: fn()) {
+  record = """
+    +GB:2025-12-01
+    -GB:2026-12-01 +DE:2026-12-01
+    -DE:2027-01-10 +FR:2027-01-10
+    -FR:2027-01-31 +GB:2027-01-31
+    """
+  with_record([("britain", britain), ("schengen", schengen)], record, scene)
+}
+
+pub fn restart_after_power_loss() {
+  power_loss()
+  start([])
 }
 
 test "only the owner posts a crossing" {
@@ -54,8 +73,6 @@ test "a crossing needs a real country and a real date" {
     expect post_crossing("+EE:0027-01-01").text_at("field") == "date"
   })
 }
-
-fn crossing_count() -> Int { client("owner").get("/crossings").int_at("crossings.size") }
 
 // `value` is JSON.
 fn arrive_with_time(value: Str) -> Reply {
@@ -181,11 +198,6 @@ test "the adviser adds, replaces and removes a limit" {
     expect client("adviser").delete("/limits/britain").status() == 404
     expect client("owner").get("/limits").text_at("limits.0.name") == "schengen"
   })
-}
-
-fn restart_after_power_loss() {
-  power_loss()
-  start([])
 }
 
 test "whatever fails, a removal that was accepted stays done, and takes no other crossing with it" {
@@ -320,19 +332,6 @@ test "a limit that makes no sense is refused" {
   })
 }
 
-// Germany and France for the 62 days from December 1 to January 31, and Britain on both sides.
-fn after_winter(scene: fn()) {
-  record = """
-    +GB:2025-12-01
-    -GB:2026-12-01 +DE:2026-12-01
-    -DE:2027-01-10 +FR:2027-01-10
-    -FR:2027-01-31 +GB:2027-01-31
-    """
-  with_record([("britain", britain), ("schengen", schengen)], record, scene)
-}
-
-fn totals_on(date: Str) -> Reply { client("owner").get("/totals?on={date}") }
-
 test "a day leaves a rolling window after exactly its length" {
   after_winter(() => {
     expect client("adviser").get("/totals").json_at("limits.1")
@@ -441,24 +440,6 @@ fn after_five_moves(scene: fn(Str)) {
 
 fn tax_year(year: Int, starts: Str, caller: Str = "owner") -> Reply {
   client(caller).get("/years/{year}?starts={starts}")
-}
-
-fn count_at(reply: Reply, path: Str) -> Text {
-  (least, most) = (reply.int_at("{path}.min"), reply.int_at("{path}.max"))
-  if least == most { "{least}" } else { "{least}..{most}" }
-}
-
-// The totals for each country, for any other and for each limit.
-fn totals_in(reply: Reply) -> Text {
-  countries = List.filled_by(reply.int_at("countries.size"), i => {
-    "{reply.text_at("countries.{i}.country")} {count_at(reply, "countries.{i}.days")}"
-  })
-
-  limits = List.filled_by(reply.int_at("limits.size"), i => {
-    "{reply.text_at("limits.{i}.name")} {count_at(reply, "limits.{i}.days")}"
-  })
-
-  (countries + ["other {count_at(reply, "any_other_country")}"] + limits).join(", ")
 }
 
 test "a British or an Australian tax year is totaled, and says when it starts" {
@@ -595,12 +576,6 @@ fn day_trip_to_london(date: Str) -> List<Text> {
     "-GB:{date}@18:00+00:00",
     "+FR:{date}@20:20+01:00",
   ]
-}
-
-// The gaps after the one that's before her first crossing.
-fn later_gaps() -> List<Text> {
-  reply = client("owner").get("/gaps")
-  List.filled_by(reply.int_at("gaps.size") - 1, i => reply.json_at("gaps.{i + 1}"))
 }
 
 fn french_days() -> Text { totals_on("2026-03-10").json_at("limits.0.days") }
@@ -872,39 +847,6 @@ fn after_portugal(scene: fn(Str)) {
   })
 }
 
-// `more` has any other members of the body, as JSON.
-fn search(route: Str, country: Str, from: Str, more: [Text]) -> Reply {
-  members = [`"country":` + json.quote(country), `"from":` + json.quote(from)] + more
-  client("owner").post("/trips/{route}", "\{{members.join(",")}}")
-}
-
-fn longest(country: Str, more: [Text] = [], from: Str = "2026-04-01") -> Reply {
-  search("longest", country, from, more)
-}
-
-fn earliest(country: Str, days: Int, more: [Text] = [], from: Str = "2026-04-01") -> Reply {
-  search("earliest", country, from, more + ["\"days\":{days}"])
-}
-
-fn visit_in(reply: Reply) -> Text {
-  if reply.json_at("found") == "false" { return "nothing" }
-  "{reply.text_at("arrival")} to {reply.text_at("departure")}, {reply.int_at("days")} days"
-}
-
-fn stays_in(reply: Reply) -> List<Text> {
-  List.filled_by(reply.int_at("stays.size"), i => {
-    ["country", "arrival", "departure"].map(field => reply.text_at("stays.{i}.{field}")).join(" ")
-  })
-}
-
-fn limits_in(reply: Reply) -> List<Text> {
-  List.filled_by(reply.int_at("limited_by.size"), i => {
-    entry = "limited_by.{i}"
-    peak = "{reply.int_at("{entry}.peak.min")}..{reply.int_at("{entry}.peak.max")}"
-    "{reply.text_at("{entry}.name")} {peak} from {reply.text_at("{entry}.first_day_over")}"
-  })
-}
-
 test "the longest visit is found, and arriving a day later can make it far longer" {
   after_portugal(_ => {
     reply = longest("FR")
@@ -1089,8 +1031,6 @@ test "each side has at most 100 booked stays, within 730 days of `from`" {
   })
 }
 
-fn refusal_in(reply: Reply) -> Text { "{reply.status()} {reply.text_at("error")}" }
-
 test "a search is refused if its plan is out of order, too early, or begins nowhere" {
   route = each(Route.all)
   after_portugal(_ => {
@@ -1106,15 +1046,6 @@ test "a search is refused if its plan is out of order, too early, or begins nowh
     expect route.refused_field([`"then":"PT"`]) == "then"
     expect visit_in(longest("FR", [march_in_thailand])) == "2026-04-01 to 2026-04-27, 27 days"
   })
-}
-
-fn year_2026() -> Reply { client("owner").get("/years/2026") }
-
-// The verdict, the peak and the first day over, under the first limit.
-fn outcome_in(reply: Reply) -> Text {
-  verdict = reply.text_at("limits.0.verdict")
-  over = if verdict == "fits" { "" } else { " from {reply.text_at("limits.0.first_day_over")}" }
-  "{verdict} {count_at(reply, "limits.0.peak")}{over}"
 }
 
 // She flies from Tokyo to Vancouver, and changes planes in Los Angeles.

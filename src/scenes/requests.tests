@@ -78,3 +78,21 @@ pub fn booked(field: Str, stays: [Text]) -> Text {
 pub fn plan_json(stays: [Text]) -> Text { "\{{booked("stays", stays)}}" }
 
 pub fn check_trip(stays: [Text]) -> Reply { client("owner").post("/trips/check", plan_json(stays)) }
+
+pub fn totals_on(date: Str) -> Reply { client("owner").get("/totals?on={date}") }
+
+pub fn year_2026() -> Reply { client("owner").get("/years/2026") }
+
+// `more` has any other members of the body, as JSON.
+pub fn search(route: Str, country: Str, from: Str, more: [Text]) -> Reply {
+  members = [`"country":` + json.quote(country), `"from":` + json.quote(from)] + more
+  client("owner").post("/trips/{route}", "\{{members.join(",")}}")
+}
+
+pub fn longest(country: Str, more: [Text] = [], from: Str = "2026-04-01") -> Reply {
+  search("longest", country, from, more)
+}
+
+pub fn earliest(country: Str, days: Int, more: [Text] = [], from: Str = "2026-04-01") -> Reply {
+  search("earliest", country, from, more + ["\"days\":{days}"])
+}
