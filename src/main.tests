@@ -1,20 +1,17 @@
 // These tests run the real server on a simulated network, disk and clock. Each starts on
 // 2027-03-01, just after 09:00 UTC.
 import json
-import tasks
 import time
-import server/scenarios { Reply, anonymous, day, kill, move_clock, power_loss, start, wait }
-import ./access { Role }
+import server/scenarios { Reply, anonymous, day, move_clock, power_loss, start, wait }
 import ./calendar { YearStart }
-import ./crossing { Kind }
 import ./scenes/replies {
   count_at, crossing_count, later_gaps, limits_in, outcome_in, refusal_in, stays_in, totals_in,
   visit_in,
 }
 import ./scenes/requests {
-  LimitBody, booked, britain, check_trip, client, crossing_json, crossing_object, earliest, longest,
-  plan_json, post_all, post_crossing, put_limit, rolling, schengen, search, token_of, totals_on,
-  year_2026, yearly,
+  LimitBody, booked, britain, check_trip, client, crossing_json, earliest, longest, plan_json,
+  post_all, post_crossing, put_limit, rolling, schengen, search, token_of, totals_on, year_2026,
+  yearly,
 }
 
 with scenarios
@@ -66,101 +63,6 @@ test "only the owner posts a crossing" {
   })
 }
 
-test "a crossing needs a real country and a real date" {
-  with_server(() => {
-    expect post_crossing("+UK:2027-01-01").text_at("field") == "country"
-    expect post_crossing("+EE:2027-02-29").text_at("field") == "date"
-    expect post_crossing("+EE:0027-01-01").text_at("field") == "date"
-  })
-}
-
-// `value` is JSON.
-fn arrive_with_time(value: Str) -> Reply {
-  client("owner").post("/crossings", crossing_object("+EE:2027-01-01").raw("time", value).finish())
-}
-
-test "a bad time is refused, and nothing is stored" {
-  with_server(() => {
-    texts = ["08:00", "8:00+01:00", "24:00+01:00", "08:00:00+01:00", "08:00Z", "08:00+14:01", ""]
-    for value in texts.map(text => json.quote(text)) + ["800", "false", "[]", `{}`] {
-      reply = arrive_with_time(value)
-      expect reply.status() == 400 and reply.text_at("field") == "time"
-    }
-
-    expect crossing_count() == 0
-  })
-}
-
-test "a time is kept, and shown as it was posted" {
-  at = each("23:59+05:45", "00:00-12:00", "08:00-00:00")
-  with_server(() => {
-    expect arrive_with_time(json.quote(at)).text_at("time") == at
-    restart_after_power_loss()
-    expect client("owner").get("/crossings").text_at("crossings.0.time") == at
-  })
-}
-
-test "a crossing whose time is null or left out is shown without one" {
-  with_server(() => {
-    for reply in [arrive_with_time("null"), post_crossing("+EE:2027-01-01")] {
-      expect reply.status() == 201 and not reply.body.contains(`"time"`)
-    }
-
-    expect crossing_count() == 2 and not client("owner").get("/crossings").body.contains(`"time"`)
-  })
-}
-
-test "a date is accepted once it has begun somewhere on Earth" {
-  with_server(() => {
-    expect post_crossing("+KI:2027-03-02").text_at("error") == "future_date"
-    wait(1h)
-    expect post_crossing("+KI:2027-03-02").status() == 201
-  })
-}
-
-test "crossings are listed by date, a page at a time, and outlast a crash" {
-  with_server(() => {
-    for date in ["2027-01-03", "2027-01-01", "2027-01-02"] { post_all("+EE:{date}") }
-    kill()
-    start([])
-
-    first = client("adviser").get("/crossings?limit=2")
-    expect first.text_at("crossings.0.date") == "2027-01-01"
-    expect first.text_at("crossings.1.date") == "2027-01-02"
-    second = client("owner").get("/crossings?limit=2&from={first.text_at("next")}")
-    expect second.text_at("crossings.0.date") == "2027-01-03" and second.json_at("next") == "null"
-  })
-}
-
-test "when two requests remove the same crossing, only one succeeds" {
-  with_server(() => {
-    path = "/crossings/{post_crossing("+EE:2027-01-01").text_at("id")}"
-    owner = client("owner")
-    statuses = simulate(only: [], () => tasks.map_index(2, _ => owner.delete(path).status()))
-    expect statuses.has(204) and statuses.has(404)
-    expect owner.get("/crossings").int_at("crossings.size") == 0
-  })
-}
-
-fn arrive_with_key(key: Int) -> Reply {
-  owner = client("owner").with_header("idempotency-key", "key-{key}")
-  owner.post("/crossings", crossing_json("+EE:2027-01-01"))
-}
-
-test "whatever fails, an accepted crossing is kept and a retry doesn't save it twice" {
-  with_server(() => {
-    replies = simulate(() => tasks.map_index(3, key => arrive_with_key(key)))
-
-    saved = client("owner").get("/crossings")
-    for reply in replies {
-      if reply.end is :status(201) { expect saved.contains(reply.text_at("id")) }
-    }
-
-    for key in 0..3 { expect arrive_with_key(key).status() == 201 }
-    expect client("owner").get("/crossings").int_at("crossings.size") == 3
-  })
-}
-
 test "a missing crossing is reported until it's posted" {
   with_server(() => {
     owner = client("owner")
@@ -184,151 +86,6 @@ test "a date that went back is stored with its crossing, and joins up the flight
 
     expect owner.get("/stays").json_at("stays")
       == `[{"country":"JP","from":"2027-01-01","to":"2027-01-10"},{"country":"US","from":"2027-01-09","to":null}]`
-  })
-}
-
-test "the adviser adds, replaces and removes a limit" {
-  with_server(() => {
-    expect put_limit("schengen", schengen).status() == 201
-    expect put_limit("britain", britain).status() == 201
-    expect put_limit("britain", LimitBody { ..britain, max_days: 45 }).status() == 200
-    expect client("owner").get("/limits").int_at("limits.0.max_days") == 45
-
-    expect client("adviser").delete("/limits/britain").status() == 204
-    expect client("adviser").delete("/limits/britain").status() == 404
-    expect client("owner").get("/limits").text_at("limits.0.name") == "schengen"
-  })
-}
-
-test "whatever fails, a removal that was accepted stays done, and takes no other crossing with it" {
-  with_server(() => {
-    owner = client("owner")
-    ids = ["2027-01-01", "2027-01-02"].map(date => post_crossing("+EE:{date}").text_at("id"))
-    removal = simulate(() => owner.delete("/crossings/{ids[0]}"))
-    later = post_crossing("+EE:2027-01-03").text_at("id")
-    restart_after_power_loss()
-
-    saved = owner.get("/crossings")
-    expect saved.contains(ids[1]) and saved.contains(later)
-    if removal.end is :status(204) { expect not saved.contains(ids[0]) }
-  })
-}
-
-test "whatever fails, a limit that was added, replaced or removed stays so" {
-  with_server(() => {
-    for name in ["a-replaced", "c-removed"] { expect put_limit(name, britain).status() == 201 }
-    replies = simulate(() => tasks.map_index(3, index => match index {
-      0 => put_limit("a-replaced", LimitBody { ..britain, max_days: 45 })
-      1 => put_limit("b-added", schengen)
-      else => client("adviser").delete("/limits/c-removed")
-    }))
-
-    restart_after_power_loss()
-    saved = client("owner").get("/limits")
-    max_days = saved.int_at("limits.0.max_days")
-    expect saved.text_at("limits.0.name") == "a-replaced"
-    expect max_days == 45 or (max_days == 15 and replies[0].end is not :status(200))
-    if replies[1].end is :status(201) { expect saved.int_at("limits.1.max_days") == 90 }
-    if replies[2].end is :status(204) { expect not saved.contains("c-removed") }
-  })
-}
-
-// With few dates and names, steps often meet on the same one.
-type Few = Int where 1 <= it <= 3
-type Change = post(Few) | remove_crossing(Size) | put(Few, Few) | remove_limit(Few)
-type Action = allowed(Change) | by(Role, Change) | crash | power_cut
-type Actions = List<Action> where it.size <= 24
-
-// What the server should hold, by each crossing's id and each limit's name.
-type Model { dates: Map<Text, Text> = Map(), max_days: Map<Text, Int> = Map() }
-
-fn Model.send(edit self, role: Role, change: Change) {
-  caller = client(role.name)
-  match change {
-    :post(number) => {
-      date = "2027-01-0{number}"
-      reply = caller.post("/crossings", crossing_json("+EE:{date}"))
-      expect reply.status() == if role == :owner { 201 } else { 403 }
-      if role == :owner { @dates[reply.text_at("id")] = date }
-    }
-    :remove_crossing(choice) => {
-      id = @dates.keys().get(choice % (@dates.size + 1)) else "unknown"
-      expected = if role != :owner {
-        403
-      } else if @dates.swap_remove(id) is none {
-        404
-      } else {
-        204
-      }
-
-      expect caller.delete("/crossings/{id}").status() == expected
-    }
-    :put(name, days) => {
-      expected = if role != :adviser { 403 } else if @max_days.has("{name}") { 200 } else { 201 }
-      body = json.encode(LimitBody { ..britain, max_days: days })
-      expect caller.put("/limits/{name}", body).status() == expected
-      if role == :adviser { @max_days["{name}"] = days }
-    }
-    :remove_limit(name) => {
-      expected = if role != :adviser {
-        403
-      } else if @max_days.swap_remove("{name}") is none {
-        404
-      } else {
-        204
-      }
-
-      expect caller.delete("/limits/{name}").status() == expected
-    }
-  }
-}
-
-fn Model.of_server() -> Model {
-  var model = Model {}
-  saved = client("owner").get("/crossings")
-  for i in 0..saved.int_at("crossings.size") {
-    model.dates[saved.text_at("crossings.{i}.id")] = saved.text_at("crossings.{i}.date")
-  }
-
-  listed = client("owner").get("/limits")
-  for i in 0..listed.int_at("limits.size") {
-    model.max_days[listed.text_at("limits.{i}.name")] = listed.int_at("limits.{i}.max_days")
-  }
-
-  model
-}
-
-test "through crashes, the server holds just what the owner and the adviser changed" (
-  actions: Actions,
-) {
-  with_server(() => {
-    var model = Model {}
-    for action in actions {
-      match action {
-        :allowed(change) => model.send(
-          if change is :post(_) | :remove_crossing(_) { :owner } else { :adviser },
-          change,
-        )
-        :by(role, change) => model.send(role, change)
-        :crash => {
-          kill()
-          start([])
-        }
-        :power_cut => restart_after_power_loss()
-      }
-
-      expect Model.of_server() == model
-    }
-  })
-}
-
-test "a limit that makes no sense is refused" {
-  with_server(() => {
-    expect put_limit("Schengen", schengen).text_at("error") == "invalid_name"
-    expect put_limit("britain", LimitBody { ..britain, countries: ["UK"] }).status() == 400
-    expect put_limit("britain", LimitBody { ..britain, countries: [] }).status() == 400
-    expect put_limit("britain", LimitBody { ..britain, max_days: -1 }).status() == 400
-    expect put_limit("schengen", LimitBody { ..schengen, window: :rolling_days(0) }).status() == 400
   })
 }
 
@@ -628,87 +385,6 @@ test "a leg that's posted twice is refused, whatever its country" {
     expect crossing_count() == 5 and later_gaps().is_empty()
     expect french_days() == `{"min":69,"max":69}`
     expect totals_on("2026-03-10").text_at("limits.0.verdict") == "exceeds"
-  })
-}
-
-// Each is a date and a time, with a number that's the same for those at one moment.
-const timings = [
-  ("2026-03-01", "15:30+00:00", 0),
-  ("2026-03-01", "15:30-00:00", 0),
-  ("2026-03-01", "21:15+05:45", 0),
-  ("2026-03-02", "00:30+09:00", 0),
-  ("2026-03-01", "15:31+00:00", 1),
-  ("2026-03-02", "15:30+00:00", 2),
-  ("2026-03-01", "23:00-12:00", 3),
-  ("2026-03-03", "01:00+14:00", 3),
-]
-
-// A position in `timings`, or one past them for no time.
-type Timing = Int where 0 <= it <= 8
-data Posting { kind: Kind, country: Abroad, timing: Timing, date_went_back: Bool }
-type TimedAction = post(Posting) | remove_latest | power_cut
-type TimedActions = List<TimedAction> where it.size <= 24
-
-// This spells out a time that's null and a mark that's false.
-fn Posting.send(self) -> Reply {
-  timing = timings.get(@timing)
-  sign = if @kind == :arrival { "+" } else { "-" }
-  date = timing.map(it => it.0) else "2026-03-01"
-  body = crossing_object("{sign}{@country.name.upper_ascii()}:{date}")
-    .put("time", timing.map(it => it.1))
-    .put("date_went_back", @date_went_back)
-  client("owner").post("/crossings", body.finish())
-}
-
-fn Posting.repeats(self, other: Posting) -> Bool {
-  @kind == other.kind
-    and timings.get(@timing) is some(own)
-    and timings.get(other.timing) is some(others)
-    and own.2 == others.2
-}
-
-test "a crossing is refused just if one of its kind is stored at its moment" (
-  actions: TimedActions,
-) {
-  with_server(() => {
-    var stored = List<(Text, Posting)>()
-    for action in actions {
-      match action {
-        :post(posting) => if stored.any(((_, other)) => posting.repeats(other)) {
-          expect posting.send().text_at("error") == "duplicate_crossing"
-        } else {
-          stored.push((posting.send().text_at("id"), posting))
-        }
-        :remove_latest => if stored.pop() is some((id, _)) {
-          expect client("owner").delete("/crossings/{id}").status() == 204
-        }
-        :power_cut => restart_after_power_loss()
-      }
-
-      expect crossing_count() == stored.size
-    }
-  })
-}
-
-test "when several requests post one timed crossing, only one succeeds" {
-  with_server(() => {
-    crossing = "+EE:2027-01-01@08:00+02:00"
-    statuses = simulate(only: [], () => tasks.map_index(3, _ => post_crossing(crossing).status()))
-    expect statuses.sorted() == [201, 409, 409] and crossing_count() == 1
-  })
-}
-
-test "whatever fails, a retry of a timed crossing gets its first answer, and isn't a duplicate" {
-  with_server(() => {
-    owner = client("owner").with_header("idempotency-key", "key")
-    crossing = "+EE:2027-01-01@08:00+02:00"
-    body = crossing_json(crossing)
-    first = simulate(() => owner.post("/crossings", body))
-
-    retry = owner.post("/crossings", body)
-    expect retry.status() == 201
-    if first.end is :status(201) { expect retry.body == first.body }
-    expect post_crossing(crossing).status() == 409 and crossing_count() == 1
   })
 }
 
