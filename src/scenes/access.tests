@@ -3,7 +3,7 @@ import json
 import time
 import server/scenarios { Reply, anonymous }
 import /src/main { with_server }
-import ./replies { crossing_count, refusal_in, totals_in }
+import ./replies { bad_field_in, crossing_count, refusal_in, totals_in }
 import ./requests {
   LimitBody, britain, client, crossing_json, plan_json, post_all, post_crossing, put_limit,
   schengen,
@@ -165,6 +165,31 @@ test "every route refuses each query name that it doesn't take, once it has admi
     }
 
     expect all_that_is_stored() == stored
+  })
+}
+
+test "a query's first unknown name is refused ahead of a bad path, value or body" {
+  with_server(() => {
+    (owner, accountant) = (client("owner"), client("accountant"))
+    for reply in [
+      owner.get("/years/2999?x=1"),
+      owner.get("/years/2024?starts=02-30&x"),
+      owner.delete("/crossings/unknown?x=1"),
+      accountant.get("/years/2024?starts=04-06&x"),
+      client("adviser").put("/limits/BAD?x=1", `{`),
+    ] {
+      expect unknown_name_in(reply) == "x"
+    }
+
+    expect unknown_name_in(owner.get("/years/2024?b=1&a=1")) == "b"
+  })
+}
+
+test "a bad `starts` is refused after a year that's out of range, and before the accountant's 403" {
+  with_server(() => {
+    expect client("owner").get("/years/2999?starts=02-30").status() == 404
+    expect bad_field_in(client("accountant").get("/years/2024?starts=01-01&starts=04-06"))
+      == "starts"
   })
 }
 

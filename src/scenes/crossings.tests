@@ -1,10 +1,11 @@
 // Posting, listing and removing crossings.
 import json
 import tasks
+import time
 import server/scenarios { Reply, kill, start, wait }
 import /src/crossing { Kind }
 import /src/main { restart_after_power_loss, with_server }
-import ./replies { crossing_count }
+import ./replies { bad_field_in, crossing_count, refusal_in }
 import ./requests { client, crossing_object, post_all, post_crossing }
 
 with scenarios
@@ -59,6 +60,13 @@ test "a crossing needs a real country and a real date" {
   })
 }
 
+test "the earliest date that a crossing may have is 1900-01-01" {
+  with_server(() => {
+    expect post_crossing("+EE:1900-01-01").status() == 201
+    expect bad_field_in(post_crossing("+EE:1899-12-31")) == "date"
+  })
+}
+
 test "a date is accepted once it has begun somewhere on Earth" {
   with_server(() => {
     expect post_crossing("+KI:2027-03-02").text_at("error") == "future_date"
@@ -72,7 +80,7 @@ test "a bad time is refused, and nothing is stored" {
     texts = ["08:00", "8:00+01:00", "24:00+01:00", "08:00:00+01:00", "08:00Z", "08:00+14:01", ""]
     for value in texts.map(text => json.quote(text)) + ["800", "false", "[]", `{}`] {
       reply = arrive_with_time(value)
-      expect reply.status() == 400 and reply.text_at("field") == "time"
+      expect bad_field_in(reply) == "time"
     }
 
     expect crossing_count() == 0
@@ -129,6 +137,17 @@ test "when several requests post one timed crossing, only one succeeds" {
   })
 }
 
+test "a date has room for 100 crossings, and for another once one is removed" {
+  with_server(() => {
+    ids = List.filled_by(100, _ => post_crossing("+EE:2026-03-01").text_at("id"))
+    expect refusal_in(post_crossing("+EE:2026-03-01")) == "409 conflict"
+    expect post_crossing("+EE:2026-03-02").status() == 201
+
+    expect client("owner").delete("/crossings/{ids[0]}").status() == 204
+    expect post_crossing("+EE:2026-03-01").status() == 201
+  })
+}
+
 test "crossings are listed by date, a page at a time, and outlast a crash" {
   with_server(() => {
     for date in ["2027-01-03", "2027-01-01", "2027-01-02"] { post_all("+EE:{date}") }
@@ -140,6 +159,29 @@ test "crossings are listed by date, a page at a time, and outlast a crash" {
     expect first.text_at("crossings.1.date") == "2027-01-02"
     second = client("owner").get("/crossings?limit=2&from={first.text_at("next")}")
     expect second.text_at("crossings.0.date") == "2027-01-03" and second.json_at("next") == "null"
+  })
+}
+
+test "a page has 200 crossings, unless `limit` asks for 1 to 1000" {
+  with_server(() => {
+    new_year = time.Date { year: 2025, month: 1, day: 1 }.day_number()
+    for days in 0..201 { post_all("+EE:{time.Date.from_day_number(new_year + days)}") }
+
+    owner = client("owner")
+    first = owner.get("/crossings")
+    expect first.int_at("crossings.size") == 200
+    second = owner.get("/crossings?from={first.text_at("next")}")
+    expect second.int_at("crossings.size") == 1 and second.json_at("next") == "null"
+    expect second.text_at("crossings.0.date") == "2025-07-20"
+
+    expect owner.get("/crossings?limit=1000").int_at("crossings.size") == 201
+    for limit in [0, 1001] {
+      expect bad_field_in(owner.get("/crossings?limit={limit}")) == "limit"
+    }
+
+    // This is no page's `next`.
+    expect owner.get("/crossings?from=2025-03-01").json_at("crossings")
+      == first.json_at("crossings")
   })
 }
 

@@ -1,7 +1,7 @@
 // Journeys on which the date goes back, or jumps ahead.
 import server/scenarios
 import /src/main { restart_after_power_loss, with_record, with_server }
-import ./replies { count_at, later_gaps, outcome_in, totals_in, visit_in }
+import ./replies { count_at, later_gaps, limits_in, outcome_in, refusal_in, totals_in, visit_in }
 import ./requests {
   LimitBody, booked, check_trip, client, longest, post_all, put_limit, rolling, totals_on,
   year_2026, yearly,
@@ -74,9 +74,7 @@ test "a date that went back is stored with its crossing, and joins up the flight
 }
 
 test "a timed crossing whose date went back is put in order with the next date's" {
-  with_record([], "+JP:2025-06-01", () => {
-    post_all("-JP:2026-03-02@00:30+09:00 +US<2026-03-01@17:30-08:00")
-
+  with_record([], "+JP:2025-06-01 {leaving_tokyo} {marked_landing}", () => {
     expect later_gaps().is_empty()
     expect client("owner").get("/stays").json_at("stays")
       == `[{"country":"JP","from":"2025-06-01","to":"2026-03-02"},{"country":"US","from":"2026-03-01","to":null}]`
@@ -109,8 +107,7 @@ test "one mark is enough for a timed connection, even if the flight's departure 
 test "if a connection's date lacks a time, each of its crossings needs its own mark" {
   marks_all = each(true, false)
   mark = if marks_all { "<" } else { ":" }
-  with_record([], "+JP:2025-06-01", () => {
-    post_all("{leaving_tokyo} {marked_landing}")
+  with_record([], "+JP:2025-06-01 {leaving_tokyo} {marked_landing}", () => {
     post_all("-US{mark}2026-03-01 +CA{mark}2026-03-01@23:20-08:00")
     stays = client("owner").get("/stays")
     latest = "stays.{stays.int_at("stays.size") - 1}"
@@ -198,9 +195,7 @@ test "a day trip into the date before isn't a whole day at home" {
     -AS<2026-02-01@16:00-11:00 +WS:2026-02-02@16:35+13:00
     """
   posted = each(day_trip, without_times(day_trip))
-  with_record([whole_days_in(["WS"])], "+WS:2025-06-01", () => {
-    post_all(posted)
-
+  with_record([whole_days_in(["WS"])], "+WS:2025-06-01 {posted}", () => {
     for partial_days in ["arrival", "both", "departure"] {
       expect put_limit(partial_days, yearly(["WS"], 59, partial_days)).status() == 201
     }
@@ -217,10 +212,26 @@ test "a day trip into the date after isn't a whole day at home" {
     -WS:2026-02-02@16:00+13:00 +AS<2026-02-01@16:35-11:00
     """
   posted = each(day_trip, without_times(day_trip))
-  with_record([whole_days_in(["AS"])], "+AS:2025-06-01", () => {
-    post_all(posted)
-
+  with_record([whole_days_in(["AS"])], "+AS:2025-06-01 {posted}", () => {
     expect totals_on_march_1() == ["59 fits"]
+  })
+}
+
+test "a date that she leaves, and lives again in two of the group's countries, is whole" {
+  back_a_date = """
+    +WS:2025-06-01
+    -WS:2026-02-02@00:30+13:00 +AS:2026-02-01@01:00-11:00
+    -AS:2026-02-01@02:00-11:00 +CK:2026-02-01@05:00-10:00
+    -CK:2026-02-02@10:00-10:00
+    """
+  direct = "+PF:2026-02-02@13:00-10:00"
+  with_stop = "+AS:2026-02-02@11:00-11:00 -AS:2026-02-02@12:00-11:00 +PF:2026-02-02@17:00-10:00"
+
+  // A stop outside the group still spoils it.
+  (onward, total) = each((direct, "60 exceeds"), (with_stop, "59 fits"))
+  with_record([whole_days_in(["WS", "CK", "PF"])], "{back_a_date} {onward}", () => {
+    expect later_gaps().is_empty()
+    expect totals_on_march_1() == [total]
   })
 }
 
@@ -246,5 +257,22 @@ test "a search leaves out the date of a booked day trip over the date line" {
 
     reply = longest("WS", [booked("before", day_trip)], from: "2026-02-10")
     expect reply.text_at("departure") == "2026-03-02"
+  })
+}
+
+test "a search follows a flight that goes back a date, if `before` ends where she lands" {
+  with_record([("jp", yearly(["JP"], 61)), ("us", yearly(["US"], 30))], "+JP:2025-06-01", () => {
+    in_japan = booked("before", ["JP 2026-02-20 2026-03-02"])
+    expect refusal_in(longest("US", [in_japan], from: "2026-03-01")) == "400 out_of_order"
+
+    landed = booked("before", ["JP 2026-02-20 2026-03-02", "US 2026-03-01 2026-03-01"])
+    reply = longest("US", [landed], from: "2026-03-01")
+    expect visit_in(reply) == "2026-03-01 to 2026-03-30, 30 days"
+    expect limits_in(reply) == ["us 31..31 from 2026-03-31"]
+
+    expect put_limit("jp", yearly(["JP"], 60)).status() == 200
+    tighter = longest("US", [landed], from: "2026-03-01")
+    expect visit_in(tighter) == "nothing"
+    expect limits_in(tighter) == ["jp 61..61 from 2026-03-02", "us 31..31 from 2026-03-31"]
   })
 }

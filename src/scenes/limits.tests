@@ -1,7 +1,8 @@
 // Adding, replacing and removing limits.
 import server/scenarios
-import /src/main { with_server }
-import ./requests { LimitBody, britain, client, put_limit, schengen }
+import /src/main { with_record, with_server }
+import ./replies { bad_field_in, refusal_in }
+import ./requests { LimitBody, britain, client, put_limit, rolling, schengen }
 
 with scenarios
 
@@ -25,5 +26,24 @@ test "a limit that makes no sense is refused" {
     expect put_limit("britain", LimitBody { ..britain, countries: [] }).status() == 400
     expect put_limit("britain", LimitBody { ..britain, max_days: -1 }).status() == 400
     expect put_limit("schengen", LimitBody { ..schengen, window: :rolling_days(0) }).status() == 400
+  })
+}
+
+test "a limit's name has up to 64 characters, and its window and its allowance up to 36,600 days" {
+  with_server(() => {
+    expect put_limit("a".repeat(64), britain).status() == 201
+    expect refusal_in(put_limit("a".repeat(65), britain)) == "400 invalid_name"
+    expect refusal_in(put_limit("a_b", britain)) == "400 invalid_name"
+
+    expect put_limit("long", rolling(["EE"], 36_600, 36_600)).status() == 201
+    expect bad_field_in(put_limit("long", rolling(["EE"], 36_600, 36_601))) == "window.rolling_days"
+    expect bad_field_in(put_limit("long", rolling(["EE"], 36_601, 36_600))) == "max_days"
+  })
+}
+
+test "once there are 200 limits, one can be replaced but not added" {
+  with_record(List.filled_by(200, number => ("limit-{number}", britain)), "", () => {
+    expect refusal_in(put_limit("another", schengen)) == "409 conflict"
+    expect put_limit("limit-0", schengen).status() == 200
   })
 }

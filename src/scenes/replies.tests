@@ -48,6 +48,11 @@ pub fn limits_in(reply: Reply) -> List<Text> {
 
 pub fn refusal_in(reply: Reply) -> Text { "{reply.status()} {reply.text_at("error")}" }
 
+pub fn bad_field_in(reply: Reply) -> Text {
+  expect reply.status() == 400
+  reply.text_at("field")
+}
+
 pub fn crossing_count() -> Int { client("owner").get("/crossings").int_at("crossings.size") }
 
 // The gaps after the one that's before her first crossing.

@@ -1,7 +1,7 @@
 // What was accepted is kept, through retries, crashes, power cuts and disk faults.
 import json
 import tasks
-import server/scenarios { Reply, kill, start }
+import server/scenarios { Reply, kill, start, wait }
 import /src/access { Role }
 import /src/main { restart_after_power_loss, with_server }
 import ./replies { crossing_count }
@@ -104,6 +104,21 @@ test "whatever fails, a retry of a timed crossing gets its first answer, and isn
     expect retry.status() == 201
     if first.end is :status(201) { expect retry.body == first.body }
     expect post_crossing(crossing).status() == 409 and crossing_count() == 1
+  })
+}
+
+test "a removed crossing isn't stored again under its old key, until that's a day old" {
+  with_server(() => {
+    first = arrive_with_key(0)
+    expect client("owner").delete("/crossings/{first.text_at("id")}").status() == 204
+
+    wait(23h + 59m)
+    repeat = arrive_with_key(0)
+    expect repeat.status() == 201 and repeat.body == first.body and crossing_count() == 0
+    expect repeat.contains("x-already-done")
+
+    wait(2m)
+    expect arrive_with_key(0).status() == 201 and crossing_count() == 1
   })
 }
 

@@ -1,8 +1,8 @@
 // The totals on a date, for a calendar year and for a tax year.
 import server/scenarios { Reply, day, move_clock, wait }
 import /src/calendar { YearStart }
-import /src/main { after_winter, with_server }
-import ./replies { count_at, totals_in }
+import /src/main { after_winter, with_record, with_server }
+import ./replies { bad_field_in, count_at, totals_in }
 import ./requests {
   LimitBody, britain, client, post_all, post_crossing, put_limit, schengen, totals_on, yearly,
 }
@@ -119,6 +119,13 @@ test "this year's total for any other country stops at today" {
   })
 }
 
+test "only the years 1900 to 2199 have totals" {
+  with_record([], "+EE:1900-01-01", () => {
+    expect totals_in(client("owner").get("/years/1900")) == "EE 365, other 0..2"
+    for year in [1899, 2200] { expect client("owner").get("/years/{year}").status() == 404 }
+  })
+}
+
 test "a British or an Australian tax year is totaled, and says when it starts" {
   after_five_moves(_ => {
     expect tax_year(2024, "04-06").body
@@ -179,7 +186,7 @@ test "a start that isn't a day of every year, as MM-DD, is refused" {
     for starts in ["02-29", "04-31", "13-01", "00-10", "4-6", "2024-04-06", "%20", "04-06%20"] {
       for caller in ["owner", "accountant"] {
         reply = tax_year(2024, starts, caller)
-        expect reply.status() == 400 and reply.text_at("field") == "starts"
+        expect bad_field_in(reply) == "starts"
       }
     }
   })

@@ -1,7 +1,7 @@
 // Testing a planned trip, and searching for its dates.
 import server/scenarios { Reply }
 import /src/main { after_winter, with_record }
-import ./replies { limits_in, refusal_in, stays_in, visit_in }
+import ./replies { bad_field_in, limits_in, outcome_in, refusal_in, stays_in, visit_in }
 import ./requests {
   booked, check_trip, client, earliest, longest, post_crossing, put_limit, schengen, search, yearly,
 }
@@ -33,9 +33,7 @@ fn Route.search(self, country: Str, more: [Text] = [], from: Str = "2026-04-01")
 // The field that a search for France is refused for, or none if it's answered.
 fn Route.refused_field(self, more: [Text], country: Str = "FR", from: Str = "2026-04-01") -> Text? {
   reply = @search(country, more, from)
-  if reply.status() == 200 { return none }
-  expect reply.status() == 400
-  reply.text_at("field")
+  if reply.status() == 200 { none } else { bad_field_in(reply) }
 }
 
 test "a planned trip is tested against every limit" {
@@ -49,6 +47,26 @@ test "a planned trip is tested against every limit" {
 
     expect check_trip(["FR 2027-03-10 2027-03-09"]).status() == 400
     expect check_trip(["FR 2027-01-30 2027-03-09"]).text_at("error") == "starts_too_early"
+  })
+}
+
+test "with no limits, any plan fits that has a stay and is in order" {
+  with_record([], "+GB:2025-06-01", () => {
+    expect refusal_in(check_trip([])) == "400 empty_trip"
+    expect refusal_in(check_trip(["FR 2026-03-01 2026-03-10", "DE 2026-03-08 2026-03-12"]))
+      == "400 out_of_order"
+    expect check_trip(["FR 2026-03-01 2026-03-10", "DE 2026-03-09 2026-03-12"]).body
+      == `{"fits":true,"limits":[]}`
+    expect visit_in(longest("FR", from: "2026-03-01")) == "2026-03-01 to 2028-02-29, 731 days"
+  })
+}
+
+test "a limit may allow no days, and list a country twice" {
+  with_record([("france", yearly(["FR", "FR"], 0, "arrival"))], "+GB:2025-06-01", () => {
+    expect client("owner").get("/limits").json_at("limits.0.countries") == `["FR","FR"]`
+    expect outcome_in(check_trip(["FR 2026-03-01 2026-03-01"])) == "fits 0"
+    expect outcome_in(check_trip(["FR 2026-03-01 2026-03-02"])) == "exceeds 1 from 2026-03-01"
+    expect longest("FR", from: "2026-03-01").int_at("days") == 1
   })
 }
 
@@ -169,7 +187,7 @@ test "a visit has 1 to 731 days" {
     expect visit_in(earliest("US", 731)) == "2026-04-01 to 2028-03-31, 731 days"
     unsaid = search("earliest", "US", "2026-04-01", [])
     for reply in [earliest("US", 0), earliest("US", 732), unsaid] {
-      expect reply.status() == 400 and reply.text_at("field") == "days"
+      expect bad_field_in(reply) == "days"
     }
   })
 }
