@@ -15,6 +15,21 @@ pub type Moves = List<Move> where it.size <= 24
 pub type Lag = Int where 0 <= it <= 2
 pub type Zones = [Lag; 4]
 
+pub const one_clock: Zones = [0, 0, 0, 0]
+
+// The date line splits the group, which is Estonia and Latvia, or lies between it and the others.
+const latvia_behind: Zones = [0, 2, 0, 2]
+const estonia_behind: Zones = [2, 0, 0, 2]
+const group_ahead: Zones = [0, 0, 2, 1]
+const group_behind: Zones = [2, 2, 0, 1]
+const group_behind_unevenly: Zones = [1, 2, 0, 0]
+
+// The zones for tests that try every way to move. Those that leave something out have a half day
+// between the group's clocks, and those of trips to and fro have all of the group a day behind.
+pub const zones_for_gaps = [latvia_behind, estonia_behind, group_ahead, group_behind_unevenly]
+pub const zones_for_timed_gaps = [one_clock, latvia_behind, group_behind_unevenly]
+pub const zones_for_round_trips = [latvia_behind, estonia_behind, group_ahead, group_behind]
+
 // A local clock, in half days since day 0 began there.
 data Reading { half_days: Int, lag: Lag }
 
@@ -56,7 +71,7 @@ fn Travels.begin(moves: [Move], zones: Zones, posts_xz: Bool = true) -> Travels 
   travels
 }
 
-pub fn Travels.new(moves: [Move], zones: Zones = [0; 4], posts_xz: Bool = true) -> Travels {
+pub fn Travels.new(moves: [Move], zones: Zones = one_clock, posts_xz: Bool = true) -> Travels {
   var travels = Travels.begin(moves, zones, posts_xz)
   travels.stay_on()
   travels
@@ -147,33 +162,41 @@ pub fn Travels.with_times(self, except: [Int] = []) -> Travels {
   travels
 }
 
-// The same travels, as she'd post them if only the crossings that she remembers told her when a
-// date went back.
-pub fn Travels.unaware_of(self, forgotten: [Int]) -> Travels {
-  var travels = copy self, remembered = List<time.Date>()
-  for index, crossing in @crossings {
-    travels.crossings[index].date_went_back = remembered.any(date => date > crossing.date)
-    if not forgotten.has(index) { remembered.push(crossing.date) }
-  }
-
+// The same travels, with no mark on the crossings at these positions.
+pub fn Travels.unmarked(self, positions: Set<Int>) -> Travels {
+  var travels = copy self
+  for index in positions { travels.crossings[index].date_went_back = false }
   travels
 }
 
-// The same travels, with no mark on the crossings at some positions.
-pub fn Travels.unmarked(self, is_left_out: fn(Int) -> Bool) -> Travels {
-  var travels = copy self
-  for index in 0..@crossings.size {
-    if is_left_out(index) { travels.crossings[index].date_went_back = false }
-  }
+// What she posted of her travels. `forgotten` has the positions of the other crossings in them.
+pub data Record { posted: List<Crossing>, forgotten: Set<Int> }
 
-  travels
+pub fn Travels.record_without(self, take forgotten: Set<Int>) -> Record {
+  Record { posted: @positions_except(forgotten).map(index => @crossings[index]), forgotten }
 }
 
-// The same travels, with the crossings that she remembers as they're meant to be read.
-pub fn Travels.as_read(self, is_forgotten: fn(Int) -> Bool) -> Travels {
+fn Travels.positions_except(self, forgotten: Set<Int>) -> List<Int> {
+  List.filled_by(@crossings.size, index => index).filter(index => not forgotten.has(index))
+}
+
+// The same record, as she'd post it if only the crossings that she remembers told her when a date
+// went back.
+pub fn Record.marked_from_memory(self) -> Record {
+  var record = copy self
+  for index, crossing in @posted {
+    record.posted[index].date_went_back = @posted[..index].any(it => it.date > crossing.date)
+  }
+
+  record
+}
+
+// The same travels, with the record's crossings as they're meant to be read. A border keeps its
+// midnight only if its times are used, which depends on what else she posted for those days.
+pub fn Travels.as_read(self, record: Record) -> Travels {
   var travels = copy self
-  kept = List.filled_by(@crossings.size, index => index).filter(index => not is_forgotten(index))
-  for position, crossing in plain_order.as_read(kept.map(index => @crossings[index])) {
+  kept = @positions_except(record.forgotten)
+  for position, crossing in plain_order.as_read(record.posted) {
     travels.crossings[kept[position]] = crossing
   }
 

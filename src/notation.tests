@@ -3,6 +3,7 @@
 // in UTC, and "+EE:1@08:30+02:00" has its whole time.
 import time
 import ./calendar { Day }
+import ./counting { PartialDays, Rule }
 import ./country { Country }
 import ./crossing { Crossing }
 import ./trip { PlannedStay }
@@ -26,4 +27,9 @@ pub fn stay(take country: Country, arrival: Day, departure: Day) -> PlannedStay 
     arrival: time.Date.from_day_number(arrival),
     departure: time.Date.from_day_number(departure),
   }
+}
+
+pub fn baltic(partial_days: PartialDays) -> Rule {
+  countries: List<Country> = ["EE", "LV"]
+  Rule { countries: Set.of(countries), partial_days }
 }
