@@ -4,7 +4,7 @@ import time
 import ./counting { PartialDays }
 import ./country { Country }
 import ./crossing { Crossing, Kind }
-import ./limit { Limit }
+import ./limit { Group, Limit }
 import ./notation { stay }
 import ./timeline { Period }
 import ./trip { PlannedStay }
@@ -54,28 +54,30 @@ pub fn stays_from(first: Int, bookings: [Booking]) -> List<PlannedStay> {
   stays
 }
 
-pub type Allowed = Int where 0 <= it <= 14
-pub type Length = Int where 1 <= it <= 24
+type UpTo<most> = Int where 0 <= it <= most
+type Length<longest> = Int where 1 <= it <= longest
 
-// It's yearly if it has no length.
-pub data SmallLimit {
-  lands: (Land, Land),
-  max_days: Allowed,
-  length: Length?,
+// All of a limit but its countries. It's yearly if it has no length.
+pub data Terms<most_days, longest> {
+  max_days: UpTo<most_days>,
+  length: Length<longest>?,
   partial_days: PartialDays,
 }
 
-pub type SmallLimits = List<SmallLimit> where it.size <= 3
-
-pub fn limits_of(small: [SmallLimit]) -> List<(Text, Limit)> {
-  List.filled_by(small.size, i => ("limit-{i}", small[i].limit()))
-}
-
-fn SmallLimit.limit(self) -> Limit {
+pub fn Terms.limit_on(self, take countries: Group) -> Limit {
   Limit {
-    countries: [@lands.0.code(), @lands.1.code()],
+    countries,
     max_days: @max_days,
     window: if @length is some(length) { :rolling_days(length) } else { :calendar_year },
     partial_days: @partial_days,
   }
+}
+
+pub data SmallLimit { lands: [Land; 2], terms: Terms<14, 24> }
+pub type SmallLimits = List<SmallLimit> where it.size <= 3
+
+pub fn limits_of(small: [SmallLimit]) -> List<(Text, Limit)> {
+  List.filled_by(small.size, i => {
+    ("limit-{i}", small[i].terms.limit_on(small[i].lands.map(land => land.code())))
+  })
 }

@@ -102,7 +102,7 @@ test "a move that's missing beside a day trip may be on either side of it" {
     == "():..0 GB:0..0 (-GB):0..5 FR:5..5 GB:5..5 (+FR):5..9 FR:9..9 US:9.."
 }
 
-test "that doubt reaches back only as far as another order is as good" {
+test "the doubt from a missing move reaches back only as far as another order is as good" {
   to_ireland = "-GB:2 +IE:2 -IE:2 +GB:2 -GB:5 +IE:5 -IE:5 +GB:5"
   expect rebuilt("+GB:0 {to_ireland} -FR:9 +US:9")
     .starts_with("():..0 GB:0..2 IE:2..2 GB:2..2 (-GB):2..5")
@@ -116,7 +116,7 @@ test "in a day that doesn't join up, a departure may be from a stop and not from
   expect rebuilt("+GB:0 +GB:5 -GB:5 +EE:5").starts_with("():..0 GB:0..0 (-GB +GB):0..5")
 }
 
-test "nor is a journey into such a day believed, or one out of a stop beside a gap" {
+test "a journey is doubted into a day that doesn't join up, or out of a stop beside a gap" {
   expect rebuilt("+EE:0 -EE:2 +US:3 +LV:3").starts_with("():..0 EE:0..2 (+?? -??):2..3")
   expect rebuilt("+EE:0 +GB:2 -GB:2 +LV:3").ends_with("GB:2..2 (+?? -??):2..3 LV:3..")
 }
@@ -169,7 +169,7 @@ test "a journey that skips a date needs both dates fully timed, and has to go so
   }
 }
 
-test "nor can it end before it began, or three dates later" {
+test "a journey that skips a date can't end before it began, or three dates later" {
   expect rebuilt("+AS:0 -AS:5@23:30-11:00 +KI:7@00:30+14:00") == "():..0 AS:0..5 KI:7.."
   expect rebuilt("+AS:0 -AS:5@23:30-11:00 +KI:7@00:29+14:00").contains("(+?? -??):5..7")
   expect rebuilt("+AS:0 -AS:5@23:30-11:00 +KI:8@00:29+14:00").contains("(+?? -??):5..8")

@@ -73,7 +73,7 @@ test "a night is believed only if every best order agrees on it, and always then
   expect_same_as_trying_every_order(drawn.map(it => it.crossing()))
 }
 
-test "that holds for any day of up to five crossings, whatever is on each side of it" {
+test "any day of up to five crossings is read as by trying every order, whatever is on each side" {
   set_time_limit(120s)
   before = each("", "+EE:0", "-EE:1")
   after = each("", "+EE:3", "+LV:3", "-EE:3", "-LV:3")

@@ -55,7 +55,7 @@ test "a search gives the answer that checking each plan by hand does" (
 }
 
 // Random limits tend to allow every visit or none, so these allow just what one visit needs.
-test "that holds where a visit only just fits" (
+test "a search agrees with checking each plan by hand, where a visit only just fits" (
   legs: Legs,
   small_limits: [SmallLimit; 3],
   small_wish: SmallWish,
