@@ -11,6 +11,8 @@ from datetime import date, timedelta
 
 TOKENS = {role: f"token-that-belongs-to-{role}" for role in ("owner", "adviser", "accountant")}
 START = date(1900, 1, 1)
+MOST_DAYS = 36_600
+LONGEST_WINDOW = {"rolling_days": MOST_DAYS}
 ABROAD = """
     FI LV LT SE DE PL DK AD AL AM AT AZ BA BE BG BY CH CY CZ ES FR GB GE GR HR
     HU IE IS IT LI LU MC MD ME MK MT NL NO PT RO RS RU SI SK SM TR UA VA XK
@@ -72,15 +74,25 @@ def server(folder):
         process.wait()
 
 
-def crossing(kind, country, day, minute=None):
-    body = {"kind": kind, "country": country, "date": str(START + timedelta(day))}
-    if minute is not None:
-        body["time"] = f"08:{minute:02}+02:00"
+def date_of(day):
+    return str(START + timedelta(day))
+
+
+def post_crossing(kind, country, day, at=None):
+    body = {"kind": kind, "country": country, "date": date_of(day)}
+    if at is not None:
+        body["time"] = at
     return ("owner", "POST", "/crossings", body)
 
 
-def date_of(day):
-    return str(START + timedelta(day))
+def put_limit(number, countries, max_days=MOST_DAYS, window=LONGEST_WINDOW, partial_days="both"):
+    body = {
+        "countries": countries,
+        "max_days": max_days,
+        "window": window,
+        "partial_days": partial_days,
+    }
+    return ("adviser", "PUT", f"/limits/limit-{number}", body)
 
 
 def stay_in(country, arrival, departure):
@@ -95,7 +107,7 @@ def search_both_ways(start, within, **booked):
     assert soonest["arrival"] == wish["from"]
 
 
-def check_largest_searches(last_crossing, limit):
+def check_largest_searches(last_crossing, group):
     # The longest plans, with the most stays.
     start = last_crossing + 730
     before = [stay_in("LV", day, day + 3) for day in range(last_crossing, start, 7)][:100]
@@ -107,8 +119,7 @@ def check_largest_searches(last_crossing, limit):
     search_both_ways(last_crossing - 99, within=10, before=backward)
 
     # Nothing fits, so every limit has an entry to work out.
-    tight = {**limit, "max_days": 1400}
-    send_all([("adviser", "PUT", f"/limits/limit-{i}", tight) for i in range(200)])
+    send_all([put_limit(i, group, max_days=1400) for i in range(200)])
     wish = {"country": "FI", "from": date_of(start), "before": before, "after": after}
     answer = timed("owner", "POST", "/trips/longest", wish, within=10)
     names = [entry["name"] for entry in answer["limited_by"]]
@@ -117,14 +128,13 @@ def check_largest_searches(last_crossing, limit):
 
 def check_weekly_moves():
     """She has moved every week for ten years, and has 20 limits."""
-    requests = [crossing("arrival", ABROAD[0], 0)]
+    requests = [post_crossing("arrival", ABROAD[0], 0)]
     for week in range(1, 523):
-        requests.append(crossing("departure", ABROAD[(week - 1) % len(ABROAD)], 7 * week))
-        requests.append(crossing("arrival", ABROAD[week % len(ABROAD)], 7 * week))
+        requests.append(post_crossing("departure", ABROAD[(week - 1) % len(ABROAD)], 7 * week))
+        requests.append(post_crossing("arrival", ABROAD[week % len(ABROAD)], 7 * week))
 
     for i, window in enumerate(["calendar_year", {"rolling_days": 180}] * 10):
-        limit = {"countries": ABROAD, "max_days": 366, "window": window, "partial_days": "both"}
-        requests.append(("adviser", "PUT", f"/limits/limit-{i}", limit))
+        requests.append(put_limit(i, ABROAD, max_days=366, window=window))
 
     with server("data-weekly"):
         send_all(requests)
@@ -135,20 +145,15 @@ def check_day_trips(stops, countries, with_times=False, with_searches=False):
     """She lives in Estonia, and every day makes a trip with this many stops in these countries."""
     trips = 19_999 // (2 * stops + 2)
     route = ["EE"] + [countries[i % len(countries)] for i in range(stops)] + ["EE"]
-    requests = [crossing("arrival", "EE", 0)]
+    requests = [post_crossing("arrival", "EE", 0)]
     for day in range(1, trips + 1):
         for leg in range(stops + 1):
-            minute = leg if with_times else None
-            requests.append(crossing("departure", route[leg], day, minute))
-            requests.append(crossing("arrival", route[leg + 1], day, minute))
+            at = f"08:{leg:02}+02:00" if with_times else None
+            requests.append(post_crossing("departure", route[leg], day, at))
+            requests.append(post_crossing("arrival", route[leg + 1], day, at))
 
-    limit = {
-        "countries": (["EE"] + countries * 50)[:300],
-        "max_days": 36_600,
-        "window": {"rolling_days": 36_600},
-        "partial_days": "both",
-    }
-    requests += [("adviser", "PUT", f"/limits/limit-{i}", limit) for i in range(200)]
+    group = (["EE"] + countries * 50)[:300]
+    requests += [put_limit(i, group) for i in range(200)]
 
     folder = f"data-{stops}-{len(countries)}-{with_times}"
     with server(folder):
@@ -160,8 +165,8 @@ def check_day_trips(stops, countries, with_times=False, with_searches=False):
         assert len(timed("owner", "GET", "/stays")["stays"]) == 1 + trips * (stops + 1)
         assert len(timed("owner", "GET", "/gaps")["gaps"]) == 1
 
-        full_window = {"min": 36_600, "max": 36_600}
-        totals = timed("owner", "GET", f"/totals?on={START + timedelta(36_599)}")
+        full_window = {"min": MOST_DAYS, "max": MOST_DAYS}
+        totals = timed("owner", "GET", f"/totals?on={date_of(MOST_DAYS - 1)}")
         assert [total["days"] for total in totals["limits"]] == [full_window] * 200
 
         year = timed("accountant", "GET", "/years/1900")
@@ -169,45 +174,38 @@ def check_day_trips(stops, countries, with_times=False, with_searches=False):
         leap_year = timed("owner", "GET", "/years/1903?starts=04-06")
         assert [total["days"] for total in leap_year["limits"]] == [{"min": 366, "max": 366}] * 200
 
-        last_crossing = str(START + timedelta(trips))
-        stay = {"country": "FI", "arrival": last_crossing, "departure": "2199-12-31"}
-        plan = [stay] + [{**stay, "arrival": "2199-12-31"}] * 900
+        last_day = (date(2199, 12, 31) - START).days
+        plan = [stay_in("FI", trips, last_day)] + [stay_in("FI", last_day, last_day)] * 900
         report = timed("owner", "POST", "/trips/check", {"stays": plan})
         assert report["fits"] and report["limits"][0]["peak"] == full_window
 
         if with_searches:
-            check_largest_searches(trips, limit)
+            check_largest_searches(trips, group)
 
 
 def check_midnight_drives():
     """Every night she drives from Poland into the next date in Lithuania, and back, with no marks."""
     nights = 19_999 // 4
-    requests = [crossing("arrival", "PL", 0, minute=0)]
+    requests = [post_crossing("arrival", "PL", 0, "08:00+02:00")]
     for night in range(nights):
-        for kind, country, day, at in [
-            ("departure", "PL", night, "23:10+01:00"),
-            ("arrival", "LT", night + 1, "00:10+02:00"),
-            ("departure", "LT", night + 1, "00:40+02:00"),
-            ("arrival", "PL", night, "23:40+01:00"),
-        ]:
-            body = {"kind": kind, "country": country, "date": date_of(day), "time": at}
-            requests.append(("owner", "POST", "/crossings", body))
+        requests += [
+            post_crossing("departure", "PL", night, "23:10+01:00"),
+            post_crossing("arrival", "LT", night + 1, "00:10+02:00"),
+            post_crossing("departure", "LT", night + 1, "00:40+02:00"),
+            post_crossing("arrival", "PL", night, "23:40+01:00"),
+        ]
 
-    for i in range(200):
-        limit = {
-            "countries": ["PL", "LT"] if i % 2 else ["PL"],
-            "max_days": 36_600,
-            "window": {"rolling_days": 36_600},
-            "partial_days": "neither",
-        }
-        requests.append(("adviser", "PUT", f"/limits/limit-{i:03}", limit))
+    for i, group in enumerate([["PL"], ["PL", "LT"]] * 100):
+        requests.append(put_limit(i, group, partial_days="neither"))
 
     with server("data-midnight"):
         send_all(requests)
         assert len(timed("owner", "GET", "/stays")["stays"]) == 1 + 2 * nights
         assert len(timed("owner", "GET", "/gaps")["gaps"]) == 1
-        totals = [total["days"] for total in timed("accountant", "GET", "/years/1901")["limits"]]
-        assert totals == [{"min": 0, "max": 0}, {"min": 365, "max": 365}] * 100
+        year = timed("accountant", "GET", "/years/1901")
+        expected = [{"min": 0, "max": 0}, {"min": 365, "max": 365}] * 100
+        totals = [(total["name"], total["days"]) for total in year["limits"]]
+        assert totals == sorted((f"limit-{i}", days) for i, days in enumerate(expected))
         search_both_ways(nights, within=10)
 
 
