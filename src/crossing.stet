@@ -16,7 +16,8 @@ pub data Crossing is Json {
   date_went_back: Bool = false,
 }
 
-// The day whose crossings this one is put in order with. It's still counted on its own date.
+// The day whose crossings this one is put in order with, which is the next if its date went back.
+// It's still counted on its own date.
 pub fn Crossing.travel_day(self) -> Int {
   @date.day_number() + if @date_went_back { 1 } else { 0 }
 }

@@ -1,44 +1,48 @@
-// Where times show that a crossing's date went back, she needn't mark it herself.
+// Where times show that a crossing's date went back, she needn't mark it herself. Marks decide
+// which travel day a crossing is in, so all of this goes by the date that it carries instead.
 import ./crossing { Crossing, TimeKey }
 
 // The crossings, each with the mark that she gave it or that the times supply.
 pub fn supplied(crossings: [Crossing]) -> List<Crossing> {
   claim result == crossings.map(crossing => as_read(crossing, crossings))
 
-  var untimed = Set<Int>()
-  var earliest_signs = Map<Int, TimeKey>()  // by day, the first crossing that shows it had ended
+  var untimed_dates = Set<Int>()
+  var earliest_signs = Map<Int, TimeKey>()  // by date, the first crossing that shows it had ended
   for done, crossing in crossings {
-    invariant every day: Int { untimed.has(day) == not is_timed(day, crossings[..done]) }
-    invariant every day: Int {
+    invariant every date: Int {
+      untimed_dates.has(date) == not is_date_timed(date, crossings[..done])
+    }
+
+    invariant every date: Int {
       every key: TimeKey {
-        (earliest_signs.get(day) is some(sign) and sign < key) == any other in crossings[..done] {
-          shows_end_of(other, day) and other.time_key() is some(sign) and sign < key
+        (earliest_signs.get(date) is some(sign) and sign < key) == any other in crossings[..done] {
+          shows_end_of(other, date) and other.time_key() is some(sign) and sign < key
         }
       }
     }
 
-    day = crossing.date.day_number()
+    date = crossing.date.day_number()
     if crossing.time_key() is some(key) {
-      keep_earliest(edit earliest_signs, day - 1, key)
-      if crossing.date_went_back { keep_earliest(edit earliest_signs, day, key) }
+      keep_earliest(edit earliest_signs, date - 1, key)
+      if crossing.date_went_back { keep_earliest(edit earliest_signs, date, key) }
     } else {
-      untimed.add(day)
+      untimed_dates.add(date)
     }
   }
 
   crossings.map(crossing => {
-    day = crossing.date.day_number()
-    is_supplied = not untimed.has(day)
-      and earliest_signs.get(day) is some(sign)
+    date = crossing.date.day_number()
+    is_supplied = not untimed_dates.has(date)
+      and earliest_signs.get(date) is some(sign)
       and crossing.time_key() is some(key)
       and sign < key
     Crossing { ..crossing, date_went_back: crossing.date_went_back or is_supplied }
   })
 }
 
-fn keep_earliest(edit keys: Map<Int, TimeKey>, day: Int, key: TimeKey) {
-  if keys.get(day) is some(kept) and kept < key { return }
-  keys[day] = key
+fn keep_earliest(edit keys: Map<Int, TimeKey>, date: Int, key: TimeKey) {
+  if keys.get(date) is some(kept) and kept < key { return }
+  keys[date] = key
 }
 
 // At the same moment, a departure comes before an arrival.
@@ -48,22 +52,22 @@ spec fn comes_after(crossing: Crossing, other: Crossing) -> Bool {
   others < own or (others == own and other.kind == :departure and crossing.kind == :arrival)
 }
 
-spec fn is_timed(day: Int, all: [Crossing]) -> Bool {
+spec fn is_date_timed(date: Int, all: [Crossing]) -> Bool {
   every crossing in all {
-    crossing.date.day_number() != day or crossing.moment() is not none
+    crossing.date.day_number() != date or crossing.moment() is not none
   }
 }
 
-// Whether a crossing shows that she has already seen the date after `day`.
-spec fn shows_end_of(crossing: Crossing, day: Int) -> Bool {
+// Whether a crossing shows that she has already seen the date after `date`.
+spec fn shows_end_of(crossing: Crossing, date: Int) -> Bool {
   own = crossing.date.day_number()
-  own == day + 1 or (own == day and crossing.date_went_back)
+  own == date + 1 or (own == date and crossing.date_went_back)
 }
 
 spec fn is_mark_supplied(crossing: Crossing, all: [Crossing]) -> Bool {
-  day = crossing.date.day_number()
-  is_timed(day, all)
-    and any other in all { shows_end_of(other, day) and comes_after(crossing, other) }
+  date = crossing.date.day_number()
+  is_date_timed(date, all)
+    and any other in all { shows_end_of(other, date) and comes_after(crossing, other) }
 }
 
 spec fn as_read(crossing: Crossing, all: [Crossing]) -> Crossing {

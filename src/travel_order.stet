@@ -8,7 +8,7 @@
 import ./country { Country }
 import ./crossing { Crossing, Kind, fewest_missing }
 import ./marks
-import ./travel_day { TravelDay }
+import ./untimed_day { UntimedDay }
 
 // A step that a night follows is in doubt if a crossing is missing there, or if another order may
 // be the real one, in which she spent that night somewhere else. A gap then follows it.
@@ -191,7 +191,7 @@ fn Route.has_plain_beginning(self, next: read Route?) -> Bool {
 
 // For each of a day's crossings, the fewest that are missing from there to the end of the record,
 // if it's the day's first and if it's the last.
-type Outlook { day: TravelDay, by_time: List<Int>?, if_first: List<Int>, if_last: List<Int> }
+type Outlook { day: UntimedDay, by_time: List<Int>?, if_first: List<Int>, if_last: List<Int> }
 
 const ruled_out = 1 << 60  // more than any record can lack
 
@@ -214,7 +214,7 @@ fn outlooks_of(sorted: [Crossing]) -> List<Outlook> {
     })
 
     var outlook = Outlook {
-      day: TravelDay(same_day),
+      day: UntimedDay(same_day),
       by_time: order_by_time(same_day),
       if_first: [],
       if_last,

@@ -1,5 +1,6 @@
-// One day's crossings, and how well they can join up with each other. A day may have too many to
-// try every order, so this works from the number of arrivals and departures in each country.
+// The crossings of a travel day that isn't timed, and how well they can join up with each other. A
+// day may have too many to try every order, so this works from the number of arrivals and
+// departures in each country.
 import ./crossing { Crossing, fewest_missing }
 
 // Each visit to a country has an arrival and a departure, though only one may have been posted.
@@ -8,7 +9,7 @@ data Tally { arrivals: Int, departures: Int }
 fn Tally.visits(self) -> Int { max(@arrivals, @departures) }
 fn Tally.unpaired(self) -> Int { (@arrivals - @departures).abs() }
 
-pub type TravelDay {
+pub type UntimedDay {
   pub readonly crossings: List<Crossing>,
   countries: List<Int>,  // for each crossing, its country's position in `tallies`
   tallies: List<Tally>,
@@ -17,7 +18,7 @@ pub type TravelDay {
   unpaired: Int,
 }
 
-pub fn TravelDay.new(take by_country: List<Crossing>) -> TravelDay {
+pub fn UntimedDay.new(take by_country: List<Crossing>) -> UntimedDay {
   var countries = List<Int>(), tallies = List<Tally>()
   for crossings in by_country.chunks_by(crossing => crossing.country[..]) {
     countries.grow_by(crossings.size, tallies.size)
@@ -32,12 +33,12 @@ pub fn TravelDay.new(take by_country: List<Crossing>) -> TravelDay {
     if 2 * tally.visits() >= visits { crowded.push(country) }
   }
 
-  TravelDay { crossings: by_country, countries, tallies, crowded, visits, unpaired }
+  UntimedDay { crossings: by_country, countries, tallies, crowded, visits, unpaired }
 }
 
 // The fewest crossings that can be missing within the day, if it begins and ends with those at
 // these positions. It's none if they're the same one, and the day has others.
-pub fn TravelDay.fewest_missing(self, first: Int, last: Int) -> Int? {
+pub fn UntimedDay.fewest_missing(self, first: Int, last: Int) -> Int? {
   if first == last {
     return if @crossings.size == 1 { 0 } else { none }
   }
@@ -79,7 +80,7 @@ pub fn TravelDay.fewest_missing(self, first: Int, last: Int) -> Int? {
 
 // A departure that comes first has its arrival on an earlier day, and an arrival that comes last
 // has its departure on a later one.
-fn TravelDay.tally_with_ends(self, country: Int, first: Int, last: Int) -> Tally {
+fn UntimedDay.tally_with_ends(self, country: Int, first: Int, last: Int) -> Tally {
   var tally = @tallies[country]
   if @countries[first] == country and @crossings[first].kind == :departure { tally.arrivals += 1 }
   if @countries[last] == country and @crossings[last].kind == :arrival { tally.departures += 1 }
@@ -87,13 +88,13 @@ fn TravelDay.tally_with_ends(self, country: Int, first: Int, last: Int) -> Tally
 }
 
 // Puts the crossings in an order that has these ends, and the fewest missing between them.
-pub fn TravelDay.route(take self, first: Int, last: Int) -> List<Crossing> {
+pub fn UntimedDay.route(take self, first: Int, last: Int) -> List<Crossing> {
   var route = List<Crossing>(), rest = self, next = first, end = last
   while next != end {
     var crossings = take rest.crossings
     current = crossings.remove(next)
     if next < end { end -= 1 }
-    rest = TravelDay(crossings)
+    rest = UntimedDay(crossings)
     next = rest.best_after(current, end)
     route.push(current)
   }
@@ -101,7 +102,7 @@ pub fn TravelDay.route(take self, first: Int, last: Int) -> List<Crossing> {
   route + rest.crossings
 }
 
-fn TravelDay.best_after(self, previous: Crossing, last: Int) -> Int {
+fn UntimedDay.best_after(self, previous: Crossing, last: Int) -> Int {
   var best = last, fewest = Int.max_value()
   for next, crossing in @crossings {
     missing = fewest_missing(previous, crossing) + (@fewest_missing(next, last) else continue)
