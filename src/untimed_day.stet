@@ -36,6 +36,16 @@ pub fn UntimedDay.new(take by_country: List<Crossing>) -> UntimedDay {
   UntimedDay { crossings: by_country, countries, tallies, crowded, visits, unpaired }
 }
 
+// Her arrivals in one country come in the order of their dates.
+pub fn UntimedDay.can_begin_with(self, position: Int) -> Bool {
+  first = @crossings[position]
+  first.kind == :departure
+    or first.date_went_back
+    or not @crossings.any(
+      it => it.date_went_back and it.kind == :arrival and it.country == first.country
+    )
+}
+
 // The fewest crossings that can be missing within the day, if it begins and ends with those at
 // these positions. It's none if they're the same one, and the day has others.
 pub fn UntimedDay.fewest_missing(self, first: Int, last: Int) -> Int? {
