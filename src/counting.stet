@@ -1,7 +1,7 @@
-// Counts the dates that she spent in a set of countries. Each date is marked as counting or not,
-// and the marks are added up, so no date can count twice. Periods come in the order she lived them.
+// Counts the dates that she spent in a set of countries. Each date is judged to count or not, and
+// those that do are added up, so no date can count twice. Periods come in the order she lived them.
 import ./counting_spec {
-  broke_off, days_counted, spans, was_elsewhere, went_out, went_out_and_back,
+  days_counted, has_left, outing_goes_on, spans, was_elsewhere, went_out, went_out_and_back,
 }
 import ./country { Country }
 import ./timeline { Period, Place }
@@ -49,9 +49,9 @@ pub fn running_totals(
   totals_of(presence_by_day(periods, rule, bound, first, last), rule.partial_days)
 }
 
-// The days from `first` to `last` with some periods marked on them. They can be counted along with
+// The days from `first` to `last` with some periods entered on them. They can be counted along with
 // other periods many times over, without going through these again.
-pub type MarkedDays {
+pub type Ledger {
   pub readonly periods: [Period],
   pub readonly rule: Rule,
   pub readonly bound: Bound,
@@ -62,35 +62,28 @@ pub type MarkedDays {
   claim @days.size == @last - @first + 1
   claim every i, presence in @days { describes(presence, @periods, @rule, @bound, @first + i) }
 
-pub fn MarkedDays.new(
+pub fn Ledger.new(
   periods: [Period],
   take rule: Rule,
   bound: Bound,
   first: Int,
   last: Int,
-) -> MarkedDays {
+) -> Ledger {
   require first <= last
 
   days = presence_by_day(periods, rule, bound, first, last)
-  MarkedDays { periods, rule, bound, first, last, days }
+  Ledger { periods, rule, bound, first, last, days }
 }
 
 // The `running_totals` of its own periods followed by `added`.
-pub fn MarkedDays.running_totals_with(self, added: [Period]) -> List<Int> {
+pub fn Ledger.running_totals_with(self, added: [Period]) -> List<Int> {
   claim result.size == @last - @first + 2
   claim every n, total in result {
     total == days_counted(@periods + added, @rule, @bound, @first, @first + n - 1)
   }
 
   var days = copy @days
-  for done, period in added {
-    invariant every i, presence in days {
-      describes(presence, @periods + added[..done], @rule, @bound, @first + i)
-    }
-
-    mark(edit days, @first, period, @rule.side_of(period.place, @bound))
-  }
-
+  enter_periods(edit days, @first, added, @rule, @bound, proof_only(@periods))
   totals_of(days, @rule.partial_days)
 }
 
@@ -110,12 +103,16 @@ type Presence {
   at_end: Bool = false,
   without_crossing: Bool = false,
   also_elsewhere: Bool = false,
-
-  // The stages of a trip out and back, to a place where it may be another date.
-  has_left: Bool = false,
-  is_out: Bool = false,
-  came_back: Bool = false,
+  outing: Outing = :not_begun,
 }
+
+// How far she has got with going out of the countries and back on one date. It may be another date
+// where she goes, so `also_elsewhere` can miss that.
+type Outing =
+  | not_begun  // She hasn't left on this date, or has only moved from one of them to another.
+  | left       // She has left one of them on this date.
+  | away       // She has since been somewhere else.
+  | came_back  // She then arrived in one of them on this date again.
 
 fn Presence.counts(self, partial_days: PartialDays) -> Bool {
   match partial_days {
@@ -123,7 +120,7 @@ fn Presence.counts(self, partial_days: PartialDays) -> Bool {
     :arrival => @at_end
     :departure => @at_start
     :neither =>
-      @without_crossing or (@at_start and @at_end and not @also_elsewhere and not @came_back)
+      @without_crossing or (@at_start and @at_end and not @also_elsewhere and @outing != :came_back)
   }
 }
 
@@ -139,10 +136,14 @@ spec fn describes(
     and presence.at_end == spans(periods, rule, bound, day, day + 1)
     and presence.without_crossing == spans(periods, rule, bound, day - 1, day + 1)
     and presence.also_elsewhere == was_elsewhere(periods, rule, bound, day)
-    and presence.has_left
-      == (any left in 0..periods.size { broke_off(periods, rule, bound, day, left, periods.size) })
-    and presence.is_out == went_out(periods, rule, bound, day, periods.size)
-    and presence.came_back == went_out_and_back(periods, rule, bound, day)
+    and presence.outing == outing_on(periods, rule, bound, day)
+}
+
+spec fn outing_on(periods: [Period], rule: Rule, bound: Bound, day: Int) -> Outing {
+  opaque
+  if went_out_and_back(periods, rule, bound, day) { return :came_back }
+  if went_out(periods, rule, bound, day, periods.size) { return :away }
+  if has_left(periods, rule, bound, day) { :left } else { :not_begun }
 }
 
 fn presence_by_day(
@@ -157,28 +158,70 @@ fn presence_by_day(
   claim every i, presence in result { describes(presence, periods, rule, bound, first + i) }
 
   var days = List.filled(last - first + 1, Presence {})
-  for done, period in periods {
-    invariant every i, presence in days {
-      describes(presence, periods[..done], rule, bound, first + i)
-    }
-
-    mark(edit days, first, period, rule.side_of(period.place, bound))
-  }
-
+  enter_periods(edit days, first, periods, rule, bound, proof_only(periods[..0]))
   days
 }
 
-// Adds a period to the days that it bears on. `days[0]` is the day `first`.
-fn mark(edit days: List<Presence>, first: Int, period: Period, side: Side) {
+// Adds periods to days that have the `earlier` ones already.
+fn enter_periods(
+  edit days: List<Presence>,
+  first: Int,
+  periods: [Period],
+  rule: Rule,
+  bound: Bound,
+  earlier: ProofOnly<[Period]>,
+) {
+  proved require every i, presence in days { describes(presence, earlier, rule, bound, first + i) }
   claim days.size == (old days).size
-  claim every i, before in old days {
-    day = first + i
-    is_near = period.earliest_day() - side.reach() <= day <= period.latest_day() + side.reach()
-    days[i] == if is_near { before.with_period(period, side, day) } else { before }
+  claim every i, presence in days {
+    describes(presence, earlier + periods, rule, bound, first + i)
   }
 
-  start = max(period.earliest_day() - side.reach() - first, 0)
-  end = min(period.latest_day() + side.reach() - first + 1, days.size)
+  for done, period in periods {
+    invariant every i, presence in days {
+      describes(presence, earlier + periods[..done], rule, bound, first + i)
+    }
+
+    side = rule.side_of(period.place, bound)
+    prove every i, presence in days {
+      presence.after(period, side, first + i).outing
+        == outing_on(earlier + periods[..done] + [period], rule, bound, first + i)
+    } by {
+      outing_is_followed(presence, earlier + periods[..done], period, rule, bound, first + i)
+    }
+
+    prove earlier + periods[..done + 1] == earlier + periods[..done] + [period]
+    enter_period(edit days, first, period, side)
+  }
+}
+
+spec fn Presence.after(self, period: Period, side: Side, day: Int) -> Presence {
+  is_near = period.earliest_day() - side.margin() <= day <= period.latest_day() + side.margin()
+  if is_near { @with_period(period, side, day) } else { self }
+}
+
+proof fn outing_is_followed(
+  presence: Presence,
+  earlier: [Period],
+  period: Period,
+  rule: Rule,
+  bound: Bound,
+  day: Int,
+) {
+  require presence.outing == outing_on(earlier, rule, bound, day)
+  claim presence.after(period, rule.side_of(period.place, bound), day).outing
+    == outing_on(earlier + [period], rule, bound, day)
+
+  outing_goes_on(earlier, period, rule, bound, day)
+}
+
+// Adds a period to the days that it bears on. `days[0]` is the day `first`.
+fn enter_period(edit days: List<Presence>, first: Int, period: Period, side: Side) {
+  claim days.size == (old days).size
+  claim every i, before in old days { days[i] == before.after(period, side, first + i) }
+
+  start = max(period.earliest_day() - side.margin() - first, 0)
+  end = min(period.latest_day() + side.margin() - first + 1, days.size)
   for index in start..end {
     days[index] = days[index].with_period(period, side, first + index)
   }
@@ -192,25 +235,32 @@ fn Presence.with_period(self, period: Period, side: Side, day: Int) -> Presence 
       at_start: @at_start or period.earliest_day() < day,
       at_end: @at_end or day < period.latest_day(),
       without_crossing: @without_crossing or period.earliest_day() < day < period.latest_day(),
-      has_left: period.place is :stay(_) and period.last == day,
-      is_out: false,
-      came_back: @came_back or (@is_out and period.place is :stay(_) and period.first == day),
+      outing: @outing.after_time_inside(period, day),
     }
     :outside => Presence {
       ..self,
       also_elsewhere: @also_elsewhere or period.earliest_day() <= day <= period.latest_day(),
-      is_out: @has_left,
+      outing: if @outing == :left { :away } else { @outing },
     }
     :edge => self
   }
+}
+
+// Only a stay begins with an arrival or ends with a departure. Any other time in the countries on
+// this date calls off an outing, since she was no longer away. One that she finished still stands.
+fn Outing.after_time_inside(self, period: Period, day: Int) -> Outing {
+  is_stay = period.place is :stay(_)
+  if self == :came_back or (self == :away and is_stay and period.first == day) { return :came_back }
+  if is_stay and period.last == day { :left } else { :not_begun }
 }
 
 // Where a period is, as seen from a rule's countries. A border that isn't between two of them is
 // only an edge, since she spends no time there.
 type Side = inside | outside | edge
 
-// While she's outside, it may be the date before or after in the country that she left.
-fn Side.reach(self) -> Int {
+// How many dates beyond each of its ends a period bears on. While she's outside, it may be the date
+// before or after in the country that she left.
+fn Side.margin(self) -> Int {
   if self == :outside { 1 } else { 0 }
 }
 

@@ -44,7 +44,7 @@ spec fn is_there_on(period: Period, rule: Rule, bound: Bound, day: Int) -> Bool 
 
 // Whether she ended the stay at position `left` on this date, and none of the periods after it and
 // before `end` has her in the rule's countries on that date.
-pub spec fn broke_off(
+spec fn broke_off(
   periods: [Period],
   rule: Rule,
   bound: Bound,
@@ -56,6 +56,10 @@ pub spec fn broke_off(
     and (periods[left].place is :stay(_) and periods[left].last == day)
     and is_there_on(periods[left], rule, bound, day)
     and every i in left + 1..end { not is_there_on(periods[i], rule, bound, day) }
+}
+
+pub spec fn has_left(periods: [Period], rule: Rule, bound: Bound, day: Int) -> Bool {
+  any left in 0..periods.size { broke_off(periods, rule, bound, day, left, periods.size) }
 }
 
 // Whether she then went somewhere else, where it may have been the date before or the one after.
@@ -106,6 +110,24 @@ pub spec fn days_counted(
   if last < first { return 0 }
   earlier = days_counted(periods, rule, bound, first, last - 1)
   if is_counted(periods, rule, bound, last) { earlier + 1 } else { earlier }
+}
+
+// How one more period changes whether she has left, gone out and come back on a date.
+pub proof fn outing_goes_on(earlier: [Period], period: Period, rule: Rule, bound: Bound, day: Int) {
+  spec all = earlier + [period]
+  spec is_there = is_there_on(period, rule, bound, day)
+  spec is_stay = period.place is :stay(_)
+  spec had_left = has_left(earlier, rule, bound, day)
+  spec was_out = went_out(earlier, rule, bound, day, earlier.size)
+  spec goes_out = is_outside(period, rule, bound) and begins(period) - 1 <= day <= ends(period) + 1
+
+  claim has_left(all, rule, bound, day)
+    == if is_there { is_stay and period.last == day } else { had_left }
+  claim went_out(all, rule, bound, day, all.size)
+    == (not is_there and (was_out or (had_left and goes_out)))
+  claim went_out_and_back(all, rule, bound, day)
+    == (went_out_and_back(earlier, rule, bound, day)
+      or (was_out and is_there and is_stay and period.first == day))
 }
 
 pub proof fn counts_add_up(

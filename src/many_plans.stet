@@ -1,7 +1,7 @@
 // Tests many plans against one record. A record and a window can be far longer than a plan, so the
 // record is counted once for each limit, and only the planned days are counted for each plan.
 import ./calendar { Day, distant_future }
-import ./counting { MarkedDays, Rule }
+import ./counting { Ledger, Rule }
 import ./counting_spec { counts_add_up, days_counted }
 import ./limit { Limit }
 import ./timeline { Period }
@@ -70,22 +70,17 @@ spec fn is_short_trip(planned: Trip, recorded: [Period], stays: [PlannedStay]) -
 }
 
 // What the record contributes to one limit's maximum count, on the days that plans can change.
-type Baseline {
-  recorded: [Period],
-  limit: read Limit,
-  marked: MarkedDays,
-  windows: List<SplitWindow>,
-}
-  claim @recorded.size > 0 and @marked.periods == @recorded[..@recorded.size - 1]
-  claim identical(@marked.rule, @limit.rule()) and @marked.bound == :maximum
-  claim @windows.size == @marked.last - @marked.first + 1
+type Baseline { recorded: [Period], limit: read Limit, ledger: Ledger, windows: List<SplitWindow> }
+  claim @recorded.size > 0 and @ledger.periods == @recorded[..@recorded.size - 1]
+  claim identical(@ledger.rule, @limit.rule()) and @ledger.bound == :maximum
+  claim @windows.size == @ledger.last - @ledger.first + 1
   claim every day: Day {
-    if @marked.first <= day <= @marked.last {
-      splits(@windows[day - @marked.first], @recorded, @limit, @marked.first, day)
+    if @ledger.first <= day <= @ledger.last {
+      splits(@windows[day - @ledger.first], @recorded, @limit, @ledger.first, day)
     }
   }
 
-// The window that ends on one of the marked days. `start` is the position of the first marked day
+// The window that ends on one of the ledger's days. `start` is the position of the first such day
 // that's in it, and `carried` is how many of its days before those count.
 data SplitWindow { start: Int, carried: Int }
 
@@ -103,7 +98,7 @@ spec fn splits(
 
 fn Baseline.new(recorded: [Period], limit: Limit, first: Day, last: Day) -> Baseline {
   claim result.recorded == recorded and result.limit == limit
-  claim result.marked.first == first and result.marked.last == last
+  claim result.ledger.first == first and result.ledger.last == last
 
   oldest = limit.window.first_day(first)
   past = counting.running_totals(recorded, limit.rule(), :maximum, oldest, first)
@@ -122,21 +117,21 @@ fn Baseline.new(recorded: [Period], limit: Limit, first: Day, last: Day) -> Base
   }
 
   closed = recorded[..recorded.size - 1]
-  marked = MarkedDays(closed, limit.rule(), :maximum, first, last)
-  Baseline { recorded, limit, marked, windows }
+  ledger = Ledger(closed, limit.rule(), :maximum, first, last)
+  Baseline { recorded, limit, ledger, windows }
 }
 
 fn Baseline.allows(self, planned: Trip) -> Bool {
-  require @marked.first <= planned.first and planned.last <= @marked.last
+  require @ledger.first <= planned.first and planned.last <= @ledger.last
   claim result == @every_day_fits(planned)
 
-  totals = @marked.running_totals_with(planned.periods)
-  spec periods = @marked.periods + planned.periods
-  first = @marked.first
+  totals = @ledger.running_totals_with(planned.periods)
+  spec periods = @ledger.periods + planned.periods
+  first = @ledger.first
   for day in planned.first..planned.last + 1 {
     index = day - first
     window = @windows[index]
-    proof counts_add_up(periods, @marked.rule, :maximum, first, first + window.start, day)
+    proof counts_add_up(periods, @ledger.rule, :maximum, first, first + window.start, day)
     is_counted = totals[index + 1] > totals[index]
     if is_counted and window.carried + totals[index + 1] - totals[window.start] > @limit.max_days {
       return false
@@ -146,13 +141,13 @@ fn Baseline.allows(self, planned: Trip) -> Bool {
   true
 }
 
-// A day's load, with the days before the marked ones counted from the record alone.
+// A day's load, with the days before the ledger's counted from the record alone.
 spec fn Baseline.load(self, planned: Trip, day: Day) -> Int {
-  periods = @marked.periods + planned.periods
-  if not counting_spec.is_counted(periods, @marked.rule, :maximum, day) { return 0 }
+  periods = @ledger.periods + planned.periods
+  if not counting_spec.is_counted(periods, @ledger.rule, :maximum, day) { return 0 }
   start = @limit.window.first_day(day)
-  days_counted(@recorded, @marked.rule, :maximum, start, @marked.first - 1)
-    + days_counted(periods, @marked.rule, :maximum, max(start, @marked.first), day)
+  days_counted(@recorded, @ledger.rule, :maximum, start, @ledger.first - 1)
+    + days_counted(periods, @ledger.rule, :maximum, max(start, @ledger.first), day)
 }
 
 spec fn Baseline.every_day_fits(self, planned: Trip) -> Bool {
@@ -161,11 +156,11 @@ spec fn Baseline.every_day_fits(self, planned: Trip) -> Bool {
 
 proof fn baseline_judges_plan(baseline: Baseline, planned: Trip, stays: [PlannedStay]) {
   require baseline.recorded.last()?.last == distant_future
-  require is_short_trip(planned, baseline.recorded, stays) and baseline.marked.first < planned.first
+  require is_short_trip(planned, baseline.recorded, stays) and baseline.ledger.first < planned.first
   claim baseline.every_day_fits(planned) == plan_fits(baseline.recorded, stays, baseline.limit)
 
   periods = with_plan(baseline.recorded, stays)
-  (rule, first) = (baseline.marked.rule, baseline.marked.first)
+  (rule, first) = (baseline.ledger.rule, baseline.ledger.first)
   prove every day: Day {
     is_day_of(stays, day) == (planned.first <= day <= planned.last)
   }
