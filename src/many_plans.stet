@@ -1,11 +1,13 @@
 // Tests many plans against one record. A record and a window can be far longer than a plan, so the
 // record is counted once for each limit, and only the planned days are counted for each plan.
 import ./calendar { Day, distant_future }
-import ./counting { Ledger, Rule }
+import ./counting { Ledger }
 import ./counting_spec { counts_add_up, days_counted }
 import ./limit { Limit }
+import ./search_spec { is_day_of, plan_fits, plan_leaves_past_alone, with_plan }
 import ./timeline { Period }
-import ./trip { PlannedStay, Trip, can_follow, is_day_of, load_on, plan_fits, with_plan }
+import ./trip { PlannedStay, Trip, can_follow }
+import ./trip_report { load_on }
 
 // For each limit, whether each plan fits it. `recorded` ends with an open period.
 pub fn which_fit(
@@ -183,25 +185,5 @@ proof fn baseline_judges_plan(baseline: Baseline, planned: Trip, stays: [Planned
       max(baseline.limit.window.first_day(day), first),
       day,
     )
-  }
-}
-
-// A plan doesn't change how a day counts if that's two days or more before all of its stays.
-proof fn plan_leaves_past_alone(
-  recorded: [Period],
-  stays: [PlannedStay],
-  rule: Rule,
-  first: Int,
-  last: Int,
-) {
-  require recorded.last()?.last == distant_future
-  require every stay in stays { last + 2 <= stay.arrival.day_number() }
-  decreases last - first + 1
-  claim days_counted(with_plan(recorded, stays), rule, :maximum, first, last)
-    == days_counted(recorded, rule, :maximum, first, last)
-
-  trip.plan_begins_no_earlier(stays, last + 2)
-  if first <= last {
-    plan_leaves_past_alone(recorded, stays, rule, first, last - 1)
   }
 }

@@ -2,6 +2,7 @@ import ./notation { crossings_of, stay }
 import ./small_world {
   Booking, Bookings, Legs, Nights, SmallLimit, limits_of, record_of, stays_from,
 }
+import ./trip_report { Report }
 
 fn france(max_days: Int) -> (Text, Limit) {
   ("france", Limit { countries: ["FR"], max_days, window: :rolling_days(30), partial_days: :both })
@@ -32,7 +33,7 @@ test "each plan fits a limit that allows its reported peak, and none that allows
   last_crossing = recorded[recorded.size - 1].first
   plans = small_plans.map(it => stays_from(last_crossing + it.wait, [it.first] + it.rest))
   (name, limit) = limits_of([small])[0]
-  peaks = plans.map(stays => Trip(recorded, stays).report([(name, limit)]).limits[0].peak.max)
+  peaks = plans.map(stays => Report(Trip(recorded, stays), [(name, limit)]).limits[0].peak.max)
 
   allowances = peaks + peaks.filter(peak => peak > 0).map(peak => peak - 1)
   limits = allowances.map(max_days => (name, Limit { ..limit, max_days }))

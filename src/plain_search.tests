@@ -4,7 +4,8 @@ import ./itinerary { Wish }
 import ./limit { Limit }
 import ./notation { stay }
 import ./timeline { Period }
-import ./trip { Outcome, PlannedStay, Trip }
+import ./trip { PlannedStay, Trip }
+import ./trip_report { Outcome, Report }
 import ./visit_search { Answer, Goal, Offer }
 
 pub fn plan_for(recorded: [Period], wish: Wish, arrival: Int, departure: Int) -> List<PlannedStay> {
@@ -46,7 +47,7 @@ pub fn search(recorded: [Period], limits: [(Text, Limit)], wish: Wish, goal: Goa
   var failures = List<(Int, List<Outcome>)>()  // by departure
   for (arrival, departure) in choices(wish, goal) {
     stays = plan_for(recorded, wish, arrival, departure)
-    report = Trip(copy recorded, stays).report(limits)
+    report = Report(Trip(copy recorded, stays), limits)
     if report.fits {
       offer = Offer { visit: stay(wish.country, arrival, departure), stays }
       return Answer { offer, limited_by: failures.last().map(it => it.1) else [] }

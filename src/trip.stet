@@ -1,12 +1,7 @@
-// Tests a planned trip against the limits.
-import json
-import time
+// Builds a trip, which is her record followed by the stays that she plans.
 import ./calendar { Day, LocalDate }
-import ./counting { Bound, Count }
-import ./counting_spec { counts_add_up, days_counted, is_counted }
 import ./country { Country }
 import ./crossing
-import ./limit { Limit, Verdict }
 import ./timeline { Period }
 
 pub data PlannedStay { country: Country, arrival: LocalDate, departure: LocalDate }
@@ -92,7 +87,7 @@ spec fn nights_between(before: PlannedStay, after: PlannedStay) -> Int {
   after.arrival.day_number() - before.departure.day_number()
 }
 
-spec fn ended_on(recorded: [Period], day: Day) -> [Period] {
+pub spec fn ended_on(recorded: [Period], day: Day) -> [Period] {
   current = recorded.last() else return []
   recorded[..recorded.size - 1] + [Period { ..current, last: day }]
 }
@@ -140,169 +135,4 @@ fn gap_between(before: PlannedStay, after: PlannedStay) -> Period? {
   }
 
   Period { place: :gap([]), first: left, last: arrived }
-}
-
-// How the trip does under one limit. `peak` is the fullest window that ends on a day of the trip
-// that counts, and `first_day_over` is the first such day that may be over the limit.
-pub data Outcome {
-  name: Text,
-  peak: Count,
-  max_days: Int,
-  verdict: Verdict,
-  first_day_over: time.Date?,
-}
-
-pub data Report is json.Json { fits: Bool, limits: List<Outcome> }
-
-// The count in the window that ends on `day`. It's 0 if that day doesn't count toward the limit,
-// since such a day can't break it.
-pub spec fn load_on(periods: [Period], limit: Limit, bound: Bound, day: Day) -> Int {
-  if not is_counted(periods, limit.rule(), bound, day) { return 0 }
-  days_counted(periods, limit.rule(), bound, limit.window.first_day(day), day)
-}
-
-spec fn Trip.load(self, limit: Limit, bound: Bound, day: Day) -> Int {
-  load_on(@periods, limit, bound, day)
-}
-
-spec fn Trip.every_day_fits(self, limit: Limit) -> Bool {
-  every day in @first..@last + 1 { @load(limit, :maximum, day) <= limit.max_days }
-}
-
-spec fn Trip.is_peak(self, peak: Int, limit: Limit, bound: Bound) -> Bool {
-  (every day in @first..@last + 1 { @load(limit, bound, day) <= peak })
-    and any day in @first..@last + 1 { @load(limit, bound, day) == peak }
-}
-
-// Whether some day is over the limit wherever she went during the gaps.
-spec fn Trip.must_exceed(self, limit: Limit) -> Bool {
-  any day in @first..@last + 1 { @load(limit, :minimum, day) > limit.max_days }
-}
-
-spec fn Trip.is_first_day_over(self, date: time.Date?, limit: Limit) -> Bool {
-  over = date?.day_number() else return @every_day_fits(limit)
-  @first <= over <= @last
-    and @load(limit, :maximum, over) > limit.max_days
-    and every day in @first..over { @load(limit, :maximum, day) <= limit.max_days }
-}
-
-spec fn Trip.is_outcome(self, outcome: Outcome, name: Str, limit: Limit) -> Bool {
-  outcome.name == name
-    and outcome.max_days == limit.max_days
-    and (outcome.verdict == :fits) == @every_day_fits(limit)
-    and (outcome.verdict == :exceeds) == @must_exceed(limit)
-    and @is_peak(outcome.peak.min, limit, :minimum)
-    and @is_peak(outcome.peak.max, limit, :maximum)
-    and @is_first_day_over(outcome.first_day_over, limit)
-}
-
-// Whether a plan's trip would fit a limit, said without making the trip.
-pub spec fn plan_fits(recorded: [Period], stays: [PlannedStay], limit: Limit) -> Bool {
-  opaque
-  every day: Day {
-    if is_day_of(stays, day) {
-      load_on(with_plan(recorded, stays), limit, :maximum, day) <= limit.max_days
-    }
-  }
-}
-
-pub spec fn is_day_of(stays: [PlannedStay], day: Int) -> Bool {
-  (any stay in stays { stay.arrival.day_number() <= day })
-    and any stay in stays { day <= stay.departure.day_number() }
-}
-
-pub spec fn with_plan(recorded: [Period], stays: [PlannedStay]) -> [Period] {
-  opening = stays.first() else return recorded
-  ended_on(recorded, opening.arrival.day_number()) + periods_of(stays)
-}
-
-pub proof fn plan_fits_just_if_reported_to(
-  recorded: List<Period>,
-  stays: List<PlannedStay>,
-  limits: List<(Text, Limit)>,
-) {
-  require not recorded.is_empty()
-  claim if Trip(recorded, stays) returns planned and planned.report(limits) returns report {
-    report.fits == every entry in limits { plan_fits(recorded, stays, entry.1) }
-  }
-
-  if Trip(recorded, stays) returns planned {
-    prove planned.periods == with_plan(recorded, stays)
-    prove every day: Day {
-      is_day_of(stays, day) == (planned.first <= day <= planned.last)
-    }
-
-    prove every entry in limits {
-      planned.every_day_fits(entry.1) == plan_fits(recorded, stays, entry.1)
-    }
-  }
-}
-
-// No period of a plan begins before its earliest stay.
-pub proof fn plan_begins_no_earlier(stays: [PlannedStay], day: Int) {
-  require every stay in stays { day <= stay.arrival.day_number() }
-  decreases stays.size
-  claim every period in periods_of(stays) { day <= period.first }
-
-  if stays.size > 0 { plan_begins_no_earlier(stays[..stays.size - 1], day) }
-}
-
-pub fn Trip.report(self, limits: [(Text, Limit)]) -> Report {
-  claim result.fits == every entry in limits { @every_day_fits(entry.1) }
-  claim result.limits.size == limits.size
-  claim every i, outcome in result.limits { @is_outcome(outcome, limits[i].0, limits[i].1) }
-
-  outcomes = limits.map(((name, limit)) => @outcome(name, limit))
-  Report { fits: outcomes.all(outcome => outcome.verdict == :fits), limits: outcomes }
-}
-
-pub fn Trip.outcome(self, name: Str, limit: Limit) -> Outcome {
-  claim @is_outcome(result, name, limit)
-
-  lowest = @loads(limit, :minimum)
-  highest = @loads(limit, :maximum)
-  prove every day in @first..@last + 1 {
-    @load(limit, :minimum, day) <= @load(limit, :maximum, day)
-  } by {
-    counting_spec.minimum_day_is_in_maximum(@periods, limit.rule(), day)
-    counting_spec.minimum_is_at_most_maximum(
-      @periods,
-      limit.rule(),
-      limit.window.first_day(day),
-      day,
-    )
-  }
-
-  peak = Count { min: peak_of(lowest), max: peak_of(highest) }
-  first_over = highest.find_where(load => load > limit.max_days)
-  Outcome {
-    name,
-    peak,
-    max_days: limit.max_days,
-    verdict: limit.verdict(peak),
-    first_day_over: first_over.map(index => time.Date.from_day_number(@first + index)),
-  }
-}
-
-fn peak_of(loads: [Int]) -> Int { loads.max() else panic("a trip has at least one day") }
-
-fn Trip.loads(self, limit: Limit, bound: Bound) -> List<Int> {
-  claim result.size == @last - @first + 1
-  claim every i, load in result { load == @load(limit, bound, @first + i) }
-
-  start = limit.window.first_day(@first)
-  totals = counting.running_totals(@periods, limit.rule(), bound, start, @last)
-
-  var loads = List<Int>()
-  for day in @first..@last + 1 {
-    invariant loads.size == day - @first
-
-    through_day = totals[day + 1 - start]
-    is_counted = through_day > totals[day - start]
-    before_window = totals[limit.window.first_day(day) - start]
-    proof counts_add_up(@periods, limit.rule(), bound, start, limit.window.first_day(day), day)
-    loads.push(if is_counted { through_day - before_window } else { 0 })
-  }
-
-  loads
 }

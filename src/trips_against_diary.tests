@@ -10,7 +10,8 @@ import ./diary_checks { in_proposed_order }
 import ./notation { crossings_of }
 import ./small_world { Terms }
 import ./timeline
-import ./trip { PlannedStay, Report, Trip }
+import ./trip { PlannedStay, Trip }
+import ./trip_report { Report }
 
 // The diary's day 6 falls on January 1.
 const day_0 = 359
@@ -57,7 +58,7 @@ fn real_loads(travels: Travels, planned: [PlannedStay], terms: TightTerms) -> Li
 }
 
 fn Split.report(self, terms: TightTerms) -> Report {
-  Trip(timeline.rebuild(@posted), @planned).report([("limit", terms.limit_on(["EE", "LV"]))])
+  Report(Trip(timeline.rebuild(@posted), @planned), [("limit", terms.limit_on(["EE", "LV"]))])
 }
 
 fn expect_report_agrees(travels: Travels, choice: Size, terms: TightTerms) {

@@ -4,8 +4,10 @@ import time
 import ./itinerary { Itinerary, reach }
 import ./limit { Limit }
 import ./many_plans
+import ./search_spec { plan_fits }
 import ./timeline { Period }
-import ./trip { Outcome, PlannedStay, Trip, can_follow, plan_fits }
+import ./trip { PlannedStay, Trip, can_follow }
+import ./trip_report { Outcome }
 
 // Both travel dates count.
 pub type VisitLength = Int where 1 <= it <= reach + 1
@@ -115,7 +117,7 @@ pub fn search(
     prove (plan_to_report(fits[index], best, goal) is not none)
       == is_limiting(limit, recorded, around, goal, offer)
     if plan_to_report(fits[index], best, goal) is some(stopped) {
-      limited_by.push(Trip(copy recorded, plans[stopped]).outcome(name, limit))
+      limited_by.push(Outcome(Trip(copy recorded, plans[stopped]), name, limit))
     }
   }
 

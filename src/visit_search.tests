@@ -3,6 +3,7 @@ import ./plain_search
 import ./small_world {
   Bookings, Land, Leg, Legs, Nights, SmallLimit, SmallLimits, limits_of, record_of, stays_from,
 }
+import ./trip_report { Report }
 
 type Room = Int where 0 <= it <= 30
 type Days = Int where 1 <= it <= 12
@@ -72,7 +73,7 @@ test "a search agrees with checking each plan by hand, where a visit only just f
   arrival = wish.from.day_number() + late
   var limits = limits_of(small_limits)
   stays = plain_search.plan_for(recorded, wish, arrival, arrival + days - 1)
-  report = Trip(recorded, stays).report(limits)
+  report = Report(Trip(recorded, stays), limits)
   for index, outcome in report.limits { limits[index].1.max_days = outcome.peak.max }
 
   answer = search(recorded, limits, Itinerary(recorded, wish), goal)

@@ -8,7 +8,8 @@ import server/verbs { Verbs }
 import /src/access { OwnerOrAdviser }
 import /src/itinerary { Itinerary, WhereaboutsUnknown, Wish, reach }
 import /src/state { database }
-import /src/trip { Outcome, PlannedStay, Refusal, Report, Trip }
+import /src/trip { PlannedStay, Refusal, Trip }
+import /src/trip_report { Outcome, Report }
 import /src/visit_search { Answer, Goal, VisitLength }
 
 pub fn add_routes(edit router: http.Router<Text>) {
@@ -26,7 +27,7 @@ data Plan is Json { stays: List<PlannedStay> }
 fn check_trip(_: OwnerOrAdviser, request: Request, plan: Plan) -> Report {
   database.read(request, state => {
     planned = Trip(state.periods(), plan.stays) catch Refusal(refusal) { fail error_for(refusal) }
-    planned.report(state.limits.all().to_list())
+    Report(planned, state.limits.all().to_list())
   })
 }
 

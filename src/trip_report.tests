@@ -1,6 +1,7 @@
 import ./counting { PartialDays }
 import ./limit { Window }
 import ./notation { crossings_of, stay }
+import ./trip { PlannedStay, Refusal }
 
 fn plan(crossings: Str, stays: [PlannedStay]) -> Trip {
   Trip(timeline.rebuild(crossings_of(crossings)), stays)
@@ -9,7 +10,7 @@ fn plan(crossings: Str, stays: [PlannedStay]) -> Trip {
 // The verdict, the peak and the first day over, under a limit of ten days in Germany or France.
 fn Trip.summary(self, window: Window = :rolling_days(30)) -> Text {
   limit = Limit { countries: ["DE", "FR"], max_days: 10, window, partial_days: :both }
-  report = @report([("limit", limit)])
+  report = Report(self, [("limit", limit)])
   outcome = report.limits[0]
   expect report.fits == (outcome.verdict == :fits)
 
@@ -80,15 +81,15 @@ test "a plan has to follow the record, in order" {
 test "a move that was forgotten before a day trip still stops a trip" {
   record = "+GB:-200 -FR:60 +GB:60 -GB:60 +FR:60 -FR:69 +US:69"
   limit = Limit { countries: ["FR"], max_days: 60, window: :calendar_year, partial_days: :both }
-  report = plan(record, [stay("FR", 91, 120)]).report([("france", limit)])
+  report = Report(plan(record, [stay("FR", 91, 120)]), [("france", limit)])
   expect not report.fits and report.limits[0].peak == Count { min: 32, max: 101 }
 }
 
 test "a trip's travel days count as the limit says" {
-  trip = plan("+GB:0", [stay("DE", 50, 52), stay("FR", 52, 54), stay("DE", 55, 57)])
+  planned = plan("+GB:0", [stay("DE", 50, 52), stay("FR", 52, 54), stay("DE", 55, 57)])
   peaks = PartialDays.all.map(partial_days => {
     limit = Limit { countries: ["DE", "FR"], max_days: 10, window: :rolling_days(30), partial_days }
-    trip.report([("limit", limit)]).limits[0].peak.max
+    Report(planned, [("limit", limit)]).limits[0].peak.max
   })
 
   expect peaks == [8, 6, 6, 4]
