@@ -3,8 +3,9 @@ import json { Json }
 import time
 import ./calendar { Day, LocalDate }
 import ./country { Country }
+import ./refusal
 import ./timeline { Period }
-import ./trip { PlannedStay, Refusal, Trip, can_follow }
+import ./trip { PlannedStay, can_follow }
 
 // How many days a visit or a booked stay may be from the date that a search starts from.
 pub const reach = 730
@@ -19,8 +20,6 @@ pub data Wish is Json {
   after: BookedStays = [],
   then: Country? = none,  // where she waits for the first of `after`
 }
-
-pub data WhereaboutsUnknown {}
 
 pub type Itinerary {
   pub readonly wish: Wish,
@@ -46,18 +45,15 @@ pub fn Itinerary.new(recorded: [Period], take wish: Wish) -> Itinerary {
 
   claim if succeeds { result.follows(recorded[recorded.size - 1]) }
 
-  // What's refused with this visit would be with any other.
-  day_visit = PlannedStay { country: wish.country, arrival: wish.from, departure: wish.from }
   current = recorded[recorded.size - 1]
-  _ = Trip([current], wish.before + [day_visit] + wish.after)
-  if wish.before.last() is some(stay) and wish.from < stay.departure { fail Refusal.out_of_order }
-  if wish.after.first() is some(stay) and stay.arrival < wish.from { fail Refusal.out_of_order }
+  refusal.check_search(wish, current)
 
   var earlier = copy wish.before
   if earlier.pop() is some(waiting) { return Itinerary { wish, earlier, waiting } }
 
-  :stay(country) = current.place else fail WhereaboutsUnknown {}
-  Itinerary { wish, earlier, waiting: PlannedStay { ..day_visit, country } }
+  :stay(country) = current.place else panic("unknown whereabouts were refused")
+  waiting = PlannedStay { country, arrival: wish.from, departure: wish.from }
+  Itinerary { wish, earlier, waiting }
 }
 
 // The last day that the visit may end on.

@@ -1,4 +1,5 @@
 import ./notation { crossings_of, stay }
+import ./refusal { Refusal }
 
 // She wants to visit France from day 100.
 const wish = Wish { country: "FR", from: time.Date.from_day_number(100) }
@@ -66,7 +67,7 @@ test "the plan can't begin before her last crossing" {
 
 test "unless her record ends in an open stay, she has to say where she waits" {
   crossings = each("", "+GB:0 -GB:50", "+GB:0 -GB:50 -DE:52 +DE:52")
-  expect itinerary(wish, crossings) fails WhereaboutsUnknown {}
+  expect itinerary(wish, crossings) fails Refusal.whereabouts_unknown
   expect itinerary(Wish { ..wish, before: [stay("TH", 90, 95)] }, crossings).summary(100, 105)
     == "TH:90-100 FR:100-105"
 }

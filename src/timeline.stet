@@ -86,9 +86,9 @@ fn periods_between(before: Step?, after: Crossing?) -> List<Period> {
   claim accounts_for(result, before, after)
   claim every period in result { is_shown_by(period, before, after) }
 
-  step = before else return gap_between(none, after)
+  step = before else return gap_and_its_ends(none, after)
   is_joined = if after is some(next) { step.leads_to(next) } else { step.location() is not none }
-  if not is_joined { return gap_between(step.crossing, after) }
+  if not is_joined { return gap_and_its_ends(step.crossing, after) }
 
   from = step.crossing
   if from.kind == :departure and after is some(arrival) { return journey_between(from, arrival) }
@@ -105,9 +105,30 @@ fn journey_between(departure: Crossing, arrival: Crossing) -> List<Period> {
 
 // A crossing that has lost its partner still shows where she was on its own date, so the gap comes
 // with a stay of that one date on either side.
-fn gap_between(before: Crossing?, after: Crossing?) -> List<Period> {
+fn gap_and_its_ends(before: Crossing?, after: Crossing?) -> List<Period> {
+  var periods = List<Period>()
+  if before is some(from) and from.kind == :arrival { periods.push(stay_on_date_of(from)) }
+  periods.push(gap_between(before, after))
+  if after is some(to) and to.kind == :departure { periods.push(stay_on_date_of(to)) }
+  periods
+}
+
+fn stay_on_date_of(crossing: Crossing) -> Period {
+  day = crossing.date.day_number()
+  Period { place: :stay(crossing.country), first: day, last: day }
+}
+
+fn gap_between(before: Crossing?, after: Crossing?) -> Period {
   first = before?.date.day_number() else distant_past
   last = after?.date.day_number() else distant_future
+
+  // If the date went back, she had already seen the next one.
+  end = if after?.date_went_back == true { last + 1 } else { last }
+  missing = missing_between(before, after)
+  Period { place: :gap(missing), first: min(first, last), last: max(first, end) }
+}
+
+fn missing_between(before: Crossing?, after: Crossing?) -> List<Missing> {
   entered = if before?.kind == Kind.arrival { before?.country } else { none }
   left = if after?.kind == Kind.departure { after?.country } else { none }
 
@@ -125,17 +146,5 @@ fn gap_between(before: Crossing?, after: Crossing?) -> List<Period> {
     missing.retain(crossing => crossing.country is not none)
   }
 
-  var periods = List<Period>()
-  if entered is some(country) {
-    periods.push(Period { place: :stay(country), first, last: first })
-  }
-
-  // If the date went back, she had already seen the next one.
-  end = if after?.date_went_back == true { last + 1 } else { last }
-  periods.push(Period { place: :gap(missing), first: min(first, last), last: max(first, end) })
-  if left is some(country) {
-    periods.push(Period { place: :stay(country), first: last, last })
-  }
-
-  periods
+  missing
 }

@@ -2,12 +2,11 @@
 import ./calendar { Day, LocalDate }
 import ./country { Country }
 import ./crossing
+import ./refusal
 import ./timeline { Period }
 
 pub data PlannedStay { country: Country, arrival: LocalDate, departure: LocalDate }
   where arrival <= departure, "can't end before it begins"
-
-pub type Refusal = empty | starts_before_last_crossing | out_of_order
 
 // `periods` is her record followed by the trip, which runs from `first` to `last`.
 pub type Trip {
@@ -41,17 +40,15 @@ pub fn Trip.new(take recorded: List<Period>, stays: [PlannedStay]) -> Trip {
       and stays.any(stay => stay.departure.day_number() == result.last)
   }
 
-  start = (stays.first() else fail Refusal.empty).arrival.day_number()
+  refusal.check_plan(stays, recorded[recorded.size - 1])
+  start = stays[0].arrival.day_number()
   var periods = recorded
-  edit current = periods[periods.size - 1]
-  if start < current.first { fail Refusal.starts_before_last_crossing }
-  current.last = start
+  periods[periods.size - 1].last = start
   spec record = periods
 
   var first = start, last = start
   for index, stay in stays {
     invariant periods == record + periods_of(stays[..index])
-    invariant every i in 1..index { nights_between(stays[i - 1], stays[i]) >= -1 }
     invariant any i in 0..max(index, 1) { stays[i].arrival.day_number() == first }
     invariant if index == 0 {
       last == start
@@ -59,7 +56,7 @@ pub fn Trip.new(take recorded: List<Period>, stays: [PlannedStay]) -> Trip {
       any i in 0..index { stays[i].departure.day_number() == last }
     }
 
-    if index > 0 and gap_between(stays[index - 1], stay) is some(gap) { periods.push(gap) }
+    if index > 0 and unplanned_days(stays[index - 1], stay) is some(gap) { periods.push(gap) }
     period = stay.period()
     first = min(first, period.first)
     last = max(last, period.last)
@@ -126,10 +123,9 @@ fn PlannedStay.period(self) -> Period {
 }
 
 // Days that a plan doesn't account for are a gap, as they are in the record.
-fn gap_between(before: PlannedStay, after: PlannedStay) -> Period? {
+fn unplanned_days(before: PlannedStay, after: PlannedStay) -> Period? {
   left = before.departure.day_number()
   arrived = after.arrival.day_number()
-  if arrived < left - 1 { fail Refusal.out_of_order }  // The date line can put her back by a day.
   if arrived <= left or crossing.is_one_journey(before.country, left, after.country, arrived) {
     return none
   }

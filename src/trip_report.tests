@@ -1,7 +1,8 @@
 import ./counting { PartialDays }
 import ./limit { Window }
 import ./notation { crossings_of, stay }
-import ./trip { PlannedStay, Refusal }
+import ./refusal { Refusal }
+import ./trip { PlannedStay }
 
 fn plan(crossings: Str, stays: [PlannedStay]) -> Trip {
   Trip(timeline.rebuild(crossings_of(crossings)), stays)

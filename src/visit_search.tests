@@ -1,5 +1,6 @@
-import ./itinerary { WhereaboutsUnknown, Wish }
+import ./itinerary { Wish }
 import ./plain_search
+import ./refusal { Refusal }
 import ./small_world {
   Bookings, Land, Leg, Legs, Nights, SmallLimit, SmallLimits, limits_of, record_of, stays_from,
 }
@@ -34,7 +35,10 @@ fn SmallWish.wish(self, last_crossing: Int, more_room: Int = 0) -> Wish {
 
 fn is_rightly_refused(recorded: [Period], wish: Wish) -> Bool {
   is_unknown = wish.before.is_empty() and recorded[recorded.size - 1].place is :gap(_)
-  if is_unknown { expect Itinerary(recorded, wish) fails WhereaboutsUnknown {} }
+  if is_unknown {
+    expect Itinerary(recorded, wish) fails Refusal.whereabouts_unknown
+  }
+
   is_unknown
 }
 

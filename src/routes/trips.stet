@@ -6,9 +6,10 @@ import time
 import server/http { Request }
 import server/verbs { Verbs }
 import /src/access { OwnerOrAdviser }
-import /src/itinerary { Itinerary, WhereaboutsUnknown, Wish, reach }
+import /src/itinerary { Itinerary, Wish, reach }
+import /src/refusal { Refusal }
 import /src/state { database }
-import /src/trip { PlannedStay, Refusal, Trip }
+import /src/trip { PlannedStay, Trip }
 import /src/trip_report { Outcome, Report }
 import /src/visit_search { Answer, Goal, VisitLength }
 
@@ -26,9 +27,10 @@ data Plan is Json { stays: List<PlannedStay> }
 
 fn check_trip(_: OwnerOrAdviser, request: Request, plan: Plan) -> Report {
   database.read(request, state => {
-    planned = Trip(state.periods(), plan.stays) catch Refusal(refusal) { fail error_for(refusal) }
-    Report(planned, state.limits.all().to_list())
-  })
+    Report(Trip(state.periods(), plan.stays), state.limits.all().to_list())
+  }) catch Refusal(reason) {
+    fail error_for(reason)
+  }
 }
 
 // Without a visit, this has only `found` and `limited_by`.
@@ -64,40 +66,30 @@ fn find_earliest(_: OwnerOrAdviser, request: Request, wanted: WishWithLength) ->
 }
 
 fn find_dates(request: Request, wish: Wish, goal: Goal) -> AnswerView {
-  refuse_if_out_of_reach("before", wish.before, wish.from)
-  refuse_if_out_of_reach("after", wish.after, wish.from)
-  if wish.then is not none and wish.after.is_empty() {
-    fail error.with_field(error.bad_request("needs a stay in `after`"), "then")
-  }
+  view_of(search(request, wish, goal)) catch Refusal(reason) { fail error_for(reason) }
+}
 
+fn search(request: Request, wish: Wish, goal: Goal) -> Answer {
+  refusal.check_fields(wish)
   database.read(request, state => {
     recorded = state.periods()
-    limits = state.limits.all().to_list()
-    view_of(visit_search.search(recorded, limits, Itinerary(recorded, wish), goal)) catch e {
-      fail match e {
-        Refusal(refusal) => error_for(refusal)
-        WhereaboutsUnknown(_) => error.conflict(
-          "Your record doesn't say where you are. Give a stay in `before`.",
-          code: "whereabouts_unknown",
-        )
-      }
-    }
+    visit_search.search(recorded, state.limits.all().to_list(), Itinerary(recorded, wish), goal)
   })
 }
 
-fn refuse_if_out_of_reach(field: Str, stays: [PlannedStay], from: time.Date) {
-  (first, last) = (from.day_number() - reach, from.day_number() + reach)
-  if stays.any(stay => stay.arrival.day_number() < first or last < stay.departure.day_number()) {
-    fail error.with_field(error.bad_request("must be within {reach} days of `from`"), field)
-  }
-}
-
-fn error_for(refusal: Refusal) -> error.Error {
-  match refusal {
+fn error_for(reason: Refusal) -> error.Error {
+  match reason {
+    :out_of_reach(field) =>
+      error.with_field(error.bad_request("must be within {reach} days of `from`"), field)
+    :then_without_after => error.with_field(error.bad_request("needs a stay in `after`"), "then")
     :empty => error.bad_request("A trip needs at least one stay.", code: "empty_trip")
-    :out_of_order =>
-      error.bad_request("Each stay has to follow the one before it.", code: "out_of_order")
     :starts_before_last_crossing =>
       error.conflict("The trip begins before your last crossing.", code: "starts_too_early")
+    :out_of_order =>
+      error.bad_request("Each stay has to follow the one before it.", code: "out_of_order")
+    :whereabouts_unknown => error.conflict(
+      "Your record doesn't say where you are. Give a stay in `before`.",
+      code: "whereabouts_unknown",
+    )
   }
 }
