@@ -1,25 +1,23 @@
-// Who may do what. A caller's role is the name that their token has in TOKENS, and a handler's
-// first parameter says which roles may call it. That also names the route's query, if it has one,
-// and a caller who's admitted is refused any name that isn't in it.
+// Who may do what. A caller's role is the name that their token has in TOKENS.
+//
+// A handler's first parameter is a caller type, such as those below. The library runs its `admit`
+// before it reads the path or the body. Each `admit` refuses other roles, and then a query's
+// unknown names, so no route can skip either. `checks` enforces nothing. It tells `stet review`
+// whom `admit` refuses, so that a review reports a route that's opened to another role.
 import error
-import server/http { Request, SignedIn }
+import server/http { SignedIn }
 import server/verbs { NoDatabase }
-import ./query { NoQuery }
+import ./query { NoQuery, Parsed, SentQuery }
 
 pub type Role = owner | adviser | accountant
 
-// A change calls this again with `tx.user_id`, which is how `State.rules` is proved for it.
+// Refuses anyone who has none of these roles. Besides each `admit`, a change calls this with
+// `tx.user_id`, which is how `State.rules` is proved for it, and routes/years.stet calls it to keep
+// the accountant from tax years.
 pub fn require_role(user_id: Str, allowed: [Role]) {
   if not allowed.any(role => role.name == user_id) {
     fail error.forbidden("Your token doesn't allow that.")
   }
-}
-
-pub data Asked { request: Request }
-
-pub fn admit_to<Q: http.Query>(by: SignedIn<Text>, allowed: [Role], asked: Asked) {
-  require_role(by.id, allowed)
-  query.refuse_unknown_names<Q>(asked.request)
 }
 
 pub check Owner { pub caller: SignedIn<Text> }
@@ -27,21 +25,28 @@ pub check Owner { pub caller: SignedIn<Text> }
 pub Owner is verbs.Caller<Text> {
   checks = ["not adviser", "not accountant"]
 
-  fn admit(take by: SignedIn<Text>, given: Asked, edit _tx: NoDatabase) -> Owner {
-    admit_to<NoQuery>(by, [:owner], given)
+  fn admit(take by: SignedIn<Text>, given: SentQuery<NoQuery>, edit _tx: NoDatabase) -> Owner {
+    require_role(by.id, [:owner])
+    given.refuse_unknown_names()
     Owner { caller: by }
   }
 }
 
-// Someone who may see where the owner was on a given date.
-pub check OwnerOrAdviser<Q = NoQuery> {}
+// Someone who may see where the owner was on a given date. Q is the route's query, if it has one,
+// and the handler gets that from `query.read()`.
+pub check OwnerOrAdviser<Q = NoQuery> { pub query: Parsed<Q> }
 
-pub OwnerOrAdviser<Q: http.Query> is verbs.Caller<Text> {
+pub OwnerOrAdviser<Q: http.Query + http.Input + Owned> is verbs.Caller<Text> {
   checks = ["not accountant"]
 
-  fn admit(take by: SignedIn<Text>, given: Asked, edit _tx: NoDatabase) -> OwnerOrAdviser<Q> {
-    admit_to<Q>(by, [:owner, :adviser], given)
-    OwnerOrAdviser {}
+  fn admit(
+    take by: SignedIn<Text>,
+    given: SentQuery<Q>,
+    edit _tx: NoDatabase,
+  ) -> OwnerOrAdviser<Q> {
+    require_role(by.id, [:owner, :adviser])
+    given.refuse_unknown_names()
+    OwnerOrAdviser { query: given.parse() }
   }
 }
 
@@ -50,8 +55,9 @@ pub check Adviser { pub caller: SignedIn<Text> }
 pub Adviser is verbs.Caller<Text> {
   checks = ["not owner", "not accountant"]
 
-  fn admit(take by: SignedIn<Text>, given: Asked, edit _tx: NoDatabase) -> Adviser {
-    admit_to<NoQuery>(by, [:adviser], given)
+  fn admit(take by: SignedIn<Text>, given: SentQuery<NoQuery>, edit _tx: NoDatabase) -> Adviser {
+    require_role(by.id, [:adviser])
+    given.refuse_unknown_names()
     Adviser { caller: by }
   }
 }

@@ -29,7 +29,8 @@ data Wanted is http.Query { from: Text = "", limit: PageSize = 200 }
 data Page { crossings: List<CrossingView>, next: Text? }
 Page is Json { writes_null = true }
 
-fn list(_: OwnerOrAdviser<Wanted>, request: Request, wanted: Wanted) -> Page {
+fn list(caller: OwnerOrAdviser<Wanted>, request: Request) -> Page {
+  wanted = caller.query.read()
   database.read(request, state => {
     by_date = state.crossings.all_by(it => it.date)
     page = by_date.page(wanted.from, wanted.limit, (id, crossing) => some(view_of(id, crossing)))

@@ -18,7 +18,8 @@ data Wanted is http.Query { on: LocalDate? }
 data Total { name: Text, from: time.Date, days: Count, max_days: Int, verdict: Verdict }
 data Totals is Json { on: time.Date, limits: List<Total> }
 
-fn show(_: OwnerOrAdviser<Wanted>, request: Request, wanted: Wanted) -> Totals {
+fn show(caller: OwnerOrAdviser<Wanted>, request: Request) -> Totals {
+  wanted = caller.query.read()
   now = Clock.now()
   if wanted.on is some(date) { calendar.refuse_if_future("on", date, now) }
 
