@@ -88,9 +88,9 @@ pub fn Ledger.running_totals_with(self, added: [Period]) -> List<Int> {
 }
 
 fn totals_of(days: [Presence], partial_days: PartialDays) -> List<Int> {
-  var totals: List<Int> = [0]
+  var totals = List.filled(days.size + 1, 0)
   for index, presence in days {
-    totals.push(totals[index] + if presence.counts(partial_days) { 1 } else { 0 })
+    totals[index + 1] = totals[index] + if presence.counts(partial_days) { 1 } else { 0 }
   }
 
   totals
@@ -197,7 +197,11 @@ fn enter_periods(
 
 spec fn Presence.after(self, period: Period, side: Side, day: Int) -> Presence {
   is_near = period.earliest_day() - side.margin() <= day <= period.latest_day() + side.margin()
-  if is_near { @with_period(period, side, day) } else { self }
+  match side {
+    :inside if is_near => @with_time_inside(period, day)
+    :outside if is_near => @with_time_outside(period, day)
+    else => self
+  }
 }
 
 proof fn outing_is_followed(
@@ -222,36 +226,40 @@ fn enter_period(edit days: List<Presence>, first: Int, period: Period, side: Sid
 
   start = max(period.earliest_day() - side.margin() - first, 0)
   end = min(period.latest_day() + side.margin() - first + 1, days.size)
-  for index in start..end {
-    days[index] = days[index].with_period(period, side, first + index)
+
+  // A search spends most of its time here, so each side has its own loop.
+  match side {
+    :inside => for i in start..end { days[i] = days[i].with_time_inside(period, first + i) }
+    :outside => for i in start..end { days[i] = days[i].with_time_outside(period, first + i) }
+    :edge => {}
   }
 }
 
-fn Presence.with_period(self, period: Period, side: Side, day: Int) -> Presence {
-  match side {
-    :inside => Presence {
-      ..self,
-      at_all: true,
-      at_start: @at_start or period.earliest_day() < day,
-      at_end: @at_end or day < period.latest_day(),
-      without_crossing: @without_crossing or period.earliest_day() < day < period.latest_day(),
-      outing: @outing.after_time_inside(period, day),
-    }
-    :outside => Presence {
-      ..self,
-      also_elsewhere: @also_elsewhere or period.earliest_day() <= day <= period.latest_day(),
-      outing: if @outing == :left { :away } else { @outing },
-    }
-    :edge => self
+inline fn Presence.with_time_inside(self, period: Period, day: Int) -> Presence {
+  Presence {
+    ..self,
+    at_all: true,
+    at_start: @at_start or period.earliest_day() < day,
+    at_end: @at_end or day < period.latest_day(),
+    without_crossing: @without_crossing or period.earliest_day() < day < period.latest_day(),
+    outing: @outing.after_time_inside(period, day),
+  }
+}
+
+inline fn Presence.with_time_outside(self, period: Period, day: Int) -> Presence {
+  Presence {
+    ..self,
+    also_elsewhere: @also_elsewhere or period.earliest_day() <= day <= period.latest_day(),
+    outing: if @outing == :left { :away } else { @outing },
   }
 }
 
 // Only a stay begins with an arrival or ends with a departure. Any other time in the countries on
 // this date calls off an outing, since she was no longer away. One that she finished still stands.
-fn Outing.after_time_inside(self, period: Period, day: Int) -> Outing {
-  is_stay = period.place is :stay(_)
-  if self == :came_back or (self == :away and is_stay and period.first == day) { return :came_back }
-  if is_stay and period.last == day { :left } else { :not_begun }
+inline fn Outing.after_time_inside(self, period: Period, day: Int) -> Outing {
+  if self == :came_back { return :came_back }
+  if period.first == day and self == :away and period.place is :stay(_) { return :came_back }
+  if period.last == day and period.place is :stay(_) { :left } else { :not_begun }
 }
 
 // Where a period is, as seen from a rule's countries. A border that isn't between two of them is
