@@ -209,10 +209,9 @@ def check_midnight_drives():
         search_both_ways(nights, within=10)
 
 
-check_weekly_moves()
-check_midnight_drives()
-check_day_trips(stops=1, countries=ABROAD[:7])  # the most dates
-check_day_trips(stops=49, countries=ABROAD[:7])  # the most crossings on each date
-check_day_trips(stops=49, countries=ABROAD)  # the most countries on each date
-check_day_trips(stops=1, countries=ABROAD[:7], with_times=True)
-check_day_trips(stops=49, countries=ABROAD, with_times=True, with_searches=True)
+# other_records.py tries more shapes of record, which would take this script past a minute.
+if __name__ == "__main__":
+    check_weekly_moves()
+    check_midnight_drives()
+    check_day_trips(stops=49, countries=ABROAD)  # the most countries on each date
+    check_day_trips(stops=49, countries=ABROAD, with_times=True, with_searches=True)
