@@ -216,6 +216,7 @@ proof fn outing_is_followed(
   claim presence.after(period, rule.side_of(period.place, bound), day).outing
     == outing_on(earlier + [period], rule, bound, day)
 
+  // This says what the new period does to each stage, which is what the code does too.
   outing_goes_on(earlier, period, rule, bound, day)
 }
 
